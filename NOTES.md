@@ -1,0 +1,44 @@
+# Notes
+
+## Open questions for the owner
+The brief is silent on these. Each says what the app does today.
+- **What follows a decline?** The case ends, and its points stay locked. The mediator can copy the list into a new case. By then each side has seen the other's old points and could play on them, so the app says so.
+- **Does the mediator see the points?** Only when the sides do, after both have submitted.
+- **Can one of the sides be the mediator?** No. A case has three different email addresses. The app can't tell if one person has two of them, so it shows all three to everyone in the case.
+- **Who gets an issue that both value alike, or that neither values?** Once the others are awarded, each goes, in the list's order, to the side that's behind just then, or to the first side if they're level.
+- **What if the issue to be shared can't be cut up?** The app gives the shares anyway. The mediator can write beforehand how each issue would be shared, such as by time or by money.
+
+## Rules that must always hold
+Who may see and do what:
+- Anyone can join, and anyone who has joined can open a case as its mediator. Nobody is in charge of the site.
+- Only a case's mediator and its two sides can see it. A draft is seen by its mediator alone.
+- Only the mediator writes the list, sends it, takes it back for changes, or closes the case.
+- Nobody spreads points, submits, accepts or declines for someone else.
+- Once the list has been sent, nobody can change who is in the case, or delete it.
+
+The points:
+- Each side submits exactly 100 points.
+- Nobody else sees a side's points until both have submitted, not even the mediator.
+- The list never changes under points that have been submitted.
+- Once both have submitted, the points, the list and the settlement never change.
+
+The settlement:
+- It's worked out from the points that the two sides submitted.
+- Every issue first goes to whoever valued it more. Issues then shift to the side that's behind, starting with those valued most alike.
+- Both sides get exactly equal points, each by their own valuation.
+- At most one issue is divided.
+- Nobody gets less than half of their own points.
+- There's no agreement until both sides have accepted, and an answer is final.
+
+## Other rules that a user would notice
+- A list has 2 to 20 issues when it's sent, and no two have the same title.
+- Points are whole numbers, and an issue may get none.
+- "Most alike" goes by the ratio of the two sides' points, so 30 to 25 is more alike than 4 to 2. Of two that are as alike, the earlier in the list shifts first.
+- Shares are exact fractions. Screens round them to a tenth, and give the fraction too.
+- A side is whoever signs in with the address that the mediator wrote. They needn't have an account yet.
+- A side can save unfinished points, and can take submitted ones back until the other side submits.
+- If the mediator takes the list back for changes, both sides have to submit again. Their points are kept for the issues that remain.
+- The mediator can close a case until it's agreed or declined. If both sides hadn't submitted, their points are never shown.
+- Everyone in a case sees who has submitted or answered, and any reason given for declining.
+- People are mailed when the list is sent or taken back, when the settlement is ready, and when the case ends. No mail has any points in it.
+- A mediator can send lists 20 times in 24 hours, since each sending mails two addresses.
