@@ -1,0 +1,74 @@
+// The forms for what a case is about and who is in it.
+import editing { Draft }
+import router
+import ../../src/cases
+import ../../src/mediation { Details }
+import ./layout { Field, LongField, MemberLayout }
+
+view NewCase() at "/cases/new" in MemberLayout {
+  var draft = Draft<Details>.blank()
+
+  <title>"Mediate a case"</title>
+  <div class="stack form-page">
+    <hgroup>
+      <h1>"Mediate a case"</h1>
+      <p>
+        "Say who disagrees, and then write their list. They won't hear of it until you send it."
+      </p>
+    </hgroup>
+    <form
+      class="card"
+      edits={edit @draft}
+      key={1}
+      on.submit={
+        id = await Server.cases.create(form)
+        router.push("/")
+      }
+    >
+      <DetailsFields details={edit @draft}/>
+      <footer><button class="primary">"Start the list"</button></footer>
+    </form>
+  </div>
+}
+
+view DetailsFields(edit details: Draft<Details>) {
+  <Field
+    label="What's it about?"
+    placeholder="Winding up the bakery"
+    value={edit @details.title}
+    required
+  />
+  <div class="two-sides">
+    <div class="stack side-panel side-first">
+      <Field
+        label="First side's name"
+        value={edit @details.sides.first.name}
+        required
+        autocomplete="off"
+      />
+      <Field
+        label="First side's email"
+        type="email"
+        value={edit @details.sides.first.email}
+        required
+        autocomplete="off"
+      />
+    </div>
+    <div class="stack side-panel side-second">
+      <Field
+        label="Second side's name"
+        value={edit @details.sides.second.name}
+        required
+        autocomplete="off"
+      />
+      <Field
+        label="Second side's email"
+        type="email"
+        value={edit @details.sides.second.email}
+        required
+        autocomplete="off"
+      />
+    </div>
+  </div>
+  <LongField label="Background for both sides (optional)" value={edit @details.background}/>
+}

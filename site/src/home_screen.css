@@ -1,0 +1,10 @@
+.case-cards {
+  display: grid;
+  grid-template-columns: repeat(auto-fill, minmax(min(20rem, 100%), 1fr));
+  gap: 1rem;
+  padding: 0;
+  list-style: none;
+}
+
+.case-card { display: flex; flex-direction: column; gap: 0.25rem; height: 100% }
+.case-card h3 { font-size: 1.2rem }

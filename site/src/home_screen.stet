@@ -1,0 +1,44 @@
+// The cases that someone mediates or is a side in.
+import icons { Icon }
+import ../../src/account
+import ../../src/cases { Summary }
+import ./layout { MemberLayout }
+
+view Home() at "/" in MemberLayout {
+  live me = await Server.account.me()
+  live mine = await Server.cases.mine()
+
+  <title>"Your cases"</title>
+  <header>
+    <h1>"Your cases"</h1>
+    <a class="button primary" href="/cases/new"><Icon name={icons.plus}/>"Mediate a case"</a>
+  </header>
+  if @mine.is_empty() {
+    <div class="empty">
+      <Icon name={icons.scale}/>
+      <h2>"No cases yet"</h2>
+      <p>
+        "If you're one of the two sides, give your mediator this address: "
+        <strong>"{@me.email}"</strong>
+        ". Their list will appear here when they send it."
+      </p>
+    </div>
+  }
+  <ul class="case-cards">
+    for summary in @mine { <CaseCard summary={summary}/> }
+  </ul>
+}
+
+view CaseCard(summary: Summary) {
+  <li>
+    <div class="card case-card">
+      <h3>{summary.title}</h3>
+      <p class="muted">
+        match summary.role {
+          :mediator => "You're mediating between {summary.names.first} and {summary.names.second}"
+          :side(mine) => "Between you and {summary.names.of(mine.other())}"
+        }
+      </p>
+    </div>
+  </li>
+}

@@ -1,0 +1,31 @@
+// A case as it's saved. A form shows the message that follows each `where`. The parts that are
+// `Json` go to the page whole, so nothing private belongs in them.
+import email { Email }
+import json { Json }
+import ../share/sides { Pair, Side }
+
+pub type Name = Text
+  where not it.is_blank() and it.char_count() <= 40, "Enter a name of up to 40 characters."
+
+pub type Title = Text
+  where not it.is_blank() and it.char_count() <= 80, "Enter a title of up to 80 characters."
+
+pub type Note = Text where it.char_count() <= 600, "Keep this to 600 characters."
+
+// A case knows people by their addresses, so that it can name someone who hasn't joined yet.
+pub data Person { name: Name, email: Email }
+pub Person is Json
+
+pub type Role = mediator | side(Side)
+
+pub data Details { title: Title, background: Note, sides: Pair<Person> }
+pub Details is Json
+
+pub data Case { mediator: Person, details: Details }
+
+pub fn Case.role_of(self, address: Email) -> Role? {
+  if address == @mediator.email { return :mediator }
+  if address == @details.sides.first.email { return :side(:first) }
+  if address == @details.sides.second.email { return :side(:second) }
+  none
+}

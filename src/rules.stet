@@ -1,0 +1,22 @@
+// The rules that every change has to follow. A change that breaks one saves nothing, and each
+// `proved require` shows that no mutation ever does.
+part of state
+
+fn check_people(before: State, after: State, edit tx: Tx) {
+  is_joining =
+    after.people.all_changes(before.people, (id, was, _) => id == tx.user_id and was is none)
+  kept_addresses = tx.keeps_rule("an account keeps the address that it joined with", is_joining)
+  proved require kept_addresses
+}
+
+fn check_mediators(before: State, after: State, edit tx: Tx) {
+  caller = before.people.get(tx.user_id)?.email
+
+  is_own_case = after.cases.all_new_values(
+    before.cases,
+    case => case.mediator,
+    mediator => caller == mediator.email,
+  )
+  kept_mediators = tx.keeps_rule("nobody opens a case in someone else's name", is_own_case)
+  proved require kept_mediators
+}
