@@ -1,0 +1,118 @@
+// The adjusted winner procedure of Brams and Taylor, which turns two sides' points into a
+// settlement.
+import json { Json }
+import ./sides { Pair, Side }
+
+pub const points_each = 100
+
+pub type Points = Int where 0 <= it <= points_each, "Give a whole number from 0 to 100."
+
+// The points that the two sides gave to one issue.
+pub type Bid = Pair<Points>
+
+// What becomes of one issue. It's first awarded to `winner`, and ends up with `holder`.
+pub data Award { bid: Bid, winner: Side, holder: Side }
+pub Award is Json
+
+// The holder of the issue at this position hands `given` out of `parts` of it to the other side.
+pub data Division { position: Size, given: Int, parts: Int }
+  where 0 < given < parts <= 2 * points_each
+
+pub Division is Json
+
+// There's an award for each issue, in the list's order. `shifts` has the positions of those that
+// changed hands whole, in the order that they did. There's only room for one division.
+pub data Settlement { awards: List<Award>, shifts: List<Size> = [], division: Division? = none }
+pub Settlement is Json
+
+pub fn settle(bids: [Bid]) -> Settlement {
+  var awards = first_awards(bids), shifts = List<Size>()
+  leader = side_behind(awards).other()
+  loop {
+    gap = points_held(awards, leader) - points_held(awards, leader.other())
+    if gap == 0 { return Settlement { awards, shifts } }
+
+    // Shifting an issue closes the gap from both ends, so it counts for both sides' points.
+    position = most_alike(awards, leader) else panic("a side that's ahead holds something of value")
+    swing = awards[position].bid.first + awards[position].bid.second
+    if swing > gap {
+      return Settlement {
+        awards,
+        shifts,
+        division: Division { position, given: gap, parts: swing },
+      }
+    }
+
+    awards[position].holder = leader.other()
+    shifts.push(position)
+  }
+}
+
+// Gives each issue to whoever valued it more. Ties then go, in turn, to whoever is behind.
+fn first_awards(bids: [Bid]) -> List<Award> {
+  var first_lead = bids.sum(outright_lead), awards = List<Award>()
+  for bid in bids {
+    var winner: Side = if bid.first > bid.second { :first } else { :second }
+    if bid.first == bid.second {
+      winner = if first_lead <= 0 { :first } else { :second }
+      first_lead += if winner is :first { bid.first } else { -bid.second }
+    }
+
+    awards.push(Award { bid, winner, holder: winner })
+  }
+
+  awards
+}
+
+// How far an issue puts the first side ahead, unless it's a tie.
+fn outright_lead(bid: Bid) -> Int {
+  if bid.first > bid.second { bid.first } else if bid.first < bid.second { -bid.second } else { 0 }
+}
+
+fn side_behind(awards: [Award]) -> Side {
+  if points_held(awards, :first) < points_held(awards, :second) { :first } else { :second }
+}
+
+// Finds the issue of the leader's that's worth most to the other side for each point that it costs
+// the leader. One that neither values would close no gap, so it's passed over.
+fn most_alike(awards: [Award], leader: Side) -> Size? {
+  var found: Size? = none
+  for position, award in awards {
+    if award.holder != leader or award.bid.of(leader) == 0 { continue }
+    if found is some(best) and leans_as_far(award.bid, awards[best].bid, leader) { continue }
+    found = position
+  }
+
+  found
+}
+
+// Whether the ratio of `side`'s points to the other side's is at least as high in `bid` as in
+// `than`.
+fn leans_as_far(bid: Bid, than: Bid, side: Side) -> Bool {
+  bid.of(side) * than.of(side.other()) >= than.of(side) * bid.of(side.other())
+}
+
+pub fn points_held(awards: [Award], side: Side) -> Int {
+  awards.sum(award => if award.holder == side { award.bid.of(side) } else { 0 })
+}
+
+// Shares and scores are counted in this many parts, so that they're exact.
+pub fn Settlement.parts(self) -> Int { @division?.parts else 1 }
+
+// How many parts of the issue at this position go to `side`.
+pub fn Settlement.share(self, position: Int, side: Side) -> Int {
+  given = if @division is some(division) and division.position == position {
+    division.given
+  } else {
+    0
+  }
+
+  if @awards[position].holder == side { @parts() - given } else { given }
+}
+
+// What `side` gets by its own points, in parts of a point.
+pub fn Settlement.score(self, side: Side) -> Int {
+  var total = 0
+  for position, award in @awards { total += award.bid.of(side) * @share(position, side) }
+  total
+}
