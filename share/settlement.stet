@@ -1,5 +1,7 @@
 // The adjusted winner procedure of Brams and Taylor, which turns two sides' points into a
 // settlement.
+part fairness
+
 import json { Json }
 import ./sides { Pair, Side }
 
@@ -26,30 +28,51 @@ pub data Settlement { awards: List<Award>, shifts: List<Size> = [], division: Di
 pub Settlement is Json
 
 pub fn settle(bids: [Bid]) -> Settlement {
-  var awards = first_awards(bids), shifts = List<Size>()
+  claim result.awards.size == bids.size
+  claim every i, award in result.awards { award.bid == bids[i] and award.went_to_higher_bid() }
+  claim result.score(:first) == result.score(:second)
+  claim result.has_no_better_trade()
+
+  // Nobody does worse than they would by cutting every issue in half.
+  claim if every side: Side { bids.sum(bid => bid.of(side)) == 100 } {
+    result.score(:first) >= 50 * result.parts()
+  }
+
+  var awards = first_awards(bids), shifts = List<Size>(), division: Division? = none
   leader = side_behind(awards).other()
   loop {
+    invariant awards.size == bids.size
+    invariant every i, award in awards { award.bid == bids[i] and award.went_to_higher_bid() }
+    invariant points_held(awards, leader) >= points_held(awards, leader.other())
+    invariant keeps_its_best(awards, leader)
+
     gap = points_held(awards, leader) - points_held(awards, leader.other())
-    if gap == 0 { return Settlement { awards, shifts } }
+    if gap == 0 { break }
 
     // Shifting an issue closes the gap from both ends, so it counts for both sides' points.
     position = most_alike(awards, leader) else panic("a side that's ahead holds something of value")
     swing = awards[position].bid.first + awards[position].bid.second
     if swing > gap {
-      return Settlement {
-        awards,
-        shifts,
-        division: Division { position, given: gap, parts: swing },
-      }
+      division = Division { position, given: gap, parts: swing }
+      break
     }
 
     awards[position].holder = leader.other()
     shifts.push(position)
   }
+
+  settlement = Settlement { awards, shifts, division }
+  proof scores_cover_the_list(bids, settlement, leader)
+  settlement
 }
 
 // Gives each issue to whoever valued it more. Ties then go, in turn, to whoever is behind.
 fn first_awards(bids: [Bid]) -> List<Award> {
+  claim result.size == bids.size
+  claim every i, award in result {
+    award.bid == bids[i] and award.went_to_higher_bid() and award.holder == award.winner
+  }
+
   var first_lead = bids.sum(outright_lead), awards = List<Award>()
   for bid in bids {
     var winner: Side = if bid.first > bid.second { :first } else { :second }
@@ -76,6 +99,19 @@ fn side_behind(awards: [Award]) -> Side {
 // Finds the issue of the leader's that's worth most to the other side for each point that it costs
 // the leader. One that neither values would close no gap, so it's passed over.
 fn most_alike(awards: [Award], leader: Side) -> Size? {
+  claim if result is some(best) {
+    best < awards.size
+      and awards[best].holder == leader
+      and awards[best].bid.of(leader) > 0
+      and every award in awards {
+        if award.holder == leader {
+          leans_as_far(award.bid, awards[best].bid, leader) or award.bid.of(leader) == 0
+        }
+      }
+  } else {
+    points_held(awards, leader) == 0
+  }
+
   var found: Size? = none
   for position, award in awards {
     if award.holder != leader or award.bid.of(leader) == 0 { continue }
@@ -112,7 +148,15 @@ pub fn Settlement.share(self, position: Int, side: Side) -> Int {
 
 // What `side` gets by its own points, in parts of a point.
 pub fn Settlement.score(self, side: Side) -> Int {
+  claim result == points_held(@awards, side) * @parts() + @gain_from_division(side, @awards.size)
+
   var total = 0
-  for position, award in @awards { total += award.bid.of(side) * @share(position, side) }
+  for position, award in @awards {
+    invariant total
+      == points_held(@awards[..position], side) * @parts() + @gain_from_division(side, position)
+
+    total += award.bid.of(side) * @share(position, side)
+  }
+
   total
 }
