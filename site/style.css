@@ -18,6 +18,10 @@ main { overflow-wrap: anywhere }
 
 .two-sides { display: grid; grid-template-columns: repeat(auto-fit, minmax(min(14rem, 100%), 1fr)); gap: 0.75rem }
 .side-panel { padding: 1rem; border-radius: var(--radius); background: var(--side-tint) }
+.side-name { color: var(--side); font-weight: 600 }
+
+/* Text that someone typed keeps its line breaks. */
+.typed { white-space: pre-line }
 
 .form-page { width: 100%; max-width: 40rem; margin-inline: auto }
 

@@ -21,3 +21,9 @@ pub fn State.seats(self, user: User) -> List<Seat> {
   ids = @cases.all_with_key(it => it.reader, "{@person(user).email}").keys()
   ids.filter_map(id => @find_seat(user, id))
 }
+
+// A stranger gets the same answer as they would if there were no such case.
+pub fn State.seat(self, user: User, case_id: Str) -> Seat {
+  @find_seat(user, case_id)
+    else fail calls.not_found("That case isn't one of yours, or it has been deleted.")
+}

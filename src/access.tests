@@ -1,9 +1,11 @@
+import calls { Edit }
 import server/access_test { Customer }
 import server/scenarios
 import ./account { joined }
 import ./main { play }
-import ./mediation { bakery }
-import ./cases
+import ./mediation { bakery, titled }
+import ./cases { case_for, drafted }
+import ./issues
 
 // This fails if someone can see or change another's cases. It finds each export by itself.
 test "each route keeps users apart" with scenarios {
@@ -15,6 +17,8 @@ test "each route keeps users apart" with scenarios {
 fn set_up_users(name: Str) -> Customer {
   (user, signed_out) = (joined(name), joined("old-{name}"))
   expect signed_out.post("/_calls/sign_out", "").status() == 204
-  _ = user.send(Server.cases.create(bakery("one-{name}", "two-{name}")))
+  id = drafted(user, bakery("one-{name}", "two-{name}"))
+  issue = copy case_for(user, id).issues[0]
+  _ = user.send(Server.issues.reword(id, issue.id, Edit.of(issue.wording, titled("{name}'s cat"))))
   Customer { people: [user], refused: [(signed_out, "/_calls/account/me")] }
 }

@@ -1,21 +1,50 @@
-// Opening a case, and finding one's own.
-import calls
+// Opening a case, and reading one's own.
+import calls { Edit, Seen }
 import unicode
 import server/backend { Tx, User }
 import ../share/sides { Pair, Side }
-import ./mediation { Case, Details, Person, Role }
+import ./mediation { Case, Details, Issue, Person, Role }
 import ./state { Seat, State }
 
 pub data Summary { key id: Text, title: Text, names: Pair<Text>, role: Role }
+
+// What the mediator's decisions about a case depend on. The page passes it back in place of an id,
+// so that a decision from a screen that's out of date is refused.
+pub data Standing { id: Text, revision: Int }
+
+pub fn Standing.new(seat: Seat) -> Standing {
+  Standing { id: seat.case_id, revision: seat.case.revision }
+}
+
+pub data CaseView {
+  standing: Standing,
+  role: Role,
+  mediator: Person,
+  details: Details,
+  names: Pair<Text>,
+  issues: List<Issue>,
+}
+
+export query one(user: User, db: State, id: Text) -> CaseView {
+  seat = db.seat(user, id)
+  Case { mediator, details, issues, .. } = seat.case
+  CaseView {
+    standing: Standing(seat),
+    role: seat.role,
+    mediator,
+    details,
+    names: details.names(),
+    issues,
+  }
+}
 
 export query mine(user: User, db: State) -> List<Summary> {
   db.seats(user).map(summarize).reversed()
 }
 
 fn summarize(seat: Seat) -> Summary {
-  Details { title, sides: people, .. } = seat.case.details
-  names = Pair<Text> { first: people.first.name, second: people.second.name }
-  Summary { id: seat.case_id, title, names, role: seat.role }
+  details = seat.case.details
+  Summary { id: seat.case_id, title: details.title, names: details.names(), role: seat.role }
 }
 
 // allow(mass-assignment): The mediator writes all of the details.
@@ -25,6 +54,21 @@ export mutation create(user: User, edit db: State, edit tx: Tx, details: Details
   id = tx.new_id()
   db.add_case(id, Case { mediator, details })
   id
+}
+
+// allow(mass-assignment): The mediator writes all of the details.
+export mutation describe(user: User, edit db: State, id: Text, change: Edit<Details>) -> Details {
+  seat = db.seat(user, id)
+  details = change.over(seat.case.details)
+  check_sides(seat.case.mediator, details.sides)
+  db.save_case(seat, Case { ..seat.case, details, revision: seat.case.revision + 1 })
+  details
+}
+
+export mutation delete(user: User, edit db: State, seen: Seen<Standing>) {
+  seat = db.seat(user, seen.value.id)
+  seen.check_unchanged(Standing(seat))
+  db.remove_case(seat)
 }
 
 fn check_sides(mediator: Person, people: Pair<Person>) {

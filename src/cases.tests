@@ -1,10 +1,27 @@
 import test_tabs { css }
-import server/scenarios
+import server/scenarios { TestClient }
 import ./account { joined }
+import ./issues
 import ./main { play }
-import ./mediation { bakery }
+import ./mediation { bakery, titled }
 
 with scenarios
+
+// Opens the case of the bakery, with four issues, and returns its id.
+pub fn drafted(mediator: TestClient, details: Details = bakery()) -> Text {
+  id = mediator.send(Server.cases.create(details))
+  for title in ["The name", "The van", "The oven", "The lease"] {
+    mediator.send(Server.issues.add(id, titled(title)))
+  }
+
+  id
+}
+
+pub fn case_for(person: TestClient, id: Str) -> CaseView { person.send(Server.cases.one(id)) }
+
+pub fn seen_by(person: TestClient, id: Str) -> Seen<Standing> {
+  Seen.of(case_for(person, id).standing)
+}
 
 test "a mediator opens a case, and finds it in their list" with test_tabs {
   play(() => {
@@ -37,5 +54,31 @@ test "a case takes three different people" {
     namesakes.sides.second.name = "ann"
     expect mia.send(Server.cases.create(namesakes)) fails e
       and e.message.contains("different names")
+  })
+}
+
+test "a mediator corrects a draft's details, and then deletes it" with test_tabs {
+  play(() => {
+    mia = joined("Mia")
+    tab = mia.open_tab("/cases/{drafted(mia)}")
+    tab.click("Edit details")
+    tab.type("What's it about?", "The cafe")
+    tab.type("Second side's email", "bob@example.com")
+    tab.click("Save")
+    expect tab.texts(css("h1")) == ["The cafe"] and tab.is_visible("bob@example.com")
+
+    tab.click("Delete draft")
+    tab.click("Delete it")
+    expect tab.is_visible("No cases yet")
+  })
+}
+
+test "a draft isn't deleted from a screen that's behind" {
+  play(() => {
+    mia = joined("Mia")
+    id = drafted(mia)
+    seen = seen_by(mia, id)
+    mia.send(Server.issues.add(id, titled("The cat")))
+    expect mia.send(Server.cases.delete(seen)) fails e and e.code == "changed_elsewhere"
   })
 }

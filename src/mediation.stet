@@ -21,7 +21,20 @@ pub type Role = mediator | side(Side)
 pub data Details { title: Title, background: Note, sides: Pair<Person> }
 pub Details is Json
 
-pub data Case { mediator: Person, details: Details }
+pub fn Details.names(self) -> Pair<Text> {
+  Pair { first: @sides.first.name, second: @sides.second.name }
+}
+
+// `wants` is what it would mean for each side to win the issue, and `if_shared` is how it would be
+// divided. Either may be blank.
+pub data Wording { title: Title, wants: Pair<Note>, if_shared: Note }
+pub Wording is Json
+
+pub data Issue { key id: Text, wording: Wording }
+pub Issue is Json
+
+// `revision` goes up with each edit of the details or the list.
+pub data Case { mediator: Person, details: Details, issues: List<Issue> = [], revision: Int = 1 }
 
 pub fn Case.role_of(self, address: Email) -> Role? {
   if address == @mediator.email { return :mediator }

@@ -9,3 +9,7 @@ pub fn bakery(first: Name = "Ann", second: Name = "Bo") -> Details {
     sides: Pair { first: person(first), second: person(second) },
   }
 }
+
+pub fn titled(title: Title) -> Wording {
+  Wording { title, wants: Pair { first: "", second: "" }, if_shared: "" }
+}

@@ -19,4 +19,12 @@ fn check_mediators(before: State, after: State, edit tx: Tx) {
   )
   kept_mediators = tx.keeps_rule("nobody opens a case in someone else's name", is_own_case)
   proved require kept_mediators
+
+  is_by_mediator = after.cases.all_changes(before.cases, (_, was, now) => {
+    case = was else return true
+    caller == case.mediator.email or (now?.details == case.details and now?.issues == case.issues)
+  })
+
+  kept_lists = tx.keeps_rule("only the mediator writes the list", is_by_mediator)
+  proved require kept_lists
 }

@@ -3,6 +3,7 @@
 part access
 part rules
 
+import calls
 import server/backend { User }
 import server/members
 import server/saved_state { Tx }
@@ -44,3 +45,5 @@ pub State is saved_state.Stored {
 
 pub fn State.add_person(edit self, id: Str, take person: Person) { @people.insert(id, person) }
 pub fn State.add_case(edit self, id: Str, take case: Case) { @cases.insert(id, case) }
+pub fn State.save_case(edit self, seat: Seat, take case: Case) { @cases.put(seat.case_id, case) }
+pub fn State.remove_case(edit self, seat: Seat) { @cases.remove(seat.case_id) }

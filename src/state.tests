@@ -1,6 +1,6 @@
 // These tests break each rule on purpose. The mutations never do, so nothing else would notice if
 // one were weakened.
-import ./mediation { bakery, person }
+import ./mediation { Issue, bakery, person, titled }
 
 // Returns the rule that `user_id` would break by this edit, if `case` were saved as "1".
 fn broken_rule(case: Case, user_id: Str, make_edit: fn(edit State)) -> Text? {
@@ -25,4 +25,17 @@ test "nobody opens a case in someone else's name" {
   rule = "nobody opens a case in someone else's name"
   expect broken_rule(draft(), "Mia", db => db.cases.put("2", draft())) is none
   expect broken_rule(draft(), "Eve", db => db.cases.put("2", draft())) == rule
+}
+
+// The same, for a change that replaces one case with another.
+fn rule_against(user_id: Str, was: Case, now: Case) -> Text? {
+  broken_rule(was, user_id, db => db.cases.put("1", now))
+}
+
+test "only the mediator writes the list" {
+  rule = "only the mediator writes the list"
+  longer = Case { ..draft(), issues: [Issue { id: "cat", wording: titled("The cat") }] }
+  expect rule_against("Mia", draft(), longer) is none
+  expect rule_against(each("Ann", "Eve"), draft(), longer) == rule
+  expect broken_rule(draft(), "Ann", db => db.cases.remove("1")) == rule
 }

@@ -4,6 +4,7 @@ import calls { CallError }
 import site
 import ./layout { PublicLayout }
 import ./account_screen
+import ./case_screen
 import ./details_forms
 import ./home_screen
 import ./reset_screens

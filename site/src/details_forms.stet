@@ -1,7 +1,8 @@
 // The forms for what a case is about and who is in it.
 import editing { Draft }
 import router
-import ../../src/cases
+import widgets/dialog
+import ../../src/cases { CaseView }
 import ../../src/mediation { Details }
 import ./layout { Field, LongField, MemberLayout }
 
@@ -22,13 +23,35 @@ view NewCase() at "/cases/new" in MemberLayout {
       key={1}
       on.submit={
         id = await Server.cases.create(form)
-        router.push("/")
+        router.push("/cases/{id}")
       }
     >
       <DetailsFields details={edit @draft}/>
       <footer><button class="primary">"Start the list"</button></footer>
     </form>
   </div>
+}
+
+pub view DetailsEditor(case: CaseView, on.close) {
+  var draft = Draft.of(case.details)
+
+  <dialog.Dialog aria-label="Edit the details" class="form-page" on.close={on.close()}>
+    <form
+      edits={edit @draft}
+      key={case.standing.id}
+      on.submit={
+        await Server.cases.describe(case.standing.id, form)
+        on.close()
+      }
+    >
+      <h2>"Edit the details"</h2>
+      <DetailsFields details={edit @draft}/>
+      <footer>
+        <button class="primary">"Save"</button>
+        <button type="button" on.click={on.close()}>"Cancel"</button>
+      </footer>
+    </form>
+  </dialog.Dialog>
 }
 
 view DetailsFields(edit details: Draft<Details>) {

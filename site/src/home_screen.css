@@ -6,5 +6,6 @@
   list-style: none;
 }
 
-.case-card { display: flex; flex-direction: column; gap: 0.25rem; height: 100% }
+.case-card { display: flex; flex-direction: column; gap: 0.25rem; height: 100%; color: inherit; text-decoration: none }
+.case-card:hover { border-color: var(--primary) }
 .case-card h3 { font-size: 1.2rem }

@@ -31,7 +31,7 @@ view Home() at "/" in MemberLayout {
 
 view CaseCard(summary: Summary) {
   <li>
-    <div class="card case-card">
+    <a class="card case-card" href="/cases/{summary.id}">
       <h3>{summary.title}</h3>
       <p class="muted">
         match summary.role {
@@ -39,6 +39,6 @@ view CaseCard(summary: Summary) {
           :side(mine) => "Between you and {summary.names.of(mine.other())}"
         }
       </p>
-    </div>
+    </a>
   </li>
 }

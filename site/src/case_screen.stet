@@ -1,0 +1,51 @@
+// One case, as its mediator or one of its sides sees it.
+import ../../share/sides { Side }
+import ../../src/cases { CaseView }
+import ../../src/mediation { Person }
+import ./layout { MemberLayout }
+import ./list_editor { ListEditor }
+import ./mediator_tools { MediatorTools }
+
+view CaseScreen(id: Text) at "/cases/{id}" in MemberLayout {
+  live case = await Server.cases.one(id)
+
+  <title>{@case.details.title}</title>
+  <header>
+    <hgroup>
+      <h1>{@case.details.title}</h1>
+      <p class="typed">{@case.details.background}</p>
+    </hgroup>
+    <MediatorTools case={@case}/>
+  </header>
+  <div class="case-columns">
+    <div class="stack"><ListEditor case={@case}/></div>
+    <aside class="stack"><People case={@case}/></aside>
+  </div>
+}
+
+view People(case: CaseView) {
+  <h2>"At the table"</h2>
+  <ul class="people">
+    for side in Side.all {
+      <PersonRow
+        class="side-{side.name}"
+        person={case.details.sides.of(side)}
+        note={if case.role == :side(side) { "you" } else { "" }}
+      />
+    }
+    <PersonRow
+      person={case.mediator}
+      note={if case.role is :mediator { "you, mediating" } else { "mediator" }}
+    />
+  </ul>
+}
+
+view PersonRow(person: Person, note: Str, ...li) {
+  <li ...>
+    <div>
+      <span class="side-name">{person.name}</span>
+      if not note.is_empty() { <span class="muted">" ({note})"</span> }
+    </div>
+    <small class="muted">"{person.email}"</small>
+  </li>
+}

@@ -1,0 +1,69 @@
+// The mediator's list of what the two sides disagree about.
+import calls { Edit, Seen }
+import unicode
+import server/backend { Tx, User }
+import ./mediation { Case, Issue, Wording }
+import ./state { Seat, State }
+
+// With many more, 100 points would be too few to say what matters.
+const max_issues = 20
+
+// allow(mass-assignment): The mediator writes all of the wording.
+export mutation add(user: User, edit db: State, edit tx: Tx, id: Text, wording: Wording) {
+  seat = db.seat(user, id)
+  if seat.case.issues.size >= max_issues {
+    fail calls.invalid("A list can have up to {max_issues} issues. Try joining two small ones.")
+  }
+
+  save_list(edit db, seat, seat.case.issues + [Issue { id: tx.new_id(), wording }])
+}
+
+// allow(mass-assignment): The mediator writes all of the wording.
+export mutation reword(
+  user: User,
+  edit db: State,
+  id: Text,
+  issue_id: Text,
+  change: Edit<Wording>,
+) -> Wording {
+  seat = db.seat(user, id)
+  var list = seat.case.issues
+  position = position_of(list, issue_id)
+  wording = change.over(list[position].wording)
+  list[position].wording = wording
+  save_list(edit db, seat, list)
+  wording
+}
+
+// allow(mass-assignment): The issue is only compared.
+export mutation remove(user: User, edit db: State, id: Text, seen: Seen<Issue>) {
+  seat = db.seat(user, id)
+  var list = seat.case.issues
+  position = position_of(list, seen.value.id)
+  seen.check_unchanged(list.remove(position))
+  save_list(edit db, seat, list)
+}
+
+// Puts an issue just before another, or else last.
+export mutation move(user: User, edit db: State, id: Text, issue_id: Text, before: Text?) {
+  seat = db.seat(user, id)
+  var list = seat.case.issues
+  moved = list.remove(position_of(list, issue_id))
+  position = if before is some(next_id) { position_of(list, next_id) } else { list.size }
+  list.insert(position, moved)
+  save_list(edit db, seat, list)
+}
+
+fn position_of(list: [Issue], issue_id: Str) -> Size {
+  list.find_where(issue => issue.id == issue_id)
+    else fail calls.not_found("That issue is no longer on the list.")
+}
+
+fn save_list(edit db: State, seat: Seat, take list: List<Issue>) {
+  titles = Set.of(list.map(issue => unicode.name_key(issue.wording.title)))
+  if titles.size < list.size {
+    fail calls.invalid("The list already has an issue with that title.")
+  }
+
+  db.save_case(seat, Case { ..seat.case, issues: list, revision: seat.case.revision + 1 })
+}
