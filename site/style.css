@@ -17,6 +17,7 @@ main { overflow-wrap: anywhere }
 .side-second { --side: light-dark(#8a3f92, #e0a6e6); --side-tint: light-dark(#f7edf8, #35203a) }
 
 .two-sides { display: grid; grid-template-columns: repeat(auto-fit, minmax(min(14rem, 100%), 1fr)); gap: 0.75rem }
+.two-sides[hidden] { display: none }
 .side-panel { padding: 1rem; border-radius: var(--radius); background: var(--side-tint) }
 .side-name { color: var(--side); font-weight: 600 }
 

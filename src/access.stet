@@ -11,9 +11,19 @@ pub fn State.person(self, user: User) -> Person {
 }
 
 fn State.find_seat(self, user: User, case_id: Str) -> Seat? {
+  claim if result is some(found) {
+    @cases.get(case_id) == found.case
+      and @people.get(user.id)?.email == match found.role {
+        :mediator => found.case.mediator.email
+        :side(side) => found.case.details.sides.of(side).email
+      }
+  }
+
+  claim if result is some(found) and found.case.list_status is :draft { found.role is :mediator }
+
   case = try @cases.get(case_id)
   role = try case.role_of(@person(user).email)
-  if role is not :mediator { return none }
+  if role is not :mediator and case.list_status is :draft { return none }
   Seat { case_id, case, role }
 }
 
@@ -26,4 +36,20 @@ pub fn State.seats(self, user: User) -> List<Seat> {
 pub fn State.seat(self, user: User, case_id: Str) -> Seat {
   @find_seat(user, case_id)
     else fail calls.not_found("That case isn't one of yours, or it has been deleted.")
+}
+
+// Returns the user's seat if they may do `action` now. Otherwise the page shows why they may not.
+pub fn State.seat_to(self, action: Action, user: User, case_id: Str) -> Seat {
+  seat = @seat(user, case_id)
+  if actions.role_refusal(action, seat.role) is some(reason) { fail calls.forbidden(reason) }
+  if actions.stage_refusal(action, seat.case.stage()) is some(reason) { fail calls.invalid(reason) }
+  seat
+}
+
+// The page offers just these, so it can't disagree with the server.
+pub fn Seat.allowed(self) -> List<Action> {
+  Action.all.filter(
+    action => actions.role_refusal(action, @role) is none
+      and actions.stage_refusal(action, @case.stage()) is none
+  )
 }

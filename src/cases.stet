@@ -1,19 +1,20 @@
 // Opening a case, and reading one's own.
-import calls { Edit, Seen }
+import calls { Edit }
 import unicode
 import server/backend { Tx, User }
 import ../share/sides { Pair, Side }
-import ./mediation { Case, Details, Issue, Person, Role }
+import ./actions { Action }
+import ./mediation { Case, Details, Issue, Person, Role, Stage }
 import ./state { Seat, State }
 
-pub data Summary { key id: Text, title: Text, names: Pair<Text>, role: Role }
+pub data Summary { key id: Text, title: Text, names: Pair<Text>, role: Role, stage: Stage }
 
 // What the mediator's decisions about a case depend on. The page passes it back in place of an id,
 // so that a decision from a screen that's out of date is refused.
-pub data Standing { id: Text, revision: Int }
+pub data Standing { id: Text, stage: Stage, revision: Int }
 
 pub fn Standing.new(seat: Seat) -> Standing {
-  Standing { id: seat.case_id, revision: seat.case.revision }
+  Standing { id: seat.case_id, stage: seat.case.stage(), revision: seat.case.revision }
 }
 
 pub data CaseView {
@@ -23,6 +24,7 @@ pub data CaseView {
   details: Details,
   names: Pair<Text>,
   issues: List<Issue>,
+  allowed: List<Action>,
 }
 
 export query one(user: User, db: State, id: Text) -> CaseView {
@@ -35,6 +37,7 @@ export query one(user: User, db: State, id: Text) -> CaseView {
     details,
     names: details.names(),
     issues,
+    allowed: seat.allowed(),
   }
 }
 
@@ -44,7 +47,13 @@ export query mine(user: User, db: State) -> List<Summary> {
 
 fn summarize(seat: Seat) -> Summary {
   details = seat.case.details
-  Summary { id: seat.case_id, title: details.title, names: details.names(), role: seat.role }
+  Summary {
+    id: seat.case_id,
+    title: details.title,
+    names: details.names(),
+    role: seat.role,
+    stage: seat.case.stage(),
+  }
 }
 
 // allow(mass-assignment): The mediator writes all of the details.
@@ -58,17 +67,15 @@ export mutation create(user: User, edit db: State, edit tx: Tx, details: Details
 
 // allow(mass-assignment): The mediator writes all of the details.
 export mutation describe(user: User, edit db: State, id: Text, change: Edit<Details>) -> Details {
-  seat = db.seat(user, id)
+  seat = db.seat_to(:write, user, id)
   details = change.over(seat.case.details)
+  if seat.case.list_status is not :draft and details.sides != seat.case.details.sides {
+    fail calls.invalid("The sides can't be changed once they've been sent the list.")
+  }
+
   check_sides(seat.case.mediator, details.sides)
   db.save_case(seat, Case { ..seat.case, details, revision: seat.case.revision + 1 })
   details
-}
-
-export mutation delete(user: User, edit db: State, seen: Seen<Standing>) {
-  seat = db.seat(user, seen.value.id)
-  seen.check_unchanged(Standing(seat))
-  db.remove_case(seat)
 }
 
 fn check_sides(mediator: Person, people: Pair<Person>) {

@@ -1,9 +1,11 @@
+import calls { Seen }
 import test_tabs { css }
 import server/scenarios { TestClient }
 import ./account { joined }
 import ./issues
 import ./main { play }
 import ./mediation { bakery, titled }
+import ./decisions
 
 with scenarios
 
@@ -79,6 +81,6 @@ test "a draft isn't deleted from a screen that's behind" {
     id = drafted(mia)
     seen = seen_by(mia, id)
     mia.send(Server.issues.add(id, titled("The cat")))
-    expect mia.send(Server.cases.delete(seen)) fails e and e.code == "changed_elsewhere"
+    expect mia.send(Server.decisions.delete(seen)) fails e and e.code == "changed_elsewhere"
   })
 }

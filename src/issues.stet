@@ -10,7 +10,7 @@ const max_issues = 20
 
 // allow(mass-assignment): The mediator writes all of the wording.
 export mutation add(user: User, edit db: State, edit tx: Tx, id: Text, wording: Wording) {
-  seat = db.seat(user, id)
+  seat = db.seat_to(:write, user, id)
   if seat.case.issues.size >= max_issues {
     fail calls.invalid("A list can have up to {max_issues} issues. Try joining two small ones.")
   }
@@ -26,7 +26,7 @@ export mutation reword(
   issue_id: Text,
   change: Edit<Wording>,
 ) -> Wording {
-  seat = db.seat(user, id)
+  seat = db.seat_to(:write, user, id)
   var list = seat.case.issues
   position = position_of(list, issue_id)
   wording = change.over(list[position].wording)
@@ -37,7 +37,7 @@ export mutation reword(
 
 // allow(mass-assignment): The issue is only compared.
 export mutation remove(user: User, edit db: State, id: Text, seen: Seen<Issue>) {
-  seat = db.seat(user, id)
+  seat = db.seat_to(:write, user, id)
   var list = seat.case.issues
   position = position_of(list, seen.value.id)
   seen.check_unchanged(list.remove(position))
@@ -46,7 +46,7 @@ export mutation remove(user: User, edit db: State, id: Text, seen: Seen<Issue>) 
 
 // Puts an issue just before another, or else last.
 export mutation move(user: User, edit db: State, id: Text, issue_id: Text, before: Text?) {
-  seat = db.seat(user, id)
+  seat = db.seat_to(:write, user, id)
   var list = seat.case.issues
   moved = list.remove(position_of(list, issue_id))
   position = if before is some(next_id) { position_of(list, next_id) } else { list.size }

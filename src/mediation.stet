@@ -33,8 +33,29 @@ pub Wording is Json
 pub data Issue { key id: Text, wording: Wording }
 pub Issue is Json
 
-// `revision` goes up with each edit of the details or the list.
-pub data Case { mediator: Person, details: Details, issues: List<Issue> = [], revision: Int = 1 }
+// A draft has never been sent. A list that's being revised has been, and was then taken back.
+pub type ListStatus = draft | sent | revising
+
+pub data Case {
+  mediator: Person,
+  details: Details,
+  issues: List<Issue> = [],
+  revision: Int = 1,  // This goes up with each edit of the details or the list.
+  list_status: ListStatus = :draft,
+  is_closed: Bool = false,
+}
+
+pub type Stage = draft | weighing | revising | closed
+
+// The stage is worked out, and not saved, so it can't disagree with what people have done.
+pub fn Case.stage(self) -> Stage {
+  if @is_closed { return :closed }
+  match @list_status {
+    :draft => :draft
+    :sent => :weighing
+    :revising => :revising
+  }
+}
 
 pub fn Case.role_of(self, address: Email) -> Role? {
   if address == @mediator.email { return :mediator }

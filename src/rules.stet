@@ -22,9 +22,27 @@ fn check_mediators(before: State, after: State, edit tx: Tx) {
 
   is_by_mediator = after.cases.all_changes(before.cases, (_, was, now) => {
     case = was else return true
-    caller == case.mediator.email or (now?.details == case.details and now?.issues == case.issues)
+    caller == case.mediator.email
+      or (now?.details == case.details
+        and now?.issues == case.issues
+        and now?.list_status == case.list_status
+        and now?.is_closed == case.is_closed)
   })
 
-  kept_lists = tx.keeps_rule("only the mediator writes the list", is_by_mediator)
+  kept_lists =
+    tx.keeps_rule("only the mediator writes and sends the list, or closes the case", is_by_mediator)
   proved require kept_lists
+
+  has_same_people = after.cases.all_changes(before.cases, (_, was, now) => {
+    case = was else return true
+    case.list_status is :draft
+      or (now is some(later)
+        and later.list_status is not :draft
+        and later.mediator == case.mediator
+        and later.details.sides == case.details.sides)
+  })
+
+  kept_people =
+    tx.keeps_rule("a case that's been sent stays, with the same people in it", has_same_people)
+  proved require kept_people
 }

@@ -8,12 +8,18 @@ import server/backend { User }
 import server/members
 import server/saved_state { Tx }
 import server/store
+import ./actions { Action }
 import ./mediation { Case, Person, Role }
 
 pub data CaseIndexes { reader: store.Index<Text> }
 
 pub CaseIndexes is store.Indexes<Text, Case> {
-  fn add_keys(edit self, _id: Text, case: Case) { @reader.add("{case.mediator.email}") }
+  fn add_keys(edit self, _id: Text, case: Case) {
+    @reader.add("{case.mediator.email}")
+    if case.list_status is :draft { return }
+    @reader.add("{case.details.sides.first.email}")
+    @reader.add("{case.details.sides.second.email}")
+  }
 }
 
 // The tables are private, so other modules have to get their rows from access.stet.

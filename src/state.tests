@@ -14,6 +14,7 @@ fn broken_rule(case: Case, user_id: Str, make_edit: fn(edit State)) -> Text? {
 }
 
 fn draft() -> Case { Case { mediator: person("Mia"), details: bakery() } }
+fn sent() -> Case { Case { ..draft(), list_status: :sent } }
 
 test "an account keeps the address that it joined with" {
   rule = "an account keeps the address that it joined with"
@@ -32,10 +33,21 @@ fn rule_against(user_id: Str, was: Case, now: Case) -> Text? {
   broken_rule(was, user_id, db => db.cases.put("1", now))
 }
 
-test "only the mediator writes the list" {
-  rule = "only the mediator writes the list"
+test "only the mediator writes and sends the list, or closes the case" {
+  rule = "only the mediator writes and sends the list, or closes the case"
   longer = Case { ..draft(), issues: [Issue { id: "cat", wording: titled("The cat") }] }
   expect rule_against("Mia", draft(), longer) is none
   expect rule_against(each("Ann", "Eve"), draft(), longer) == rule
   expect broken_rule(draft(), "Ann", db => db.cases.remove("1")) == rule
+  expect rule_against("Ann", draft(), sent()) == rule
+  expect rule_against("Ann", sent(), Case { ..sent(), is_closed: true }) == rule
+}
+
+test "a case that's been sent stays, with the same people in it" {
+  rule = "a case that's been sent stays, with the same people in it"
+  revising = Case { ..sent(), list_status: :revising }
+  expect rule_against("Mia", sent(), revising) is none
+  expect rule_against("Mia", revising, Case { ..revising, details: bakery(second: "Eve") }) == rule
+  expect rule_against("Mia", sent(), draft()) == rule
+  expect broken_rule(sent(), "Mia", db => db.cases.remove("1")) == rule
 }

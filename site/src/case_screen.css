@@ -4,6 +4,7 @@
   .case-columns { grid-template-columns: minmax(0, 1fr) 16rem }
 }
 
+.case-body { --gap: 1.5rem }
 hgroup { max-width: 44rem }
 aside h2 { font-size: 1.05rem }
 

@@ -2,9 +2,11 @@
 import ../../share/sides { Side }
 import ../../src/cases { CaseView }
 import ../../src/mediation { Person }
+import ./issue_text { IssueText }
 import ./layout { MemberLayout }
 import ./list_editor { ListEditor }
 import ./mediator_tools { MediatorTools }
+import ./situation { Situation }
 
 view CaseScreen(id: Text) at "/cases/{id}" in MemberLayout {
   live case = await Server.cases.one(id)
@@ -18,9 +20,20 @@ view CaseScreen(id: Text) at "/cases/{id}" in MemberLayout {
     <MediatorTools case={@case}/>
   </header>
   <div class="case-columns">
-    <div class="stack"><ListEditor case={@case}/></div>
+    <div class="stack case-body">
+      <Situation case={@case}/>
+      if @case.allowed.has(:write) { <ListEditor case={@case}/> } else { <IssueList case={@case}/> }
+    </div>
     <aside class="stack"><People case={@case}/></aside>
   </div>
+}
+
+view IssueList(case: CaseView) {
+  <ul class="list" aria-label="Issues">
+    for issue in case.issues {
+      <li><IssueText wording={issue.wording} names={case.names}/></li>
+    }
+  </ul>
 }
 
 view People(case: CaseView) {

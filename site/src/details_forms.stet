@@ -45,7 +45,7 @@ pub view DetailsEditor(case: CaseView, on.close) {
       }
     >
       <h2>"Edit the details"</h2>
-      <DetailsFields details={edit @draft}/>
+      <DetailsFields details={edit @draft} has_fixed_sides={case.standing.stage is not :draft}/>
       <footer>
         <button class="primary">"Save"</button>
         <button type="button" on.click={on.close()}>"Cancel"</button>
@@ -54,14 +54,14 @@ pub view DetailsEditor(case: CaseView, on.close) {
   </dialog.Dialog>
 }
 
-view DetailsFields(edit details: Draft<Details>) {
+view DetailsFields(edit details: Draft<Details>, has_fixed_sides: Bool = false) {
   <Field
     label="What's it about?"
     placeholder="Winding up the bakery"
     value={edit @details.title}
     required
   />
-  <div class="two-sides">
+  <div class="two-sides" hidden={has_fixed_sides}>
     <div class="stack side-panel side-first">
       <Field
         label="First side's name"

@@ -9,3 +9,5 @@
 .case-card { display: flex; flex-direction: column; gap: 0.25rem; height: 100%; color: inherit; text-decoration: none }
 .case-card:hover { border-color: var(--primary) }
 .case-card h3 { font-size: 1.2rem }
+.case-card p { flex: 1; margin-bottom: 0.75rem }
+.case-card .badge { align-self: start }

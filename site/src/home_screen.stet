@@ -2,6 +2,7 @@
 import icons { Icon }
 import ../../src/account
 import ../../src/cases { Summary }
+import ../../src/mediation { Stage }
 import ./layout { MemberLayout }
 
 view Home() at "/" in MemberLayout {
@@ -39,6 +40,14 @@ view CaseCard(summary: Summary) {
           :side(mine) => "Between you and {summary.names.of(mine.other())}"
         }
       </p>
+      <span class="badge">{stage_label(summary.stage)}</span>
     </a>
   </li>
+}
+
+table stage_label(stage: Stage) -> Str {
+  :draft    => "Draft"
+  :weighing => "Waiting for points"
+  :revising => "The list is being changed"
+  :closed   => "Closed"
 }

@@ -1,0 +1,1 @@
+.situation { display: grid; gap: 0.25rem; padding: 1rem 1.25rem; border-radius: var(--radius); background: var(--muted) }

@@ -1,0 +1,36 @@
+// The mediator's decisions about a case.
+import calls { Seen }
+import server/backend { User }
+import ./actions { Action }
+import ./cases { Standing }
+import ./mediation { Case }
+import ./state { Seat, State }
+
+export mutation send(user: User, edit db: State, seen: Seen<Standing>) {
+  seat = deciding(db, :send, user, seen)
+  if seat.case.issues.size < 2 {
+    fail calls.invalid("Write down at least two issues, so that there's something to trade.")
+  }
+
+  db.save_case(seat, Case { ..seat.case, list_status: :sent })
+}
+
+export mutation revise(user: User, edit db: State, seen: Seen<Standing>) {
+  seat = deciding(db, :revise, user, seen)
+  db.save_case(seat, Case { ..seat.case, list_status: :revising })
+}
+
+export mutation close(user: User, edit db: State, seen: Seen<Standing>) {
+  seat = deciding(db, :close, user, seen)
+  db.save_case(seat, Case { ..seat.case, is_closed: true })
+}
+
+export mutation delete(user: User, edit db: State, seen: Seen<Standing>) {
+  db.remove_case(deciding(db, :delete, user, seen))
+}
+
+fn deciding(db: State, action: Action, user: User, seen: Seen<Standing>) -> Seat {
+  seat = db.seat_to(action, user, seen.value.id)
+  seen.check_unchanged(Standing(seat))
+  seat
+}

@@ -1,0 +1,108 @@
+import calls { Edit }
+import test_tabs { css }
+import server/scenarios { TestClient, anonymous, becomes_true }
+import ./account { joined }
+import ./cases { case_for, drafted, seen_by }
+import ./issues
+import ./main { play }
+import ./mediation { bakery, titled }
+
+with scenarios
+
+// Mia mediates between Ann and Bo, in the case that has this id.
+pub data Cast { mia: TestClient, ann: TestClient, bo: TestClient, id: Text }
+
+pub fn list_sent() -> Cast {
+  mia = joined("Mia")
+  id = drafted(mia)
+  mia.send(Server.decisions.send(seen_by(mia, id)))
+  Cast { mia, ann: joined("Ann"), bo: joined("Bo"), id }
+}
+
+test "the sides see the list once it's sent, even if they join afterward" with test_tabs {
+  play(() => {
+    (mia, ann) = (joined("Mia"), joined("Ann"))
+    id = drafted(mia)
+    (desk, home) = (mia.open_tab("/cases/{id}"), ann.open_tab("/"))
+    expect home.is_visible("No cases yet")
+    expect ann.send(Server.cases.one(id)) fails e and e.kind is :not_found
+
+    desk.click("Send the list")
+    desk.click("Send it")
+    expect desk.is_visible("Waiting for Ann and Bo")
+    expect becomes_true(15s, () => home.is_visible("Between you and Bo"))
+    titles = joined("Bo").open_tab("/cases/{id}").texts(css(".issue h3"))
+    expect titles == ["The name", "The van", "The oven", "The lease"]
+  })
+}
+
+test "a mediator takes the list back, adds to it, and closes the case" with test_tabs {
+  play(() => {
+    Cast { mia, ann, id, .. } = list_sent()
+    (desk, anns) = (mia.open_tab("/cases/{id}"), ann.open_tab("/cases/{id}"))
+    desk.click("Change the list")
+    desk.click("Take it back")
+    desk.type("Issue", "The cat")
+    desk.click("Add to the list")
+    expect becomes_true(15s, () => anns.is_visible("The cat"))
+    expect anns.is_visible("Mia is changing the list") and anns.count(css("main button")) == 0
+
+    desk.click("Close case")
+    desk.click("Close it")
+    expect becomes_true(15s, () => anns.is_visible("This case is closed"))
+    expect mia.send(Server.decisions.send(seen_by(mia, id))) fails e
+      and e.message == "The mediator has closed this case."
+  })
+}
+
+test "a list needs two issues" {
+  play(() => {
+    mia = joined("Mia")
+    id = mia.send(Server.cases.create(bakery()))
+    for title in ["The van", "The cat"] {
+      expect mia.send(Server.decisions.send(seen_by(mia, id))) fails e
+        and e.message.contains("at least two")
+      mia.send(Server.issues.add(id, titled(title)))
+    }
+
+    mia.send(Server.decisions.send(seen_by(mia, id)))
+  })
+}
+
+test "a list that's been sent can't be edited or deleted, and its sides never change" {
+  play(() => {
+    Cast { mia, id, .. } = list_sent()
+    expect mia.send(Server.issues.add(id, titled("The cat"))) fails e
+      and e.message.starts_with("The list has been sent")
+
+    mia.send(Server.decisions.revise(seen_by(mia, id)))
+    expect mia.send(Server.decisions.delete(seen_by(mia, id))) fails e
+      and e.message.contains("can't be deleted")
+    expect mia.send(Server.cases.describe(id, Edit.of(bakery(), bakery(second: "Eve")))) fails e
+      and e.message.starts_with("The sides can't be changed")
+  })
+}
+
+test "neither a side, a stranger nor a visitor can do the mediator's job" {
+  play(() => {
+    Cast { mia, ann, id, .. } = list_sent()
+    mia.send(Server.decisions.revise(seen_by(mia, id)))
+    (seen, issue) = (seen_by(mia, id), copy case_for(mia, id).issues[0])
+    for (caller, status) in [(ann, 403), (joined("Eve"), 404), (anonymous(), 401)] {
+      replies = [
+        caller.post_call(Server.cases.describe(id, Edit.of(bakery(), bakery()))),
+        caller.post_call(Server.issues.add(id, titled("The cat"))),
+        caller.post_call(
+          Server.issues.reword(id, issue.id, Edit.of(issue.wording, titled("Mine")))
+        ),
+        caller.post_call(Server.issues.move(id, issue.id, none)),
+        caller.post_call(Server.issues.remove(id, Seen.of(issue))),
+        caller.post_call(Server.decisions.send(seen)),
+        caller.post_call(Server.decisions.revise(seen)),
+        caller.post_call(Server.decisions.close(seen)),
+        caller.post_call(Server.decisions.delete(seen)),
+      ]
+      expect replies.all(reply => reply.status() == status)
+    }
+  })
+}
