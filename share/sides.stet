@@ -13,6 +13,10 @@ pub fn Side.other(self) -> Side {
 pub data Pair<T> { first: T, second: T }
 pub Pair<T: Json> is Json
 
-pub fn Pair.of<T: Copy>(self, side: Side) -> T {
+pub fn Pair.of<T>(self, side: Side) -> read T {
   if side is :first { @first } else { @second }
+}
+
+pub fn Pair.set<T>(edit self, side: Side, take value: T) {
+  if side is :first { @first = value } else { @second = value }
 }

@@ -4,7 +4,12 @@ part of state
 
 // A person's place at the table in one case. Only this module can make one, so holding one shows
 // that the caller may see that case.
-pub check Seat { pub readonly case_id: Text, pub readonly case: Case, pub readonly role: Role }
+pub check Seat {
+  pub readonly case_id: Text,
+  pub readonly case: Case,
+  pub readonly role: Role,
+  user_id: Text,
+}
 
 pub fn State.person(self, user: User) -> Person {
   @people.get(user.id) else panic("joining saves a person")
@@ -24,7 +29,7 @@ fn State.find_seat(self, user: User, case_id: Str) -> Seat? {
   case = try @cases.get(case_id)
   role = try case.role_of(@person(user).email)
   if role is not :mediator and case.list_status is :draft { return none }
-  Seat { case_id, case, role }
+  Seat { case_id, case, role, user_id: user.id }
 }
 
 pub fn State.seats(self, user: User) -> List<Seat> {
@@ -52,4 +57,33 @@ pub fn Seat.allowed(self) -> List<Action> {
     action => actions.role_refusal(action, @role) is none
       and actions.stage_refusal(action, @case.stage()) is none
   )
+}
+
+pub fn Seat.side(self) -> Side {
+  :side(side) = @role else fail calls.forbidden("A mediator has no points.")
+  side
+}
+
+// ## Points
+// These two functions are the only ways to look inside a ballot, as main.stet claims.
+
+pub fn State.own_ballot(self, seat: Seat) -> Ballot {
+  :side(side) = seat.role else return Ballot {}
+  stored = @ballots.get((seat.case_id, side.name)) else return Ballot {}
+  stored.read(private_rows.read_as(seat.user_id)) else panic("a side is always the same person")
+}
+
+pub fn State.revealed_ballots(self, case_id: Str) -> Pair<Ballot>? {
+  claim if result is not none {
+    @cases.get(case_id) is some(saved)
+      and every side: Side { saved.progress.of(side) is not :weighing }
+  }
+
+  if not (try @cases.get(case_id)).have_both_submitted() { return none }
+  first = try @ballots.get((case_id, Side.first.name))
+  second = try @ballots.get((case_id, Side.second.name))
+  Pair {
+    first: try first.read(private_rows.read_as(first.owner)),
+    second: try second.read(private_rows.read_as(second.owner)),
+  }
 }

@@ -1,24 +1,84 @@
-import calls { Edit }
+import calls { Edit, Seen }
 import server/access_test { Customer }
-import server/scenarios
+import server/scenarios { anonymous }
+import server/two_worlds
 import ./account { joined }
+import ./cases { case_for, drafted, seen_by }
+import ./decisions { Cast, list_sent }
+import ./issues
 import ./main { play }
 import ./mediation { bakery, titled }
-import ./cases { case_for, drafted }
-import ./issues
+import ./points { anns_points, bos_points, lines_for, submission }
+
+with scenarios
 
 // This fails if someone can see or change another's cases. It finds each export by itself.
-test "each route keeps users apart" with scenarios {
+test "each route keeps cases apart" {
   set_time_limit(5m)
-  access_test.run(play, set_up_users, [:shared("/_calls/account/join"), :shared("/_calls/reset/*")])
+  access_test.run(play, set_up_people, [
+    :shared("/_calls/account/join"), :shared("/_calls/reset/*"),
+  ])
 }
 
-// This is called for each of two users, on one server.
-fn set_up_users(name: Str) -> Customer {
-  (user, signed_out) = (joined(name), joined("old-{name}"))
+// Makes a mediator and two sides, and takes a case through each step. It's called twice on one
+// server.
+fn set_up_people(name: Str) -> Customer {
+  (mia, ann, bo) = (joined(name), joined("one-{name}"), joined("two-{name}"))
+  details = bakery("one-{name}", "two-{name}")
+  mia.send(Server.decisions.delete(seen_by(mia, drafted(mia, details))))
+
+  id = drafted(mia, details)
+  list = case_for(mia, id).issues
+  _ = mia.send(Server.cases.describe(id, Edit.of(details, details)))
+  _ = mia.send(
+    Server.issues.reword(id, list[0].id, Edit.of(list[0].wording, titled("{name}'s cat")))
+  )
+  mia.send(Server.issues.move(id, list[1].id, list[0].id))
+  mia.send(Server.issues.remove(id, Seen.of(list[2])))
+  mia.send(Server.decisions.send(seen_by(mia, id)))
+  mia.send(Server.decisions.revise(seen_by(mia, id)))
+  mia.send(Server.decisions.send(seen_by(mia, id)))
+
+  ann.send(Server.points.save(id, lines_for(ann, id, [5])))
+  ann.send(submission(ann, id, [100]))
+  ann.send(Server.points.take_back(id))
+  for side in [copy ann, copy bo] { side.send(submission(side, id, [60, 40])) }
+  mia.send(Server.decisions.close(seen_by(mia, id)))
+
+  signed_out = joined("old-{name}")
   expect signed_out.post("/_calls/sign_out", "").status() == 204
-  id = drafted(user, bakery("one-{name}", "two-{name}"))
-  issue = copy case_for(user, id).issues[0]
-  _ = user.send(Server.issues.reword(id, issue.id, Edit.of(issue.wording, titled("{name}'s cat"))))
-  Customer { people: [user], refused: [(signed_out, "/_calls/account/me")] }
+  Customer { people: [mia, ann, bo], refused: [(signed_out, "/_calls/account/me")] }
+}
+
+// Each of these plays a scene twice, changing only Ann's points, and fails if any route then sends
+// anyone else something different.
+
+test "nobody else can tell what points a side has saved" {
+  set_time_limit(5m)
+  two_worlds.run(play, worlds => {
+    Cast { mia, ann, bo, id } = list_sent()
+    bo.send(submission(bo, id, bos_points))
+    saving = Server.points.save(id, lines_for(ann, id, anns_points))
+    _ = worlds.secretly(owner: ann, outsiders: [bo, mia, anonymous()], () => ann.post_call(saving))
+  })
+}
+
+test "nobody else can tell what one side has submitted, even if the case is then closed" {
+  set_time_limit(5m)
+  is_closed = each(false, true)
+
+  // In an open case, Bo is meant to find out by submitting, which locks his own points.
+  revealing: List<Str> = if is_closed { [] } else { ["POST /_calls/points/submit"] }
+  two_worlds.run(play, worlds => {
+    Cast { mia, ann, bo, id } = list_sent()
+    (one, another) = (submission(ann, id, anns_points), submission(ann, id, [0, 100]))
+    _ = worlds.secretly_either(
+      owner: ann,
+      outsiders: [bo, mia, anonymous()],
+      () => ann.post_call(one),
+      () => ann.post_call(another),
+    )
+    bo.send(Server.points.save(id, lines_for(bo, id, bos_points)))
+    if is_closed { mia.send(Server.decisions.close(seen_by(mia, id))) }
+  }, except: revealing)
 }

@@ -2,21 +2,25 @@
 // from its first row that matches.
 import ./mediation { Role, Stage }
 
-pub type Action = write | send | delete | revise | close
+pub type Action = write | send | delete | revise | close | weigh
 
 pub table role_refusal(action: Action, role: Role) -> Str? {
-  _ | :mediator => none
-  _ | _         => "Only the mediator can do that."
+  :weigh | :mediator => "Only the two sides can do that."
+  :weigh | _         => none
+  _      | :mediator => none
+  _      | _         => "Only the mediator can do that."
 }
 
 pub table stage_refusal(action: Action, stage: Stage) -> Str? {
-  :write or :send | :draft or :revising    => none
-  :delete         | :draft                 => none
-  :revise         | :weighing              => none
-  :close          | :weighing or :revising => none
-  :delete         | _                      => "A case that has been sent can't be deleted."
-  _               | :draft                 => "The list hasn't been sent yet."
-  _               | :weighing              => "The list has been sent, and the sides are still spreading their points."
-  _               | :revising              => "The mediator has taken the list back for changes."
-  _               | :closed                => "The mediator has closed this case."
+  :write or :send | :draft or :revising                 => none
+  :delete         | :draft                              => none
+  :revise         | :weighing                           => none
+  :close          | :weighing or :revising or :proposed => none
+  :weigh          | :weighing                           => none
+  :delete         | _                                   => "A case that has been sent can't be deleted."
+  _               | :draft                              => "The list hasn't been sent yet."
+  _               | :weighing                           => "The list has been sent, and the sides are still spreading their points."
+  _               | :revising                           => "The mediator has taken the list back for changes."
+  _               | :proposed                           => "Both sides have submitted, so the points and the list are locked."
+  _               | :closed                             => "The mediator has closed this case."
 }

@@ -2,9 +2,10 @@
 import calls { Edit }
 import unicode
 import server/backend { Tx, User }
+import ../share/settlement { Points, Settlement }
 import ../share/sides { Pair, Side }
 import ./actions { Action }
-import ./mediation { Case, Details, Issue, Person, Role, Stage }
+import ./mediation { Case, Details, Issue, Person, Progress, Role, Stage }
 import ./state { Seat, State }
 
 pub data Summary { key id: Text, title: Text, names: Pair<Text>, role: Role, stage: Stage }
@@ -24,12 +25,16 @@ pub data CaseView {
   details: Details,
   names: Pair<Text>,
   issues: List<Issue>,
+  progress: Pair<Progress>,
+  my_points: List<Points>,  // These are in the list's order, and all 0 for the mediator.
+  settlement: Settlement?,
   allowed: List<Action>,
 }
 
 export query one(user: User, db: State, id: Text) -> CaseView {
   seat = db.seat(user, id)
-  Case { mediator, details, issues, .. } = seat.case
+  Case { mediator, details, issues, progress, settlement, .. } = seat.case
+  ballot = db.own_ballot(seat)
   CaseView {
     standing: Standing(seat),
     role: seat.role,
@@ -37,6 +42,9 @@ export query one(user: User, db: State, id: Text) -> CaseView {
     details,
     names: details.names(),
     issues,
+    progress,
+    my_points: issues.map(issue => ballot.points_for(issue)),
+    settlement,
     allowed: seat.allowed(),
   }
 }

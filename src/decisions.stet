@@ -1,9 +1,10 @@
 // The mediator's decisions about a case.
 import calls { Seen }
 import server/backend { User }
+import ../share/sides { Pair }
 import ./actions { Action }
 import ./cases { Standing }
-import ./mediation { Case }
+import ./mediation { Case, Progress }
 import ./state { Seat, State }
 
 export mutation send(user: User, edit db: State, seen: Seen<Standing>) {
@@ -17,7 +18,8 @@ export mutation send(user: User, edit db: State, seen: Seen<Standing>) {
 
 export mutation revise(user: User, edit db: State, seen: Seen<Standing>) {
   seat = deciding(db, :revise, user, seen)
-  db.save_case(seat, Case { ..seat.case, list_status: :revising })
+  progress = Pair<Progress> { first: :weighing, second: :weighing }
+  db.save_case(seat, Case { ..seat.case, list_status: :revising, progress })
 }
 
 export mutation close(user: User, edit db: State, seen: Seen<Standing>) {

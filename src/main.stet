@@ -10,9 +10,13 @@ import server/compression
 import server/config
 import server/earlier_pages
 import server/http
+import server/private_rows
 import server/saved_state
 import ./routes
 import ./state { database }
+
+// A ballot is only ever read by its owner, or once both sides have submitted.
+claim never uses private_rows.read_as except [state.State.own_ballot, state.State.revealed_ballots]
 
 fn main() {
   system.private_file_modes()  // so that this machine's other users can't read what it saves

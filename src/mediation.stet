@@ -2,6 +2,7 @@
 // `Json` go to the page whole, so nothing private belongs in them.
 import email { Email }
 import json { Json }
+import ../share/settlement { Points, Settlement }
 import ../share/sides { Pair, Side }
 
 pub type Name = Text
@@ -36,20 +37,42 @@ pub Issue is Json
 // A draft has never been sent. A list that's being revised has been, and was then taken back.
 pub type ListStatus = draft | sent | revising
 
+// How far one side has got.
+pub type Progress = weighing | submitted
+
+// Everyone in a case may see all of this. The settlement has both sides' points in it, and is saved
+// so that no later version of the app can change what people have accepted. The `where` says that
+// points are only submitted on a list that's out, and that there's no settlement before both have
+// been.
 pub data Case {
   mediator: Person,
   details: Details,
   issues: List<Issue> = [],
   revision: Int = 1,  // This goes up with each edit of the details or the list.
   list_status: ListStatus = :draft,
+  progress: Pair<Progress> = Pair { first: :weighing, second: :weighing },
+  settlement: Settlement? = none,
   is_closed: Bool = false,
 }
+  where (list_status is :sent or (progress.first is :weighing and progress.second is :weighing))
+    and (settlement is none
+      or (progress.first is not :weighing and progress.second is not :weighing))
 
-pub type Stage = draft | weighing | revising | closed
+// One side's private points, by issue id. An issue that's missing has none.
+pub data Ballot { points: Map<Text, Points> = Map() }
+
+pub fn Ballot.points_for(self, issue: Issue) -> Points { @points.get(issue.id) else 0 }
+
+pub fn Case.have_both_submitted(self) -> Bool {
+  @progress.first is not :weighing and @progress.second is not :weighing
+}
+
+pub type Stage = draft | weighing | revising | proposed | closed
 
 // The stage is worked out, and not saved, so it can't disagree with what people have done.
 pub fn Case.stage(self) -> Stage {
   if @is_closed { return :closed }
+  if @have_both_submitted() { return :proposed }
   match @list_status {
     :draft => :draft
     :sent => :weighing

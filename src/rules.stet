@@ -1,48 +1,103 @@
-// The rules that every change has to follow. A change that breaks one saves nothing, and each
-// `proved require` shows that no mutation ever does.
+// The tests behind `State.rules`. Each compares the State before a change with the one after it. In
+// `all_changes`, `was` is none for a row that's added, and `now` for one that's removed.
 part of state
 
-fn check_people(before: State, after: State, edit tx: Tx) {
-  is_joining =
-    after.people.all_changes(before.people, (id, was, _) => id == tx.user_id and was is none)
-  kept_addresses = tx.keeps_rule("an account keeps the address that it joined with", is_joining)
-  proved require kept_addresses
+// ## People
+
+fn only_adds_own_account(before: State, after: State, user_id: Str) -> Bool {
+  after.people.all_changes(before.people, (id, was, _) => id == user_id and was is none)
 }
 
-fn check_mediators(before: State, after: State, edit tx: Tx) {
-  caller = before.people.get(tx.user_id)?.email
+fn opens_only_own_cases(before: State, after: State, caller: Email?) -> Bool {
+  after.cases.all_new_values(before.cases, case => case.mediator, person => caller == person.email)
+}
 
-  is_own_case = after.cases.all_new_values(
+fn leaves_list_to_mediator(before: State, after: State, caller: Email?) -> Bool {
+  after.cases.all_changes(before.cases, (_, was, now) => {
+    earlier = was else return true
+    if caller == earlier.mediator.email { return true }
+    later = now else return false
+    later.details == earlier.details
+      and later.issues == earlier.issues
+      and later.list_status == earlier.list_status
+      and later.is_closed == earlier.is_closed
+  })
+}
+
+fn keeps_sent_cases(before: State, after: State) -> Bool {
+  after.cases.all_changes(before.cases, (_, was, now) => {
+    earlier = was else return true
+    if earlier.list_status is :draft { return true }
+    later = now else return false
+    later.list_status is not :draft
+      and later.mediator == earlier.mediator
+      and later.details.sides == earlier.details.sides
+  })
+}
+
+// ## Points
+
+fn edits_only_own_open_ballot(before: State, after: State, caller: Email?) -> Bool {
+  after.ballots.all_changes(before.ballots, ((case_id, side_name), _, _) => {
+    case = before.cases.get(case_id) else return false
+    side: Side = if side_name == Side.first.name { :first } else { :second }
+    caller == case.details.sides.of(side).email and case.progress.of(side) is :weighing
+  })
+}
+
+// Taking the list back is the one way that the mediator can undo a submission.
+fn moves_only_own_side(before: State, after: State, caller: Email?) -> Bool {
+  after.cases.all_changes(before.cases, (_, was, now) => {
+    case = now else return true
+    if caller == case.mediator.email and case.list_status is :revising { return true }
+    Side.all.all(side => {
+      caller == case.details.sides.of(side).email
+        or case.progress.of(side) == (was?.progress.of(side) else :weighing)
+    })
+  })
+}
+
+fn keeps_list_under_points(before: State, after: State) -> Bool {
+  after.cases.all_changes(before.cases, (_, was, now) => {
+    case = now else return true
+    was?.issues == case.issues
+      or (case.progress.first is :weighing and case.progress.second is :weighing)
+  })
+}
+
+// ## Settlements
+
+fn settles_at_once(before: State, after: State) -> Bool {
+  after.cases.all_new_values(
     before.cases,
-    case => case.mediator,
-    mediator => caller == mediator.email,
+    case => case.have_both_submitted() and case.settlement is none,
+    is_overdue => not is_overdue,
   )
-  kept_mediators = tx.keeps_rule("nobody opens a case in someone else's name", is_own_case)
-  proved require kept_mediators
+}
 
-  is_by_mediator = after.cases.all_changes(before.cases, (_, was, now) => {
+fn keeps_settlements(before: State, after: State) -> Bool {
+  after.cases.all_changes(before.cases, (_, was, now) => {
     case = was else return true
-    caller == case.mediator.email
-      or (now?.details == case.details
-        and now?.issues == case.issues
-        and now?.list_status == case.list_status
-        and now?.is_closed == case.is_closed)
+    case.settlement is none or (now?.settlement == case.settlement and now?.details == case.details)
   })
+}
 
-  kept_lists =
-    tx.keeps_rule("only the mediator writes and sends the list, or closes the case", is_by_mediator)
-  proved require kept_lists
+fn settles_equally(before: State, after: State) -> Bool {
+  after.cases.all_new_values(
+    before.cases,
+    case => case.settlement,
+    saved => saved?.score(:first) == saved?.score(:second),
+  )
+}
 
-  has_same_people = after.cases.all_changes(before.cases, (_, was, now) => {
-    case = was else return true
-    case.list_status is :draft
-      or (now is some(later)
-        and later.list_status is not :draft
-        and later.mediator == case.mediator
-        and later.details.sides == case.details.sides)
+fn settles_from_ballots(before: State, after: State) -> Bool {
+  after.cases.all_changes(before.cases, (id, _, now) => {
+    case = now else return true
+    proposal = case.settlement else return true
+    ballots = after.revealed_ballots(id) else return false
+    Side.all.all(side => {
+      given = proposal.awards.map(award => award.bid.of(side))
+      given.sum() == 100 and given == case.issues.map(issue => ballots.of(side).points_for(issue))
+    })
   })
-
-  kept_people =
-    tx.keeps_rule("a case that's been sent stays, with the same people in it", has_same_people)
-  proved require kept_people
 }

@@ -4,12 +4,15 @@ part access
 part rules
 
 import calls
+import email { Email }
 import server/backend { User }
 import server/members
+import server/private_rows { Private }
 import server/saved_state { Tx }
 import server/store
+import ../share/sides { Pair, Side }
 import ./actions { Action }
-import ./mediation { Case, Person, Role }
+import ./mediation { Ballot, Case, Person, Role }
 
 pub data CaseIndexes { reader: store.Index<Text> }
 
@@ -26,6 +29,7 @@ pub CaseIndexes is store.Indexes<Text, Case> {
 pub type State {
   people: store.Table<Text, Person> = store.Table(),  // by account id
   cases: store.Table<Text, Case, store.InMemory, CaseIndexes> = store.Table(),
+  ballots: store.Table<(Text, Text), Private<Ballot>> = store.Table(),  // by case id and side
 }
 
 pub State is store.Tables
@@ -41,11 +45,72 @@ pub State is saved_state.Stored {
   keeps_members = true
   keeps_jobs = true
 
+  // A change that breaks a rule saves nothing. Each `proved require` shows that no mutation does.
   fn rules(before: State, after: State, edit tx: Tx) {
     // A new table won't compile until it's listed here, as a reminder to give it rules.
-    State { people: _, cases: _ } = after
-    check_people(before, after, edit tx)
-    check_mediators(before, after, edit tx)
+    State { people: _, cases: _, ballots: _ } = after
+    caller = before.people.get(tx.user_id)?.email
+
+    kept_addresses = tx.keeps_rule(
+      "an account keeps the address that it joined with",
+      only_adds_own_account(before, after, tx.user_id),
+    )
+    proved require kept_addresses
+
+    kept_mediators = tx.keeps_rule(
+      "nobody opens a case in someone else's name",
+      opens_only_own_cases(before, after, caller),
+    )
+    proved require kept_mediators
+
+    kept_lists = tx.keeps_rule(
+      "only the mediator writes and sends the list, or closes the case",
+      leaves_list_to_mediator(before, after, caller),
+    )
+    proved require kept_lists
+
+    kept_people = tx.keeps_rule(
+      "a case that's been sent stays, with the same people in it",
+      keeps_sent_cases(before, after),
+    )
+    proved require kept_people
+
+    kept_ballots = tx.keeps_rule(
+      "only a side changes its points, and not once they're submitted",
+      edits_only_own_open_ballot(before, after, caller),
+    )
+    proved require kept_ballots
+
+    kept_moves = tx.keeps_rule(
+      "nobody acts for a side but that side",
+      moves_only_own_side(before, after, caller),
+    )
+    proved require kept_moves
+
+    kept_submissions = tx.keeps_rule(
+      "the list never changes under submitted points",
+      keeps_list_under_points(before, after),
+    )
+    proved require kept_submissions
+
+    kept_timing = tx.keeps_rule(
+      "there's a settlement as soon as both have submitted",
+      settles_at_once(before, after),
+    )
+    proved require kept_timing
+
+    kept_lock = tx.keeps_rule("a settlement never changes", keeps_settlements(before, after))
+    proved require kept_lock
+
+    kept_equality =
+      tx.keeps_rule("a settlement gives both sides equal points", settles_equally(before, after))
+    proved require kept_equality
+
+    // A proof can't see inside a private row, so this one is only checked as each change is made.
+    tx.guard_rule(
+      "a settlement comes from the 100 points that each side submitted",
+      settles_from_ballots(before, after),
+    )
   }
 }
 
@@ -53,3 +118,7 @@ pub fn State.add_person(edit self, id: Str, take person: Person) { @people.inser
 pub fn State.add_case(edit self, id: Str, take case: Case) { @cases.insert(id, case) }
 pub fn State.save_case(edit self, seat: Seat, take case: Case) { @cases.put(seat.case_id, case) }
 pub fn State.remove_case(edit self, seat: Seat) { @cases.remove(seat.case_id) }
+
+pub fn State.save_ballot(edit self, seat: Seat, take ballot: Ballot) {
+  @ballots.put((seat.case_id, seat.side().name), Private(seat.user_id, ballot))
+}

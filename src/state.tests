@@ -1,19 +1,33 @@
 // These tests break each rule on purpose. The mutations never do, so nothing else would notice if
 // one were weakened.
-import ./mediation { Issue, bakery, person, titled }
+import ../share/settlement { Points, Settlement, bids_of, settle }
+import ./mediation { Issue, Progress, bakery, person, titled }
 
 // Returns the rule that `user_id` would break by this edit, if `case` were saved as "1".
 fn broken_rule(case: Case, user_id: Str, make_edit: fn(edit State)) -> Text? {
   var before = State {}
   for name in ["Mia", "Ann", "Bo", "Eve"] { before.people.insert(name, person(name)) }
   before.cases.insert("1", case)
+  before.ballots.insert(("1", "first"), ballot("Ann", 70))
+  before.ballots.insert(("1", "second"), ballot("Bo", 40))
   var after = copy before, tx = saved_state.fake_tx(user_id, Moment.epoch())
   make_edit(edit after)
   saved_state.run_rules(before, after, edit tx)
   tx.broken_rule.map(rule => "{rule.text()}")
 }
 
-fn draft() -> Case { Case { mediator: person("Mia"), details: bakery() } }
+fn ballot(owner: Str, for_van: Points) -> Private<Ballot> {
+  var points = Map<Text, Points>()
+  points["van"] = for_van
+  points["oven"] = 100 - for_van
+  Private(owner, Ballot { points })
+}
+
+fn draft() -> Case {
+  issues = ["van", "oven"].map(id => Issue { id, wording: titled(id) })
+  Case { mediator: person("Mia"), details: bakery(), issues }
+}
+
 fn sent() -> Case { Case { ..draft(), list_status: :sent } }
 
 test "an account keeps the address that it joined with" {
@@ -50,4 +64,54 @@ test "a case that's been sent stays, with the same people in it" {
   expect rule_against("Mia", revising, Case { ..revising, details: bakery(second: "Eve") }) == rule
   expect rule_against("Mia", sent(), draft()) == rule
   expect broken_rule(sent(), "Mia", db => db.cases.remove("1")) == rule
+}
+
+// A case whose sides have got this far, with the settlement that's due if both have submitted.
+fn reached(first: Progress, second: Progress) -> Case {
+  var case = Case { ..sent(), progress: Pair { first, second } }
+  if case.have_both_submitted() { case.settlement = settle(bids_of([70, 30], [40, 60])) }
+  case
+}
+
+test "only a side changes its points, and not once they're submitted" {
+  rule = "only a side changes its points, and not once they're submitted"
+  (case, user) = (reached(:submitted, :weighing), each("Mia", "Ann", "Bo", "Eve"))
+  side: Text = each("first", "second")
+  broken = broken_rule(case, user, db => db.ballots.put(("1", side), ballot(user, 5)))
+  expect if user == "Bo" and side == "second" { broken is none } else { broken == rule }
+}
+
+test "nobody acts for a side but that side" {
+  rule = "nobody acts for a side but that side"
+  expect rule_against("Ann", sent(), reached(:submitted, :weighing)) is none
+  expect rule_against(each("Bo", "Mia"), sent(), reached(:submitted, :weighing)) == rule
+  expect rule_against("Bo", reached(:submitted, :weighing), sent()) == rule
+}
+
+test "the list never changes under submitted points" {
+  case = reached(:submitted, :weighing)
+  expect rule_against("Mia", case, Case { ..case, issues: [] })
+    == "the list never changes under submitted points"
+}
+
+test "there's a settlement as soon as both have submitted" {
+  rule = "there's a settlement as soon as both have submitted"
+  (waiting, proposed) = (reached(:submitted, :weighing), reached(:submitted, :submitted))
+  expect rule_against("Bo", waiting, proposed) is none
+  expect rule_against("Bo", waiting, Case { ..proposed, settlement: none }) == rule
+}
+
+test "a settlement never changes" {
+  expect rule_against("Bo", reached(:submitted, :submitted), reached(:submitted, :weighing))
+    == "a settlement never changes"
+}
+
+test "a settlement is equal, and comes from what was submitted" {
+  (waiting, proposed) = (reached(:submitted, :weighing), reached(:submitted, :submitted))
+  unequal = Settlement { ..settle(bids_of([70, 30], [40, 60])), division: none }
+  expect rule_against("Bo", waiting, Case { ..proposed, settlement: unequal })
+    == "a settlement gives both sides equal points"
+  swapped = settle(bids_of([40, 60], [70, 30]))
+  expect rule_against("Bo", waiting, Case { ..proposed, settlement: swapped })
+    == "a settlement comes from the 100 points that each side submitted"
 }

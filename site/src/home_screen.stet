@@ -49,5 +49,6 @@ table stage_label(stage: Stage) -> Str {
   :draft    => "Draft"
   :weighing => "Waiting for points"
   :revising => "The list is being changed"
+  :proposed => "Waiting for answers"
   :closed   => "Closed"
 }

@@ -24,6 +24,7 @@ fn describe(case: CaseView) -> (Text, Text) {
     )
     (:weighing, _) =>
       ("Waiting for {both}", "Nobody sees anyone else's points until both sides have submitted.")
+    (:proposed, _) => ("The settlement is ready", "Both sides' points are now locked.")
     (:closed, _) => ("This case is closed", "The mediator ended it with no agreement.")
   }
 }

@@ -1,0 +1,65 @@
+// A side's 100 points: spreading them, submitting them, and taking them back.
+import calls { Seen }
+import server/backend { User }
+import ../share/settlement { Bid, Points, points_each, settle }
+import ./cases { Standing }
+import ./mediation { Ballot }
+import ./state { Seat, State }
+
+pub data Line { issue_id: Text, points: Points }
+
+// Saves some unfinished points. The issues that have no line keep theirs.
+export mutation save(user: User, edit db: State, id: Text, lines: List<Line>) {
+  seat = db.seat_to(:weigh, user, id)
+  db.save_ballot(seat, filled_in(db.own_ballot(seat), seat, lines))
+}
+
+// The page sends all of the points that it shows, since another device may have saved different
+// ones.
+export mutation submit(user: User, edit db: State, seen: Seen<Standing>, lines: List<Line>) {
+  seat = db.seat_to(:weigh, user, seen.value.id)
+  seen.check_unchanged(Standing(seat), message: "The list has changed. Read it, and submit again.")
+  ballot = filled_in(Ballot {}, seat, lines)
+  total = seat.case.issues.sum(issue => ballot.points_for(issue))
+  if total != points_each {
+    fail calls.invalid("Your points add up to {total}, and have to add up to {points_each}.")
+  }
+
+  db.save_ballot(seat, ballot)
+  var case = seat.case
+  case.progress.set(seat.side(), :submitted)
+  db.save_case(seat, case)
+
+  // The second submission makes the settlement, in the same transaction.
+  if not case.have_both_submitted() { return }
+  ballots = db.revealed_ballots(seat.case_id) else panic("submitting saves a ballot")
+  case.settlement = settle(case.issues.map(issue => Bid {
+    first: ballots.first.points_for(issue),
+    second: ballots.second.points_for(issue),
+  }))
+
+  db.save_case(seat, case)
+}
+
+export mutation take_back(user: User, edit db: State, id: Text) {
+  seat = db.seat_to(:weigh, user, id)
+  var case = seat.case
+  case.progress.set(seat.side(), :weighing)
+  db.save_case(seat, case)
+}
+
+fn filled_in(take ballot: Ballot, seat: Seat, lines: [Line]) -> Ballot {
+  if seat.case.progress.of(seat.side()) is not :weighing {
+    fail calls.invalid("You've already submitted. Take your points back to change them.")
+  }
+
+  for line in lines {
+    if not seat.case.issues.any(issue => issue.id == line.issue_id) {
+      fail calls.invalid("That issue is no longer on the list.")
+    }
+
+    ballot.points[line.issue_id] = line.points
+  }
+
+  ballot
+}

@@ -1,0 +1,136 @@
+import tasks
+import server/scenarios { TestClient, kill, start }
+import ./cases { case_for, seen_by }
+import ./decisions { Cast, list_sent }
+import ./issues
+import ./main { play }
+import ./mediation { titled }
+
+with scenarios
+
+// Ann first wins the name, the van and the oven, for 90 points, and Bo wins the lease, for 55. The
+// van shifts, making it 80 to 64. Then 16/50 of the oven does, and each ends with 70.4.
+pub const anns_points: List<Points> = [50, 10, 30, 10]
+pub const bos_points: List<Points> = [16, 9, 20, 55]
+
+pub fn lines_for(person: TestClient, id: Str, given: [Points]) -> List<Line> {
+  list = case_for(person, id).issues
+  List.filled_by(given.size, i => Line { issue_id: list[i].id, points: given[i] })
+}
+
+pub fn submission(person: TestClient, id: Str, given: [Points]) -> calls.ExportCall<()> {
+  Server.points.submit(seen_by(person, id), lines_for(person, id, given))
+}
+
+pub fn ann_submitted() -> Cast {
+  cast = list_sent()
+  cast.ann.send(submission(cast.ann, cast.id, anns_points))
+  cast
+}
+
+pub fn both_submitted() -> Cast {
+  cast = ann_submitted()
+  cast.bo.send(submission(cast.bo, cast.id, bos_points))
+  cast
+}
+
+test "a side submits exactly 100 points, and the mediator has none" {
+  play(() => {
+    Cast { mia, ann, id, .. } = list_sent()
+    expect ann.send(submission(ann, id, [50, 49])) fails e
+      and e.message == "Your points add up to 99, and have to add up to 100."
+    expect ann.send(submission(ann, id, [50, 51])) fails e and e.message.contains("101")
+    twice = lines_for(ann, id, [50]) + lines_for(ann, id, [50])
+    expect ann.send(Server.points.submit(seen_by(ann, id), twice)) fails e
+      and e.message.contains("add up to 50")
+    expect mia.send(submission(mia, id, [100])) fails e and e.kind is :forbidden
+  })
+}
+
+test "submitted points can only be changed by taking them back" {
+  play(() => {
+    Cast { ann, id, .. } = ann_submitted()
+    saving = Server.points.save(id, lines_for(ann, id, [7]))
+    expect ann.send(saving) fails e and e.message.starts_with("You've already submitted.")
+    ann.send(Server.points.take_back(id))
+    ann.send(saving)
+    expect case_for(ann, id).my_points == [7, 10, 30, 10]
+  })
+}
+
+test "once both have submitted, all three get one settlement, and it's locked for good" {
+  play(() => {
+    Cast { mia, ann, bo, id } = both_submitted()
+    kill()
+    start([])
+    locked = "Both sides have submitted, so the points and the list are locked."
+    expect ann.send(Server.points.take_back(id)) fails e and e.message == locked
+    expect bo.send(submission(bo, id, [100])) fails e and e.message == locked
+    expect bo.send(Server.points.save(id, lines_for(bo, id, [1]))) fails e and e.message == locked
+    expect mia.send(Server.decisions.revise(seen_by(mia, id))) fails e and e.message == locked
+    for person in [mia, ann, bo] {
+      proposal = case_for(person, id).settlement else panic("no settlement")
+      expect proposal.score(:first) * 10 == 704 * proposal.parts()
+    }
+  })
+}
+
+test "a changed list keeps the points that still apply, but has to be submitted again" {
+  play(() => {
+    Cast { mia, ann, bo, id } = ann_submitted()
+    (stale_submission, stale_lines) = (submission(bo, id, bos_points), lines_for(bo, id, [5]))
+    mia.send(Server.decisions.revise(seen_by(mia, id)))
+    expect bo.send(stale_submission) fails e and e.message.contains("taken the list back")
+    mia.send(Server.issues.remove(id, Seen.of(case_for(mia, id).issues[0])))
+    mia.send(Server.issues.add(id, titled("The cat")))
+    mia.send(Server.decisions.send(seen_by(mia, id)))
+
+    expect bo.send(stale_submission) fails e and e.message.starts_with("The list has changed.")
+    expect bo.send(Server.points.save(id, stale_lines)) fails e and e.message.contains("no longer")
+    expect case_for(ann, id).my_points == [10, 30, 10, 0]
+    expect case_for(ann, id).progress.first is :weighing
+  })
+}
+
+test "two sides who submit at once get a settlement" {
+  play(() => {
+    Cast { mia, ann, bo, id } = list_sent()
+    moves = [
+      (copy ann, submission(ann, id, anns_points)),
+      (copy bo, submission(bo, id, bos_points)),
+    ]
+    simulate(only: [], () => {
+      expect tasks.map_index(2, i => moves[i].0.post_call(moves[i].1).status()) == [200, 200]
+    })
+
+    expect case_for(mia, id).settlement is not none
+  })
+}
+
+test "taking points or the list back as the second side submits either stops the settlement or fails" {
+  play(() => {
+    Cast { mia, ann, bo, id } = ann_submitted()
+    undoing = each(
+      (copy ann, Server.points.take_back(id)),
+      (copy mia, Server.decisions.revise(seen_by(mia, id))),
+    )
+    moves = [undoing, (copy bo, submission(bo, id, bos_points))]
+    worked = simulate(
+      only: [],
+      () => tasks.map_index(2, i => moves[i].0.post_call(moves[i].1).status() == 200),
+    )
+    expect worked[0] or worked[1]
+    expect (case_for(ann, id).settlement is none) == worked[0]
+  })
+}
+
+test "a submission is saved whole or not at all, even if the server crashes or its disk fails" {
+  play(() => {
+    Cast { ann, bo, id, .. } = ann_submitted()
+    (same_call, submitting) =
+      (bo.with_header("idempotency-key", "k1"), submission(bo, id, bos_points))
+    _ = simulate(() => same_call.post_call(submitting))
+    same_call.send(submitting)
+    expect case_for(ann, id).settlement?.awards.map(award => award.bid.second) == bos_points
+  })
+}
