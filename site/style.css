@@ -21,6 +21,9 @@ main { overflow-wrap: anywhere }
 .side-panel { padding: 1rem; border-radius: var(--radius); background: var(--side-tint) }
 .side-name { color: var(--side); font-weight: 600 }
 
+.bar { display: flex; height: 0.5rem; overflow: hidden; border-radius: 0.25rem; background: var(--side-tint); print-color-adjust: exact }
+.bar > * { background: var(--side) }
+
 /* Text that someone typed keeps its line breaks. */
 .typed { white-space: pre-line }
 

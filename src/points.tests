@@ -1,5 +1,6 @@
 import tasks
-import server/scenarios { TestClient, kill, start }
+import test_tabs { css }
+import server/scenarios { TestClient, becomes_true, kill, start, wait }
 import ./cases { case_for, seen_by }
 import ./decisions { Cast, list_sent }
 import ./issues
@@ -132,5 +133,62 @@ test "a submission is saved whole or not at all, even if the server crashes or i
     _ = simulate(() => same_call.post_call(submitting))
     same_call.send(submitting)
     expect case_for(ann, id).settlement?.awards.map(award => award.bid.second) == bos_points
+  })
+}
+
+// ## Through the page
+
+test "a side spreads points, comes back to them, scales them and submits" with test_tabs {
+  play(() => {
+    Cast { mia, bo, id, .. } = list_sent()
+    tab = bo.open_tab("/cases/{id}")
+    expect tab.is_visible("100 points left") and tab.is_disabled("Scale to 100")
+    tab.type("Points for The name", "60")
+    tab.type("How much The van matters", "39")
+    expect tab.is_visible("1 point left")
+
+    tab.reload()
+    expect tab.value("Points for The van") == "39"
+      and tab.value("How much The name matters") == "60"
+    tab.type("Points for The lease", "51")
+    expect tab.is_visible("50 points too many")
+    tab.click("Submit my points")
+    expect tab.is_visible("Your points add up to 150. Change some, or scale them to 100.")
+    tab.click("Scale to 100")
+    tab.click("Submit my points")
+    expect tab.has_text(css("dialog"), "You can take them back until Ann submits.")
+    tab.click("Submit them")
+    expect tab.texts(css(".my-points")) == ["40 points", "26 points", "0 points", "34 points"]
+
+    desk = mia.open_tab("/cases/{id}")
+    expect desk.is_visible("Waiting for Ann") and desk.count(css(".my-points")) == 0
+    tab.click("Take my points back")
+    expect tab.is_visible("All 100 points spread")
+    expect becomes_true(15s, () => desk.is_visible("Waiting for Ann and Bo"))
+  })
+}
+
+test "points show at once, and the last ones are kept, whatever the network does" with test_tabs {
+  play(() => {
+    Cast { ann, id, .. } = list_sent()
+    tab = ann.open_tab("/cases/{id}")
+    tab.set_network(each(:late_request(5s), :lost_request(1), :lost_reply(1), :repeat(5s)))
+    tab.type("How much The van matters", "10")
+    tab.set_network(:ok)
+    tab.type("How much The van matters", "30")
+    expect tab.is_visible("70 points left")
+    wait(45s)
+    expect tab.is_visible("70 points left") and case_for(ann, id).my_points == [0, 30, 0, 0]
+  })
+}
+
+test "someone who takes their points back a moment too late is told why they can't" with test_tabs {
+  play(() => {
+    Cast { ann, bo, id, .. } = ann_submitted()
+    tab = ann.open_tab("/cases/{id}")
+    tab.set_network(:late_request(2s))
+    tab.click("Take my points back")
+    bo.send(submission(bo, id, bos_points))
+    expect becomes_true(10s, () => tab.has_text(css("body"), "the points and the list are locked"))
   })
 }

@@ -2,10 +2,11 @@
 import ../../share/sides { Side }
 import ../../src/cases { CaseView }
 import ../../src/mediation { Person }
-import ./issue_text { IssueText }
+import ./issue_list { IssueList }
 import ./layout { MemberLayout }
 import ./list_editor { ListEditor }
 import ./mediator_tools { MediatorTools }
+import ./points_form { PointsForm, TakeBackButton }
 import ./situation { Situation }
 
 view CaseScreen(id: Text) at "/cases/{id}" in MemberLayout {
@@ -22,18 +23,25 @@ view CaseScreen(id: Text) at "/cases/{id}" in MemberLayout {
   <div class="case-columns">
     <div class="stack case-body">
       <Situation case={@case}/>
-      if @case.allowed.has(:write) { <ListEditor case={@case}/> } else { <IssueList case={@case}/> }
+      <CaseBody case={@case}/>
     </div>
     <aside class="stack"><People case={@case}/></aside>
   </div>
 }
 
-view IssueList(case: CaseView) {
-  <ul class="list" aria-label="Issues">
-    for issue in case.issues {
-      <li><IssueText wording={issue.wording} names={case.names}/></li>
+view CaseBody(case: CaseView) {
+  if case.allowed.has(:write) {
+    <ListEditor case={case}/>
+  } else if case.allowed.has(:weigh) and case.role is :side(side) {
+    if case.progress.of(side) is :weighing {
+      <PointsForm case={case} side={side}/>
+    } else {
+      <IssueList case={case}/>
+      <div><TakeBackButton case_id={case.standing.id}/></div>
     }
-  </ul>
+  } else {
+    <IssueList case={case}/>
+  }
 }
 
 view People(case: CaseView) {

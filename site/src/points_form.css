@@ -1,0 +1,31 @@
+form { max-width: none; gap: 0 }
+
+.weighed { display: grid; gap: 0.5rem 1.5rem; align-items: center; padding-block: 1rem }
+
+@media (min-width: 44rem) {
+  .weighed { grid-template-columns: 1fr 18rem }
+}
+
+.control { display: grid; grid-template-columns: 1fr 4.75rem; gap: 0.75rem; align-items: center; --primary: var(--side) }
+.control input[type=range] { accent-color: var(--side) }
+.control input[type=number] { font-size: 1.1rem; font-weight: 600; color: var(--side) }
+
+/* The running total stays in view however long the list is. */
+.budget {
+  position: sticky;
+  bottom: 1rem;
+  display: flex;
+  flex-wrap: wrap;
+  gap: 0.75rem;
+  align-items: center;
+  margin-top: 1rem;
+  padding: 0.75rem 1rem;
+  border: 1px solid var(--border);
+  border-radius: var(--radius);
+  background: var(--card);
+  box-shadow: 0 4px 20px #0002;
+}
+
+.budget.over { --side: var(--destructive) }
+.gauge { display: grid; flex: 1 1 14rem; gap: 0.35rem }
+output { font-weight: 600; color: var(--side) }

@@ -1,0 +1,144 @@
+// Where a side spreads its points. Each change is saved as it's made.
+import calls
+import icons { Icon }
+import widgets/dialog
+import ../../share/settlement { Points, points_each }
+import ../../share/sides { Side }
+import ../../src/cases { CaseView }
+import ../../src/mediation { Issue }
+import ../../src/points { Line }
+import ./issue_text { IssueText }
+import ./scaling { scale_to_fit }
+
+pub view PointsForm(case: CaseView, side: Side) {
+  live decision = calls.deciding_on(case.standing)
+
+  // This is a slider that's still held, or a number that's still being typed.
+  var unfinished: List<Line> = []
+  live saving = Server.points.save.pending.flat_map(call => call.args.lines)
+  live shown = with_changes(case, @saving + @unfinished)
+
+  fn save(lines: List<Line>) {
+    Server.points.save(case.standing.id, lines)
+    @unfinished = []
+  }
+
+  fn submit() {
+    if @shown.sum() != points_each {
+      fail calls.invalid("Your points add up to {@shown.sum()}. Change some, or scale them to 100.")
+    }
+
+    lines = as_lines(case.issues, @shown)
+    if await dialog.confirm(
+      "Submit your points?",
+      detail: consequence(case, side),
+      accept: "Submit them",
+    ) {
+      await Server.points.submit(@decision.seen, lines)
+    }
+  }
+
+  // Housemates may share a computer, so the points are kept off the device.
+  <form class="side-{side.name}" data-never-store="" on.submit={await submit()}>
+    <ul class="list" aria-label="Issues">
+      for i, issue in case.issues {
+        <li class="weighed">
+          <IssueText wording={issue.wording} names={case.names}/>
+          <PointsControl
+            title={issue.wording.title}
+            amount={@shown[i]}
+            on.adjust={@unfinished = [Line { issue_id: issue.id, points: value }]}
+            on.choose={save([Line { issue_id: issue.id, points: value }])}
+          />
+        </li>
+      }
+    </ul>
+    <Budget total={@shown.sum()} on.scale={save(as_lines(case.issues, scale_to_fit(@shown)))}/>
+  </form>
+}
+
+fn with_changes(case: CaseView, changes: [Line]) -> List<Points> {
+  List.filled_by(case.issues.size, i => {
+    changes.last_where(line => line.issue_id == case.issues[i].id)?.points else case.my_points[i]
+  })
+}
+
+fn as_lines(issues: [Issue], given: [Points]) -> List<Line> {
+  List.filled_by(issues.size, i => Line { issue_id: issues[i].id, points: given[i] })
+}
+
+fn consequence(case: CaseView, side: Side) -> Text {
+  other = case.names.of(side.other())
+  if case.progress.of(side.other()) is :weighing {
+    "You can take them back until {other} submits. Then they're locked, and you see each other's."
+  } else {
+    "{other} has already submitted. So your points will be locked at once, and you'll see each other's."
+  }
+}
+
+view PointsControl(title: Str, amount: Points, on.adjust: Points, on.choose: Points) {
+  var typed: Text? = none
+
+  <div class="control">
+    <input
+      type="range"
+      min="0"
+      max="100"
+      aria-label="How much {title} matters"
+      value={amount}
+      on.input={on.adjust(value)}
+      on.change={on.choose(value)}
+    />
+    <input
+      type="number"
+      min="0"
+      max="100"
+      aria-label="Points for {title}"
+      value={@typed else "{amount}"}
+      on.input={
+        @typed = value
+        on.adjust(nearest_points(value))
+      }
+      on.change={
+        on.choose(nearest_points(value))
+        @typed = none
+      }
+    />
+  </div>
+}
+
+// A field that's been cleared counts as 0, and one that's over 100 as 100.
+fn nearest_points(text: Str) -> Points { (text.to_float() else 0.0).to_int_clamped(0, points_each) }
+
+expect ["", "-3", "7", "250"].map(nearest_points) == [0, 0, 7, 100]
+
+view Budget(total: Int, on.scale) {
+  live left = points_each - total
+
+  <div class="budget" class.over={@left < 0}>
+    <div class="gauge">
+      <output>
+        if @left > 0 {
+          "{@left.with_noun("point", "points")} left"
+        } else if @left < 0 {
+          "{(-@left).with_noun("point", "points")} too many"
+        } else {
+          "All 100 points spread"
+        }
+      </output>
+      <div class="bar"><div style.width="{min(total, points_each)}%"></div></div>
+    </div>
+    <button type="button" disabled={@left == 0 or total == 0} on.click={on.scale()}>
+      "Scale to 100"
+    </button>
+    <button class="primary">
+      <Icon name={icons.lock}/>"Submit my points"
+    </button>
+  </div>
+}
+
+pub view TakeBackButton(case_id: Str) {
+  <button on.click={await Server.points.take_back(case_id)}>
+    <Icon name={icons.undo_2}/>"Take my points back"
+  </button>
+}
