@@ -29,6 +29,10 @@ main { overflow-wrap: anywhere }
 
 .form-page { width: 100%; max-width: 40rem; margin-inline: auto }
 
+@media print {
+  .screen-only { display: none }
+}
+
 .sign-in { width: 100%; max-width: 24rem; margin-inline: auto }
 .signed-out { visibility: hidden }
 .sign-in-again { width: 26rem; border: 0; background: none; box-shadow: none }

@@ -192,3 +192,33 @@ test "someone who takes their points back a moment too late is told why they can
     expect becomes_true(10s, () => tab.has_text(css("body"), "the points and the list are locked"))
   })
 }
+
+test "all three are shown who gets what, how, and from which points" with test_tabs {
+  play(() => {
+    Cast { mia, ann, bo, id } = both_submitted()
+    tab = each(mia, ann, bo).open_tab("/cases/{id}")
+    expect tab.texts(css(".portion h3")) == ["Ann gets", "Bo gets"]
+    expect tab.texts(css(".side-first li strong")) == ["The name", "The oven (68%)"]
+    expect tab.texts(css(".side-first li .number")) == ["50", "20.4"]
+    expect tab.texts(css(".side-second li strong")) == ["The van", "The oven (32%)", "The lease"]
+    expect tab.texts(css(".side-second li .number")) == ["9", "6.4", "55"]
+    expect tab.texts(css(".total strong")) == ["70.4", "70.4"]
+    expect tab.is_visible("To be shared: The oven")
+    expect tab.texts(css(".shares p > *")) == ["Ann 68%", "exactly 17/25", "Bo 32%", "exactly 8/25"]
+    expect tab.attribute(css(".shared .bar .side-second"), "style") == "flex-grow: 16;"
+
+    tab.click("Step by step")
+    expect tab.texts(css(".steps h3"))[1..]
+      == ["2. “The van” shifts to Bo", "3. 32% of “The oven” shifts to Bo"]
+    expect tab.texts(css(".steps p"))[..2] == [
+      "Ann starts with “The name”, “The van” and “The oven”. Bo starts with “The lease”.",
+      "Ann is ahead. Of Ann's issues, this is valued most alike, at 10 points to 9.",
+    ]
+    expect tab.texts(css(".scores .number")) == ["90", "55", "80", "64", "70.4", "70.4"]
+
+    tab.click("All the points")
+    expect tab.texts(css("thead th")) == ["Issue", "Ann", "Bo", "Goes to"]
+    expect tab.texts(css("tbody tr"))
+      == ["The name 50 16 Ann", "The van 10 9 Bo", "The oven 30 20 Shared", "The lease 10 55 Bo"]
+  })
+}

@@ -7,6 +7,7 @@ import ./layout { MemberLayout }
 import ./list_editor { ListEditor }
 import ./mediator_tools { MediatorTools }
 import ./points_form { PointsForm, TakeBackButton }
+import ./proposal { Proposal, ProposalTabs }
 import ./situation { Situation }
 
 view CaseScreen(id: Text) at "/cases/{id}" in MemberLayout {
@@ -30,7 +31,10 @@ view CaseScreen(id: Text) at "/cases/{id}" in MemberLayout {
 }
 
 view CaseBody(case: CaseView) {
-  if case.allowed.has(:write) {
+  if case.settlement is some(settlement) {
+    issues = case.issues.map(issue => issue.wording)
+    <ProposalTabs proposal={Proposal { settlement, issues, names: case.names }}/>
+  } else if case.allowed.has(:write) {
     <ListEditor case={case}/>
   } else if case.allowed.has(:weigh) and case.role is :side(side) {
     if case.progress.of(side) is :weighing {

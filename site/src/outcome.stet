@@ -1,0 +1,77 @@
+// Who gets what in a settlement.
+import ../../share/sides { Side }
+import ./figures { decimal, lowest_terms, percent }
+import ./proposal { Proposal }
+
+pub view Outcome(proposal: Proposal) {
+  <div class="two-sides">
+    for side in Side.all { <Portion proposal={proposal} side={side}/> }
+  </div>
+  if proposal.settlement.division is some(division) {
+    <SharedIssue proposal={proposal} position={division.position}/>
+  } else {
+    <p class="muted">
+      "The points come out equal with every issue whole, so nothing has to be shared."
+    </p>
+  }
+}
+
+view Portion(proposal: Proposal, side: Side) {
+  live settlement = proposal.settlement
+  live parts = @settlement.parts()
+
+  <div class="portion side-panel side-{side.name}">
+    <h3 class="side-name">"{proposal.names.of(side)} gets"</h3>
+    <ul>
+      for i, issue in proposal.issues if @settlement.share(i, side) > 0 key i {
+        share = @settlement.share(i, side)
+        <li>
+          <strong>
+            {issue.title}
+            if share < @parts { " ({percent(@settlement, i, side)})" }
+          </strong>
+          <span class="number">{decimal(@settlement.awards[i].bid.of(side) * share, @parts)}</span>
+          <small class="typed">
+            if share < @parts { "Shared, as below" } else { {issue.wants.of(side)} }
+          </small>
+        </li>
+      }
+    </ul>
+    <p class="total">
+      "Out of their own 100 points" <strong>{decimal(@settlement.score(side), @parts)}</strong>
+    </p>
+  </div>
+}
+
+view SharedIssue(proposal: Proposal, position: Size) {
+  live settlement = proposal.settlement
+  live issue = proposal.issues[position]
+
+  <div class="card stack shared">
+    <h3>"To be shared: {@issue.title}"</h3>
+    <div class="bar">
+      for side in Side.all {
+        <div class="side-{side.name}" style.flex-grow="{@settlement.share(position, side)}"></div>
+      }
+    </div>
+    <div class="shares">
+      for side in Side.all {
+        <p class="side-{side.name}">
+          <span class="side-name">
+            "{proposal.names.of(side)} {percent(@settlement, position, side)}"
+          </span>
+          <small class="muted">
+            "exactly {lowest_terms(@settlement.share(position, side), @settlement.parts())}"
+          </small>
+        </p>
+      }
+    </div>
+    <p class="typed">
+      if @issue.if_shared.is_blank() {
+        "The list doesn't say how to share this. It could be by taking turns, or with money."
+      } else {
+        <strong>"How: "</strong> {@issue.if_shared}
+      }
+    </p>
+  </div>
+}

@@ -1,0 +1,48 @@
+// Both sides' points, side by side.
+import fields
+import extra/data_table
+import ../../share/sides { Side }
+import ./proposal { Proposal }
+
+data Row { title: Text, first: Int, second: Int, goes_to: Text }
+Row is fields.Fields
+
+pub view PointsTable(proposal: Proposal) {
+  live columns = [
+    data_table.column("title", "Issue", cell_class: "wrap"),
+    data_table.column("first", proposal.names.first),
+    data_table.column("second", proposal.names.second),
+    data_table.column("goes_to", "Goes to"),
+  ]
+  live rows = List.filled_by(proposal.issues.size, i => row_at(proposal, i))
+  live highest = @rows.map(row => max(row.first, row.second)).max() else 100
+  live table = data_table.table(@rows, row => row.title, @columns)
+
+  <data_table.Table table={@table} label="Both sides' points" cards={false}>
+    view cell(row, field) {
+      match field {
+        "first" => <PointsBar side={:first} amount={row.first} highest={@highest}/>
+        "second" => <PointsBar side={:second} amount={row.second} highest={@highest}/>
+        else => "{@table.cell_text(row, field)}"
+      }
+    }
+  </data_table.Table>
+}
+
+fn row_at(proposal: Proposal, position: Int) -> Row {
+  award = proposal.settlement.awards[position]
+  is_shared = proposal.settlement.division is some(division) and division.position == position
+  Row {
+    title: proposal.issues[position].title,
+    first: award.bid.first,
+    second: award.bid.second,
+    goes_to: if is_shared { "Shared" } else { proposal.names.of(award.holder) },
+  }
+}
+
+view PointsBar(side: Side, amount: Int, highest: Int) {
+  <div class="points side-{side.name}">
+    <div class="bar wide-only"><div style.width="{100 * amount / highest}%"></div></div>
+    <span>"{amount}"</span>
+  </div>
+}

@@ -1,0 +1,39 @@
+// A settlement, in three tabs: who gets what, how that was worked out, and the points behind it.
+import widgets/tabs
+import ../../share/settlement { Settlement }
+import ../../share/sides { Pair }
+import ../../src/mediation { Wording }
+import ./outcome { Outcome }
+import ./points_table { PointsTable }
+import ./workings { Workings }
+
+// A settlement, with the words that it needs to be understood.
+pub data Proposal { settlement: Settlement, issues: List<Wording>, names: Pair<Text> }
+
+table Tab  | label: Str {
+  outcome  | "Who gets what"
+  workings | "Step by step"
+  points   | "All the points"
+}
+
+pub view ProposalTabs(proposal: Proposal) {
+  var tab = Tab.outcome
+
+  <tabs.Tabs
+    id="proposal"
+    class="screen-only"
+    aria-label="The settlement"
+    items={Tab.all}
+    selected={@tab}
+    on.select={@tab = value}
+  >
+    view label(item) { {item.label} }
+  </tabs.Tabs>
+  <tabs.Panel id="proposal" class="stack">
+    match @tab {
+      :outcome => <Outcome proposal={proposal}/>
+      :workings => <Workings proposal={proposal}/>
+      :points => <PointsTable proposal={proposal}/>
+    }
+  </tabs.Panel>
+}
