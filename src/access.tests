@@ -3,6 +3,7 @@ import server/access_test { Customer }
 import server/scenarios { anonymous }
 import server/two_worlds
 import ./account { joined }
+import ./answers
 import ./cases { case_for, drafted, seen_by }
 import ./decisions { Cast, list_sent }
 import ./issues
@@ -43,7 +44,12 @@ fn set_up_people(name: Str) -> Customer {
   ann.send(submission(ann, id, [100]))
   ann.send(Server.points.take_back(id))
   for side in [copy ann, copy bo] { side.send(submission(side, id, [60, 40])) }
-  mia.send(Server.decisions.close(seen_by(mia, id)))
+  ann.send(Server.answers.accept(id))
+  bo.send(Server.answers.decline(id, "{name} left out the dog."))
+
+  abandoned = drafted(mia, details)
+  mia.send(Server.decisions.send(seen_by(mia, abandoned)))
+  mia.send(Server.decisions.close(seen_by(mia, abandoned)))
 
   signed_out = joined("old-{name}")
   expect signed_out.post("/_calls/sign_out", "").status() == 204

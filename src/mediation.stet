@@ -38,7 +38,7 @@ pub Issue is Json
 pub type ListStatus = draft | sent | revising
 
 // How far one side has got.
-pub type Progress = weighing | submitted
+pub type Progress = weighing | submitted | accepted | declined(reason: Note)
 
 // Everyone in a case may see all of this. The settlement has both sides' points in it, and is saved
 // so that no later version of the app can change what people have accepted. The `where` says that
@@ -67,10 +67,14 @@ pub fn Case.have_both_submitted(self) -> Bool {
   @progress.first is not :weighing and @progress.second is not :weighing
 }
 
-pub type Stage = draft | weighing | revising | proposed | closed
+pub type Stage = draft | weighing | revising | proposed | agreed | declined | closed
 
 // The stage is worked out, and not saved, so it can't disagree with what people have done.
 pub fn Case.stage(self) -> Stage {
+  claim (result is :agreed) == every side: Side { @progress.of(side) is :accepted }
+
+  if @progress.first is :accepted and @progress.second is :accepted { return :agreed }
+  if @progress.first is :declined(_) or @progress.second is :declined(_) { return :declined }
   if @is_closed { return :closed }
   if @have_both_submitted() { return :proposed }
   match @list_status {

@@ -101,3 +101,17 @@ fn settles_from_ballots(before: State, after: State) -> Bool {
     })
   })
 }
+
+// ## Answers
+
+fn answers_once(before: State, after: State) -> Bool {
+  after.cases.all_changes(before.cases, (_, was, now) => {
+    (some(earlier), some(later)) = (was, now) else return true
+    is_on_offer = earlier.have_both_submitted() and not earlier.is_closed
+    Side.all.all(side => match (earlier.progress.of(side), later.progress.of(side)) {
+      (:weighing | :submitted, :weighing | :submitted) => true
+      (:submitted, _) => is_on_offer
+      (from, to) => from == to
+    })
+  })
+}

@@ -106,6 +106,12 @@ pub State is saved_state.Stored {
       tx.keeps_rule("a settlement gives both sides equal points", settles_equally(before, after))
     proved require kept_equality
 
+    kept_answers = tx.keeps_rule(
+      "an answer is to a settlement that's on offer, and is final",
+      answers_once(before, after),
+    )
+    proved require kept_answers
+
     // A proof can't see inside a private row, so this one is only checked as each change is made.
     tx.guard_rule(
       "a settlement comes from the 100 points that each side submitted",

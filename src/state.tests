@@ -115,3 +115,16 @@ test "a settlement is equal, and comes from what was submitted" {
   expect rule_against("Bo", waiting, Case { ..proposed, settlement: swapped })
     == "a settlement comes from the 100 points that each side submitted"
 }
+
+test "an answer is to a settlement that's on offer, and is final" {
+  rule = "an answer is to a settlement that's on offer, and is final"
+  (proposed, accepted) = (reached(:submitted, :submitted), reached(:accepted, :submitted))
+  expect rule_against("Ann", proposed, accepted) is none
+  expect rule_against("Ann", reached(:submitted, :weighing), reached(:accepted, :weighing)) == rule
+  expect rule_against("Ann", accepted, each(proposed, reached(:declined(""), :submitted))) == rule
+  expect rule_against(
+    "Ann",
+    Case { ..proposed, is_closed: true },
+    Case { ..accepted, is_closed: true },
+  ) == rule
+}

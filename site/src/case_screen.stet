@@ -1,7 +1,9 @@
 // One case, as its mediator or one of its sides sees it.
+import icons { Icon }
 import ../../share/sides { Side }
 import ../../src/cases { CaseView }
 import ../../src/mediation { Person }
+import ./answer_bar { AnswerBar }
 import ./issue_list { IssueList }
 import ./layout { MemberLayout }
 import ./list_editor { ListEditor }
@@ -19,7 +21,13 @@ view CaseScreen(id: Text) at "/cases/{id}" in MemberLayout {
       <h1>{@case.details.title}</h1>
       <p class="typed">{@case.details.background}</p>
     </hgroup>
-    <MediatorTools case={@case}/>
+    if @case.standing.stage is :agreed {
+      <button class="screen-only" on.click={Window.print()}>
+        <Icon name={icons.printer}/>"Print the agreement"
+      </button>
+    } else if @case.role is :mediator {
+      <MediatorTools case={@case}/>
+    }
   </header>
   <div class="case-columns">
     <div class="stack case-body">
@@ -34,6 +42,11 @@ view CaseBody(case: CaseView) {
   if case.settlement is some(settlement) {
     issues = case.issues.map(issue => issue.wording)
     <ProposalTabs proposal={Proposal { settlement, issues, names: case.names }}/>
+    if case.allowed.has(:answer)
+        and case.role is :side(side)
+        and case.progress.of(side) is :submitted {
+      <AnswerBar case={case} side={side}/>
+    }
   } else if case.allowed.has(:write) {
     <ListEditor case={case}/>
   } else if case.allowed.has(:weigh) and case.role is :side(side) {

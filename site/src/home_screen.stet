@@ -50,5 +50,7 @@ table stage_label(stage: Stage) -> Str {
   :weighing => "Waiting for points"
   :revising => "The list is being changed"
   :proposed => "Waiting for answers"
+  :agreed   => "Agreed"
+  :declined => "Declined"
   :closed   => "Closed"
 }

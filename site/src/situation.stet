@@ -6,7 +6,7 @@ import ../../src/mediation { Progress }
 pub view Situation(case: CaseView) {
   live words = describe(case)
 
-  <div class="situation" role="status">
+  <div class="situation" class.agreed={case.standing.stage is :agreed} role="status">
     <h2>{@words.0}</h2>
     <p>{@words.1}</p>
   </div>
@@ -25,7 +25,9 @@ fn describe(case: CaseView) -> (Text, Text) {
       "Any points that you saved are kept. You'll get an email when you can submit again.",
     )
     (:weighing, _) => describe_weighing(case)
-    (:proposed, _) => ("The settlement is ready", "Both sides' points are now locked.")
+    (:proposed, _) => describe_proposal(case)
+    (:agreed, _) => ("{both} have agreed", "Both accepted this settlement of the whole list.")
+    (:declined, _) => describe_decline(case)
     (:closed, _) => ("This case is closed", "The mediator ended it with no agreement.")
   }
 }
@@ -43,6 +45,33 @@ fn describe_weighing(case: CaseView) -> (Text, Text) {
     "Spread your 100 points",
     "Give the most to the issues that you most want to go your way. They're saved as you go, and neither {other} nor {case.mediator.name} sees them until you've both submitted.",
   )
+}
+
+fn describe_proposal(case: CaseView) -> (Text, Text) {
+  accepted = names_at(case, :accepted)
+  news: Text = if accepted.is_empty() {
+    "The points are locked."
+  } else {
+    "{accepted} has accepted."
+  }
+
+  detail: Text = "{news} Nothing is agreed until both sides accept."
+  if case.role is :side(side) and case.progress.of(side) is :submitted {
+    ("Here's the proposed settlement", detail)
+  } else {
+    ("Waiting for {names_at(case, :submitted)} to answer", detail)
+  }
+}
+
+fn describe_decline(case: CaseView) -> (Text, Text) {
+  side: Side = if case.progress.first is :declined(_) { :first } else { :second }
+  name = case.names.of(side)
+  var detail: Text = "Nothing below is agreed."
+  if case.progress.of(side) is :declined(reason) and not reason.is_blank() {
+    detail.add(" {name} said, “{reason}”")
+  }
+
+  ("{name} declined this settlement", detail)
 }
 
 fn names_at(case: CaseView, progress: Progress) -> Text {

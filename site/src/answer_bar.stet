@@ -1,0 +1,48 @@
+// Where a side accepts or declines the settlement.
+import icons { Icon }
+import widgets/dialog
+import ../../share/sides { Side }
+import ../../src/answers
+import ../../src/cases { CaseView }
+import ./layout { LongField }
+
+pub view AnswerBar(case: CaseView, side: Side) {
+  live other = case.names.of(side.other())
+  var is_declining = false
+
+  fn accept() {
+    detail = "Your answer is final. It's an agreement once you and {@other} have both accepted."
+    if await dialog.confirm("Accept this settlement?", detail: detail, accept: "Accept it") {
+      await Server.answers.accept(case.standing.id)
+    }
+  }
+
+  <div class="card row screen-only">
+    <h2>"Can you live with this?"</h2>
+    <div class="row end">
+      <button on.click={@is_declining = true}>"Decline"</button>
+      <button class="primary" on.click={await accept()}>
+        <Icon name={icons.handshake}/>"Accept"
+      </button>
+    </div>
+  </div>
+  if @is_declining {
+    <DeclineDialog case={case} other={@other} on.close={@is_declining = false}/>
+  }
+}
+
+view DeclineDialog(case: CaseView, other: Str, on.close) {
+  <dialog.Dialog aria-label="Decline this settlement?" on.close={on.close()}>
+    <form on.submit={await Server.answers.decline(case.standing.id, form)}>
+      <hgroup>
+        <h2>"Decline this settlement?"</h2>
+        <p>"That ends this case with no agreement on any issue, and can't be undone."</p>
+      </hgroup>
+      <LongField label="Tell {other} and {case.mediator.name} why (optional)" name="reason"/>
+      <footer>
+        <button class="danger">"Decline it"</button>
+        <button type="button" on.click={on.close()}>"Cancel"</button>
+      </footer>
+    </form>
+  </dialog.Dialog>
+}

@@ -1,0 +1,94 @@
+import tasks
+import test_tabs { css }
+import server/scenarios { becomes_true, kill, start, wait }
+import ./account { joined }
+import ./cases { case_for, seen_by }
+import ./decisions { Cast }
+import ./main { play }
+import ./points { ann_submitted, both_submitted }
+
+with scenarios
+
+test "agreement takes both acceptances" with test_tabs {
+  play(() => {
+    Cast { mia, ann, bo, id } = both_submitted()
+    (anns, bos, desk) =
+      (ann.open_tab("/cases/{id}"), bo.open_tab("/cases/{id}"), mia.open_tab("/cases/{id}"))
+    expect desk.is_visible("Waiting for Ann and Bo to answer") and not desk.is_visible("Accept")
+
+    // A lost reply doesn't tell Ann that she has already answered.
+    anns.click("Accept")
+    anns.set_network(:lost_reply(1))
+    anns.click("Accept it")
+    wait(45s)
+    expect anns.is_visible("Waiting for Bo to answer") and not anns.is_visible("Decline")
+    expect not anns.has_text(css("body"), "already")
+    expect bos.has_text(css(".situation"), "Ann has accepted.")
+    expect case_for(mia, id).standing.stage is :proposed
+
+    bos.click("Accept")
+    bos.click("Accept it")
+    expect becomes_true(
+      15s,
+      () => [anns, bos, desk].all(tab => tab.is_visible("Ann and Bo have agreed")),
+    )
+    expect anns.is_visible("Print the agreement") and not desk.is_visible("Close case")
+  })
+}
+
+test "a decline ends the case, and everyone sees why" with test_tabs {
+  play(() => {
+    Cast { mia, ann, bo, id } = both_submitted()
+    tab = bo.open_tab("/cases/{id}")
+    tab.click("Decline")
+    tab.type("Tell Ann and Mia why (optional)", "We can't share an oven.")
+    tab.click("Decline it")
+    expect mia.open_tab("/cases/{id}")
+      .has_text(css(".situation"), "Bo said, “We can't share an oven.”")
+    expect tab.is_visible("Bo declined this settlement")
+    expect ann.send(Server.answers.accept(id)) fails e and e.message.contains("has been declined")
+  })
+}
+
+test "nobody answers early, and only the sides answer at all" {
+  play(() => {
+    Cast { mia, ann, id, .. } = ann_submitted()
+    answering = each(Server.answers.accept(id), Server.answers.decline(id, ""))
+    expect ann.send(answering) fails e and e.message.contains("still spreading their points")
+    expect mia.send(answering) fails e and e.kind is :forbidden
+    expect joined("Eve").send(answering) fails e and e.kind is :not_found
+  })
+}
+
+test "a side can't accept twice or change its answer, and an agreement lasts" {
+  play(() => {
+    Cast { mia, ann, bo, id } = both_submitted()
+    ann.send(Server.answers.accept(id))
+    again = each(Server.answers.accept(id), Server.answers.decline(id, ""))
+    expect ann.send(again) fails e and e.message.contains("an answer is final")
+
+    bo.send(Server.answers.accept(id))
+    kill()
+    start([])
+    agreed = "Both sides have accepted, so this case is settled."
+    expect ann.send(again) fails e and e.message == agreed
+    expect mia.send(Server.decisions.close(seen_by(mia, id))) fails e and e.message == agreed
+  })
+}
+
+test "if both accept as the mediator closes, it's agreed only if both were told so" {
+  play(() => {
+    Cast { mia, ann, bo, id } = both_submitted()
+    moves = [
+      (ann, Server.answers.accept(id)),
+      (bo, Server.answers.accept(id)),
+      (copy mia, Server.decisions.close(seen_by(mia, id))),
+    ]
+    worked = simulate(
+      only: [],
+      () => tasks.map_index(3, i => moves[i].0.post_call(moves[i].1).status() == 200),
+    )
+    expect (worked[0] and worked[1]) != worked[2]
+    expect case_for(mia, id).standing.stage == if worked[2] { :closed } else { :agreed }
+  })
+}
