@@ -64,6 +64,10 @@ pub fn Seat.side(self) -> Side {
   side
 }
 
+pub fn State.latest_events(self, seat: Seat, count: Size) -> List<Event> {
+  @events.all().under(seat.case_id).reversed().limit(count).values()
+}
+
 // ## Points
 // These two functions are the only ways to look inside a ballot, as main.stet claims.
 

@@ -1,30 +1,35 @@
 // The mediator's decisions about a case.
 import calls { Seen }
-import server/backend { User }
+import server/backend { Tx, User }
 import ../share/sides { Pair }
 import ./actions { Action }
 import ./cases { Standing }
+import ./history
 import ./mediation { Case, Progress }
 import ./state { Seat, State }
 
-export mutation send(user: User, edit db: State, seen: Seen<Standing>) {
+export mutation send(user: User, edit db: State, edit tx: Tx, seen: Seen<Standing>) {
   seat = deciding(db, :send, user, seen)
   if seat.case.issues.size < 2 {
     fail calls.invalid("Write down at least two issues, so that there's something to trade.")
   }
 
-  db.save_case(seat, Case { ..seat.case, list_status: :sent })
+  history.advance(edit db, edit tx, seat, :sent_list, Case { ..seat.case, list_status: :sent })
 }
 
-export mutation revise(user: User, edit db: State, seen: Seen<Standing>) {
+export mutation revise(user: User, edit db: State, edit tx: Tx, seen: Seen<Standing>) {
   seat = deciding(db, :revise, user, seen)
   progress = Pair<Progress> { first: :weighing, second: :weighing }
-  db.save_case(seat, Case { ..seat.case, list_status: :revising, progress })
+  history.advance(edit db, edit tx, seat, :took_list_back, Case {
+    ..seat.case,
+    list_status: :revising,
+    progress,
+  })
 }
 
-export mutation close(user: User, edit db: State, seen: Seen<Standing>) {
+export mutation close(user: User, edit db: State, edit tx: Tx, seen: Seen<Standing>) {
   seat = deciding(db, :close, user, seen)
-  db.save_case(seat, Case { ..seat.case, is_closed: true })
+  history.advance(edit db, edit tx, seat, :closed, Case { ..seat.case, is_closed: true })
 }
 
 export mutation delete(user: User, edit db: State, seen: Seen<Standing>) {

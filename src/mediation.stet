@@ -90,3 +90,21 @@ pub fn Case.role_of(self, address: Email) -> Role? {
   if address == @details.sides.second.email { return :side(:second) }
   none
 }
+
+pub fn Case.person(self, role: Role) -> Person {
+  match role {
+    :mediator => @mediator
+    :side(side) => @details.sides.of(side)
+  }
+}
+
+pub type Deed =
+  | sent_list
+  | took_list_back
+  | submitted
+  | took_points_back
+  | accepted
+  | declined
+  | closed
+
+pub data Event { at: Moment, user_id: Text, role: Role, deed: Deed }

@@ -1,8 +1,9 @@
 // A side's 100 points: spreading them, submitting them, and taking them back.
 import calls { Seen }
-import server/backend { User }
+import server/backend { Tx, User }
 import ../share/settlement { Bid, Points, points_each, settle }
 import ./cases { Standing }
+import ./history
 import ./mediation { Ballot }
 import ./state { Seat, State }
 
@@ -16,7 +17,13 @@ export mutation save(user: User, edit db: State, id: Text, lines: List<Line>) {
 
 // The page sends all of the points that it shows, since another device may have saved different
 // ones.
-export mutation submit(user: User, edit db: State, seen: Seen<Standing>, lines: List<Line>) {
+export mutation submit(
+  user: User,
+  edit db: State,
+  edit tx: Tx,
+  seen: Seen<Standing>,
+  lines: List<Line>,
+) {
   seat = db.seat_to(:weigh, user, seen.value.id)
   seen.check_unchanged(Standing(seat), message: "The list has changed. Read it, and submit again.")
   ballot = filled_in(Ballot {}, seat, lines)
@@ -28,7 +35,7 @@ export mutation submit(user: User, edit db: State, seen: Seen<Standing>, lines: 
   db.save_ballot(seat, ballot)
   var case = seat.case
   case.progress.set(seat.side(), :submitted)
-  db.save_case(seat, case)
+  history.advance(edit db, edit tx, seat, :submitted, case)
 
   // The second submission makes the settlement, in the same transaction.
   if not case.have_both_submitted() { return }
@@ -41,11 +48,12 @@ export mutation submit(user: User, edit db: State, seen: Seen<Standing>, lines: 
   db.save_case(seat, case)
 }
 
-export mutation take_back(user: User, edit db: State, id: Text) {
+export mutation take_back(user: User, edit db: State, edit tx: Tx, id: Text) {
   seat = db.seat_to(:weigh, user, id)
   var case = seat.case
+  if case.progress.of(seat.side()) is :weighing { return }
   case.progress.set(seat.side(), :weighing)
-  db.save_case(seat, case)
+  history.advance(edit db, edit tx, seat, :took_points_back, case)
 }
 
 fn filled_in(take ballot: Ballot, seat: Seat, lines: [Line]) -> Ballot {

@@ -5,6 +5,7 @@ import ./account
 import ./account_mail
 import ./answers
 import ./cases
+import ./history
 import ./issues
 import ./decisions
 import ./points
@@ -23,6 +24,7 @@ pub fn add(edit router: backend.Router) {
   account.add_routes(edit router)
   answers.add_routes(edit router)
   cases.add_routes(edit router)
+  history.add_routes(edit router)
   issues.add_routes(edit router)
   decisions.add_routes(edit router)
   points.add_routes(edit router)

@@ -12,7 +12,7 @@ import server/saved_state { Tx }
 import server/store
 import ../share/sides { Pair, Side }
 import ./actions { Action }
-import ./mediation { Ballot, Case, Person, Role }
+import ./mediation { Ballot, Case, Event, Person, Role }
 
 pub data CaseIndexes { reader: store.Index<Text> }
 
@@ -30,6 +30,7 @@ pub type State {
   people: store.Table<Text, Person> = store.Table(),  // by account id
   cases: store.Table<Text, Case, store.InMemory, CaseIndexes> = store.Table(),
   ballots: store.Table<(Text, Text), Private<Ballot>> = store.Table(),  // by case id and side
+  events: store.Table<(Text, Text), Event> = store.Table(),             // by case id and their own
 }
 
 pub State is store.Tables
@@ -48,7 +49,7 @@ pub State is saved_state.Stored {
   // A change that breaks a rule saves nothing. Each `proved require` shows that no mutation does.
   fn rules(before: State, after: State, edit tx: Tx) {
     // A new table won't compile until it's listed here, as a reminder to give it rules.
-    State { people: _, cases: _, ballots: _ } = after
+    State { people: _, cases: _, ballots: _, events: _ } = after
     caller = before.people.get(tx.user_id)?.email
 
     kept_addresses = tx.keeps_rule(
@@ -112,6 +113,12 @@ pub State is saved_state.Stored {
     )
     proved require kept_answers
 
+    kept_history = tx.keeps_rule(
+      "the history is never rewritten",
+      after.events.all_old_rows(before.events, _ => false),
+    )
+    proved require kept_history
+
     // A proof can't see inside a private row, so this one is only checked as each change is made.
     tx.guard_rule(
       "a settlement comes from the 100 points that each side submitted",
@@ -127,4 +134,8 @@ pub fn State.remove_case(edit self, seat: Seat) { @cases.remove(seat.case_id) }
 
 pub fn State.save_ballot(edit self, seat: Seat, take ballot: Ballot) {
   @ballots.put((seat.case_id, seat.side().name), Private(seat.user_id, ballot))
+}
+
+pub fn State.add_event(edit self, seat: Seat, id: Str, take event: Event) {
+  @events.insert((seat.case_id, id), event)
 }

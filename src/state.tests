@@ -10,6 +10,13 @@ fn broken_rule(case: Case, user_id: Str, make_edit: fn(edit State)) -> Text? {
   before.cases.insert("1", case)
   before.ballots.insert(("1", "first"), ballot("Ann", 70))
   before.ballots.insert(("1", "second"), ballot("Bo", 40))
+  before.events.insert(("1", "1"), Event {
+    at: Moment.epoch(),
+    user_id: "Mia",
+    role: :mediator,
+    deed: :sent_list,
+  })
+
   var after = copy before, tx = saved_state.fake_tx(user_id, Moment.epoch())
   make_edit(edit after)
   saved_state.run_rules(before, after, edit tx)
@@ -127,4 +134,9 @@ test "an answer is to a settlement that's on offer, and is final" {
     Case { ..proposed, is_closed: true },
     Case { ..accepted, is_closed: true },
   ) == rule
+}
+
+test "the history is never rewritten" {
+  expect broken_rule(sent(), "Mia", db => db.events.remove(("1", "1")))
+    == "the history is never rewritten"
 }

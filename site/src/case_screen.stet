@@ -1,9 +1,9 @@
 // One case, as its mediator or one of its sides sees it.
 import icons { Icon }
-import ../../share/sides { Side }
 import ../../src/cases { CaseView }
-import ../../src/mediation { Person }
+import ../../src/history
 import ./answer_bar { AnswerBar }
+import ./case_sidebar { Sidebar }
 import ./issue_list { IssueList }
 import ./layout { MemberLayout }
 import ./list_editor { ListEditor }
@@ -14,6 +14,7 @@ import ./situation { Situation }
 
 view CaseScreen(id: Text) at "/cases/{id}" in MemberLayout {
   live case = await Server.cases.one(id)
+  live entries = await Server.history.recent(id)
 
   <title>{@case.details.title}</title>
   <header>
@@ -34,7 +35,7 @@ view CaseScreen(id: Text) at "/cases/{id}" in MemberLayout {
       <Situation case={@case}/>
       <CaseBody case={@case}/>
     </div>
-    <aside class="stack"><People case={@case}/></aside>
+    <Sidebar case={@case} entries={@entries}/>
   </div>
 }
 
@@ -59,31 +60,4 @@ view CaseBody(case: CaseView) {
   } else {
     <IssueList case={case}/>
   }
-}
-
-view People(case: CaseView) {
-  <h2>"At the table"</h2>
-  <ul class="people">
-    for side in Side.all {
-      <PersonRow
-        class="side-{side.name}"
-        person={case.details.sides.of(side)}
-        note={if case.role == :side(side) { "you" } else { "" }}
-      />
-    }
-    <PersonRow
-      person={case.mediator}
-      note={if case.role is :mediator { "you, mediating" } else { "mediator" }}
-    />
-  </ul>
-}
-
-view PersonRow(person: Person, note: Str, ...li) {
-  <li ...>
-    <div>
-      <span class="side-name">{person.name}</span>
-      if not note.is_empty() { <span class="muted">" ({note})"</span> }
-    </div>
-    <small class="muted">"{person.email}"</small>
-  </li>
 }

@@ -1,0 +1,33 @@
+import test_tabs { css }
+import server/scenarios { wait }
+import ./answers
+import ./decisions { Cast }
+import ./main { play }
+import ./points { ann_submitted, anns_points, bos_points, submission }
+
+with scenarios
+
+test "a case shows who has done what, newest first" with test_tabs {
+  play(() => {
+    Cast { mia, ann, bo, id } = ann_submitted()
+    for _ in 0..2 { ann.send(Server.points.take_back(id)) }
+    bo.send(submission(bo, id, bos_points))
+    ann.send(submission(ann, id, anns_points))
+    wait(24h)
+    bo.send(Server.answers.accept(id))
+
+    tab = mia.open_tab("/cases/{id}")
+    expect tab.texts(css(".people p")) == ["Ann", "Bo", "Mia (you)"]
+    expect tab.texts(css(".people .badge")) == ["Submitted", "Accepted", "Mediator"]
+    expect tab.texts(css(".history p")) == [
+      "Bo accepted",
+      "Ann submitted their points",
+      "Bo submitted their points",
+      "Ann took their points back",
+      "Ann submitted their points",
+      "Mia sent the list",
+    ]
+    times = tab.texts(css(".history small"))
+    expect times[0].starts_with("Mar 2, 2027") and times[1].starts_with("Mar 1, 2027")
+  })
+}
