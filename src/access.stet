@@ -68,6 +68,10 @@ pub fn State.latest_events(self, seat: Seat, count: Size) -> List<Event> {
   @events.all().under(seat.case_id).reversed().limit(count).values()
 }
 
+pub fn State.lists_sent_since(self, user: User, start: Moment) -> Int {
+  @events.all_with_key(it => it.list_sender, user.id).values().count(event => event.at > start)
+}
+
 // ## Points
 // These two functions are the only ways to look inside a ballot, as main.stet claims.
 

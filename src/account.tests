@@ -18,13 +18,18 @@ fn post_join(name: Str, code: Text?) -> Reply {
   anonymous().post_call(Server.account.join(name, person(name).email, "a-password", code))
 }
 
-// Returns the code in the newest mail to them, which starts with that or with a link that ends in
-// it.
+// Returns the code in the newest mail about their account, which starts with that or with a link
+// that ends in it.
 pub fn mailed_code(name: Str, since: Checkpoint) -> Text {
-  to_them: Text = "MAIL {name.lower_ascii()}@example.com"
-  expect becomes_true(20s, () => not since.outgoing_calls(to_them).is_empty())
-  line = copy last_as_reply(since.outgoing_calls(to_them)).body.lines()[0]
+  expect becomes_true(20s, () => account_mail_to(name, since) is not none)
+  body = account_mail_to(name, since) else never
+  line = copy body.lines()[0]
   Text(line.cut('#').1 else line)
+}
+
+fn account_mail_to(name: Str, since: Checkpoint) -> Text? {
+  sent = since.outgoing_calls("MAIL {name.lower_ascii()}@example.com")
+  sent.map(call => last_as_reply([call]).body).last_where(body => not body.contains("/cases/"))
 }
 
 pub fn join_by_form(tab: BrowserTab, name: Str) {

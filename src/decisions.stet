@@ -8,10 +8,17 @@ import ./history
 import ./mediation { Case, Progress }
 import ./state { Seat, State }
 
+// Sending a list mails two addresses of the mediator's choice, so it could be used for spam.
+const max_sendings_a_day = 20
+
 export mutation send(user: User, edit db: State, edit tx: Tx, seen: Seen<Standing>) {
   seat = deciding(db, :send, user, seen)
   if seat.case.issues.size < 2 {
     fail calls.invalid("Write down at least two issues, so that there's something to trade.")
+  }
+
+  if db.lists_sent_since(user, tx.now - 24h) >= max_sendings_a_day {
+    fail calls.invalid("You can send lists {max_sendings_a_day} times a day. Try again tomorrow.")
   }
 
   history.advance(edit db, edit tx, seat, :sent_list, Case { ..seat.case, list_status: :sent })

@@ -1,5 +1,6 @@
 // Who has done what in a case, and when. Saving unfinished points is private, so it isn't here.
 import server/backend { Tx, User }
+import ./case_mail
 import ./mediation { Case, Deed, Event }
 import ./state { Seat, State }
 
@@ -14,8 +15,9 @@ export query recent(user: User, db: State, id: Text) -> List<Entry> {
     .map(event => Entry { at: event.at, name: seat.case.person(event.role).name, deed: event.deed })
 }
 
-// Saves a case that the person in `seat` has moved on, and records what they did.
+// Saves a case that the person in `seat` has moved on, records what they did, and tells the others.
 pub fn advance(edit db: State, edit tx: Tx, seat: Seat, deed: Deed, take case: Case) {
   db.add_event(seat, tx.new_id(), Event { at: tx.now, user_id: tx.user_id, role: seat.role, deed })
+  if case.stage() != seat.case.stage() { case_mail.announce(edit tx, seat, case.stage()) }
   db.save_case(seat, case)
 }

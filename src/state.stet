@@ -25,12 +25,22 @@ pub CaseIndexes is store.Indexes<Text, Case> {
   }
 }
 
+pub data EventIndexes { list_sender: store.Index<Text> }
+
+pub EventIndexes is store.Indexes<(Text, Text), Event> {
+  fn add_keys(edit self, _key: (Text, Text), event: Event) {
+    if event.deed is :sent_list { @list_sender.add(event.user_id) }
+  }
+}
+
 // The tables are private, so other modules have to get their rows from access.stet.
 pub type State {
   people: store.Table<Text, Person> = store.Table(),  // by account id
   cases: store.Table<Text, Case, store.InMemory, CaseIndexes> = store.Table(),
   ballots: store.Table<(Text, Text), Private<Ballot>> = store.Table(),  // by case id and side
-  events: store.Table<(Text, Text), Event> = store.Table(),             // by case id and their own
+
+  // The key is the case's id and then the event's, so a case's events are together and in order.
+  events: store.Table<(Text, Text), Event, store.InMemory, EventIndexes> = store.Table(),
 }
 
 pub State is store.Tables
