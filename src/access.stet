@@ -64,6 +64,11 @@ pub fn Seat.side(self) -> Side {
   side
 }
 
+// The sides of a copy can be changed, so this is none for someone who wasn't in the earlier case.
+pub fn State.earlier_seat(self, user: User, seat: Seat) -> Seat? {
+  @find_seat(user, try seat.case.earlier_id)
+}
+
 pub fn State.latest_events(self, seat: Seat, count: Size) -> List<Event> {
   @events.all().under(seat.case_id).reversed().limit(count).values()
 }

@@ -50,6 +50,7 @@ fn set_up_people(name: Str) -> Customer {
   abandoned = drafted(mia, details)
   mia.send(Server.decisions.send(seen_by(mia, abandoned)))
   mia.send(Server.decisions.close(seen_by(mia, abandoned)))
+  _ = mia.send(Server.decisions.start_again(abandoned))
 
   signed_out = joined("old-{name}")
   expect signed_out.post("/_calls/sign_out", "").status() == 204

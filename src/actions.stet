@@ -2,7 +2,7 @@
 // from its first row that matches.
 import ./mediation { Role, Stage }
 
-pub type Action = write | send | delete | revise | close | weigh | answer
+pub type Action = write | send | delete | revise | close | start_again | weigh | answer
 
 pub table role_refusal(action: Action, role: Role) -> Str? {
   :weigh or :answer | :mediator => "Only the two sides can do that."
@@ -18,6 +18,7 @@ pub table stage_refusal(action: Action, stage: Stage) -> Str? {
   :close          | :weighing or :revising or :proposed => none
   :weigh          | :weighing                           => none
   :answer         | :proposed                           => none
+  :start_again    | :declined or :closed                => none
   :delete         | _                                   => "A case that has been sent can't be deleted."
   _               | :draft                              => "The list hasn't been sent yet."
   _               | :weighing                           => "The list has been sent, and the sides are still spreading their points."

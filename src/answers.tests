@@ -92,3 +92,22 @@ test "if both accept as the mediator closes, it's agreed only if both were told 
     expect case_for(mia, id).standing.stage == if worked[2] { :closed } else { :agreed }
   })
 }
+
+test "after a decline, the mediator starts again with the list but none of the points"
+    with test_tabs {
+  play(() => {
+    Cast { mia, ann, bo, id } = both_submitted()
+    expect mia.send(Server.decisions.start_again(id)) fails e and e.message.contains("locked")
+    bo.send(Server.answers.decline(id, ""))
+    expect bo.send(Server.decisions.start_again(id)) fails e and e.kind is :forbidden
+
+    desk = mia.open_tab("/cases/{id}")
+    desk.click("Start again with this list")
+    desk.click("Send the list")
+    desk.click("Send it")
+    tab = ann.open_tab(desk.address())
+    expect tab.count(css(".issue")) == 4 and tab.is_visible("100 points left")
+    tab.click("the earlier case")
+    expect tab.is_visible("Bo declined this settlement")
+  })
+}

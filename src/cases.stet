@@ -28,6 +28,7 @@ pub data CaseView {
   progress: Pair<Progress>,
   my_points: List<Points>,  // These are in the list's order, and all 0 for the mediator.
   settlement: Settlement?,
+  earlier_id: Text?,
   allowed: List<Action>,
 }
 
@@ -45,6 +46,7 @@ export query one(user: User, db: State, id: Text) -> CaseView {
     progress,
     my_points: issues.map(issue => ballot.points_for(issue)),
     settlement,
+    earlier_id: db.earlier_seat(user, seat)?.case_id,
     allowed: seat.allowed(),
   }
 }

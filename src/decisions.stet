@@ -43,6 +43,22 @@ export mutation delete(user: User, edit db: State, seen: Seen<Standing>) {
   db.remove_case(deciding(db, :delete, user, seen))
 }
 
+// An ended case stays as it is, so a second try is a new draft with a copy of its list. Returns the
+// draft's id.
+export mutation start_again(user: User, edit db: State, edit tx: Tx, id: Text) -> Text {
+  ended = db.seat_to(:start_again, user, id).case
+  earlier_id: Text? = if ended.settlement is none { ended.earlier_id } else { id }
+  new_id = tx.new_id()
+  db.add_case(new_id, Case {
+    mediator: ended.mediator,
+    details: ended.details,
+    issues: ended.issues,
+    earlier_id,
+  })
+
+  new_id
+}
+
 fn deciding(db: State, action: Action, user: User, seen: Seen<Standing>) -> Seat {
   seat = db.seat_to(action, user, seen.value.id)
   seen.check_unchanged(Standing(seat))

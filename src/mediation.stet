@@ -53,6 +53,7 @@ pub data Case {
   progress: Pair<Progress> = Pair { first: :weighing, second: :weighing },
   settlement: Settlement? = none,
   is_closed: Bool = false,
+  earlier_id: Text? = none,  // For a copy, this is the last case that revealed points for the list.
 }
   where (list_status is :sent or (progress.first is :weighing and progress.second is :weighing))
     and (settlement is none

@@ -55,7 +55,12 @@ pub view MediatorTools(case: CaseView) {
     }
   }
 
-  <div class="row">
+  fn start_again() {
+    id = await Server.decisions.start_again(case.standing.id)
+    router.push("/cases/{id}")
+  }
+
+  <div class="row screen-only">
     if case.allowed.has(:write) {
       <button class="ghost" on.click={@is_editing = true}>
         <Icon name={icons.pencil}/>"Edit details"
@@ -74,6 +79,11 @@ pub view MediatorTools(case: CaseView) {
     if case.allowed.has(:close) {
       <button class="ghost" on.click={await close()}>
         <Icon name={icons.archive}/>"Close case"
+      </button>
+    }
+    if case.allowed.has(:start_again) {
+      <button on.click={await start_again()}>
+        <Icon name={icons.rotate_ccw}/>"Start again with this list"
       </button>
     }
     if case.allowed.has(:send) {

@@ -9,6 +9,13 @@ pub view Situation(case: CaseView) {
   <div class="situation" class.agreed={case.standing.stage is :agreed} role="status">
     <h2>{@words.0}</h2>
     <p>{@words.1}</p>
+    if case.earlier_id is some(id) {
+      <p class="muted">
+        "This is another try. Both sides may have seen each other's points in "
+        <a href="/cases/{id}">"the earlier case"</a>
+        "."
+      </p>
+    }
   </div>
 }
 
