@@ -10,6 +10,7 @@
 
 h1 { font-size: 2rem }
 h2 { font-size: 1.3rem }
+p { margin-block: 0 }
 main { overflow-wrap: anywhere }
 
 /* Whatever belongs to a side is drawn in that side's color. Neither looks like a warning. */

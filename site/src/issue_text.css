@@ -1,6 +1,6 @@
 .issue { flex: 1; min-width: 0 }
 h3 { font-size: 1.1rem }
 
-.terms { display: grid; grid-template-columns: fit-content(8rem) 1fr; gap: 0.15rem 0.75rem; margin: 0.4rem 0 0; font-size: 0.875rem }
+.terms { display: grid; grid-template-columns: fit-content(8rem) 1fr; gap: 0.15rem 0.75rem; align-items: baseline; margin: 0.4rem 0 0; font-size: 0.875rem }
 .terms:empty { display: none }
 dd { margin: 0 }

@@ -6,14 +6,14 @@ form { max-width: none; gap: 0 }
   .weighed { grid-template-columns: 1fr 18rem }
 }
 
-.control { display: grid; grid-template-columns: 1fr 4.75rem; gap: 0.75rem; align-items: center; --primary: var(--side) }
-.control input[type=range] { accent-color: var(--side) }
+.control { display: grid; grid-template-columns: 1fr 4.75rem; gap: 0.75rem; align-items: center }
+.control input[type=range] { --primary: var(--side); --primary-text: var(--side); color: var(--side) }
 .control input[type=number] { font-size: 1.1rem; font-weight: 600; color: var(--side) }
 
 /* The running total stays in view however long the list is. */
 .budget {
   position: sticky;
-  bottom: 1rem;
+  bottom: max(1rem, var(--look-bars) - 2.75rem); /* This clears the nav bar on a phone. */
   display: flex;
   flex-wrap: wrap;
   gap: 0.75rem;
