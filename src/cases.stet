@@ -8,7 +8,15 @@ import ./actions { Action }
 import ./mediation { Case, Details, Issue, Person, Progress, Role, Stage }
 import ./state { Seat, State }
 
-pub data Summary { key id: Text, title: Text, names: Pair<Text>, role: Role, stage: Stage }
+pub data Summary {
+  key id: Text,
+  title: Text,
+  names: Pair<Text>,
+  role: Role,
+  stage: Stage,
+  issue_count: Int,
+  is_my_turn: Bool,
+}
 
 // What the mediator's decisions about a case depend on. The page passes it back in place of an id,
 // so that a decision from a screen that's out of date is refused.
@@ -63,6 +71,8 @@ fn summarize(seat: Seat) -> Summary {
     names: details.names(),
     role: seat.role,
     stage: seat.case.stage(),
+    issue_count: seat.case.issues.size,
+    is_my_turn: seat.case.is_waiting_for(seat.role),
   }
 }
 

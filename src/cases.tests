@@ -5,7 +5,9 @@ import ./account { joined }
 import ./issues
 import ./main { play }
 import ./mediation { bakery, titled }
-import ./decisions
+import ./answers
+import ./decisions { Cast }
+import ./points { ann_submitted, bos_points, submission }
 
 with scenarios
 
@@ -82,5 +84,27 @@ test "a draft isn't deleted from a screen that's behind" {
     seen = seen_by(mia, id)
     mia.send(Server.issues.add(id, titled("The cat")))
     expect mia.send(Server.decisions.delete(seen)) fails e and e.code == "changed_elsewhere"
+  })
+}
+
+fn overview(person: TestClient) -> List<Text> { person.open_tab("/").texts(css("main h2, .badge")) }
+
+test "each person's cases are sorted by whose turn it is" with test_tabs {
+  play(() => {
+    Cast { mia, ann, bo, id } = ann_submitted()
+    _ = mia.send(Server.cases.create(bakery()))
+    expect overview(mia) == ["Your turn", "Draft", "Waiting for others", "Waiting for points"]
+    expect mia.open_tab("/").texts(css(".case-card small")) == ["0 issues", "4 issues"]
+    expect overview(ann) == ["Waiting for others", "Waiting for points"]
+    expect overview(bo) == ["Your turn", "Spread your points"]
+
+    bo.send(submission(bo, id, bos_points))
+    bo.send(Server.answers.accept(id))
+    expect overview(ann) == ["Your turn", "Accept or decline"]
+    expect overview(bo) == ["Waiting for others", "Waiting for an answer"]
+    expect bo.open_tab("/cases/{id}").texts(css("[aria-current=step]")) == ["Settlement"]
+
+    ann.send(Server.answers.accept(id))
+    expect overview(bo) == ["Finished", "Agreed"]
   })
 }

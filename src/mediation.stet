@@ -85,6 +85,15 @@ pub fn Case.stage(self) -> Stage {
   }
 }
 
+pub fn Case.is_waiting_for(self, role: Role) -> Bool {
+  match (@stage(), role) {
+    (:draft | :revising, :mediator) => true
+    (:weighing, :side(side)) => @progress.of(side) is :weighing
+    (:proposed, :side(side)) => @progress.of(side) is :submitted
+    else => false
+  }
+}
+
 pub fn Case.role_of(self, address: Email) -> Role? {
   if address == @mediator.email { return :mediator }
   if address == @details.sides.first.email { return :side(:first) }

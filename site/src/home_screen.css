@@ -10,4 +10,3 @@
 .case-card:hover { border-color: var(--primary) }
 .case-card h3 { font-size: 1.2rem }
 .case-card p { flex: 1; margin-bottom: 0.75rem }
-.case-card .badge { align-self: start }

@@ -25,9 +25,28 @@ view Home() at "/" in MemberLayout {
       </p>
     </div>
   }
-  <ul class="case-cards">
-    for summary in @mine { <CaseCard summary={summary}/> }
-  </ul>
+  for pile in Pile.all {
+    summaries = @mine.filter(summary => pile_for(summary.stage, summary.is_my_turn) == pile)
+    if summaries.is_empty() { continue }
+    <section>
+      <h2>{pile.heading}</h2>
+      <ul class="case-cards">
+        for summary in summaries { <CaseCard summary={summary}/> }
+      </ul>
+    </section>
+  }
+}
+
+table Pile | heading: Str {
+  mine     | "Your turn"
+  theirs   | "Waiting for others"
+  ended    | "Finished"
+}
+
+table pile_for(stage: Stage, is_my_turn: Bool) -> Pile {
+  :agreed or :declined or :closed | _     => :ended
+  _                               | true  => :mine
+  _                               | false => :theirs
 }
 
 view CaseCard(summary: Summary) {
@@ -40,17 +59,28 @@ view CaseCard(summary: Summary) {
           :side(mine) => "Between you and {summary.names.of(mine.other())}"
         }
       </p>
-      <span class="badge">{stage_label(summary.stage)}</span>
+      <div class="row">
+        <span
+          class="badge"
+          class.primary={summary.is_my_turn}
+          class.success={summary.stage is :agreed}
+        >
+          {stage_label(summary.stage, summary.is_my_turn)}
+        </span>
+        <small class="muted end">{summary.issue_count.with_noun("issue", "issues")}</small>
+      </div>
     </a>
   </li>
 }
 
-table stage_label(stage: Stage) -> Str {
-  :draft    => "Draft"
-  :weighing => "Waiting for points"
-  :revising => "The list is being changed"
-  :proposed => "Waiting for answers"
-  :agreed   => "Agreed"
-  :declined => "Declined"
-  :closed   => "Closed"
+table stage_label(stage: Stage, is_my_turn: Bool) -> Str {
+  :draft    | _     => "Draft"
+  :revising | _     => "The list is being changed"
+  :weighing | true  => "Spread your points"
+  :weighing | false => "Waiting for points"
+  :proposed | true  => "Accept or decline"
+  :proposed | false => "Waiting for an answer"
+  :agreed   | _     => "Agreed"
+  :declined | _     => "Declined"
+  :closed   | _     => "Closed"
 }

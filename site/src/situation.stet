@@ -1,11 +1,12 @@
 // Tells someone where their case stands, and what happens next.
 import ../../share/sides { Side }
 import ../../src/cases { CaseView }
-import ../../src/mediation { Progress }
+import ../../src/mediation { Progress, Stage }
 
 pub view Situation(case: CaseView) {
   live words = describe(case)
 
+  if phase_of(case.standing.stage) is some(current) { <Phases current={current}/> }
   <div class="situation" class.agreed={case.standing.stage is :agreed} role="status">
     <h2>{@words.0}</h2>
     <p>{@words.1}</p>
@@ -17,6 +18,24 @@ pub view Situation(case: CaseView) {
       </p>
     }
   </div>
+}
+
+view Phases(current: Int) {
+  <ol class="phases screen-only" aria-label="Progress">
+    for i, label in ["The list", "Points", "Settlement", "Agreement"] key i {
+      <li class.reached={i <= current} aria-current={if i == current { "step" }}>
+        {label}
+      </li>
+    }
+  </ol>
+}
+
+table phase_of(stage: Stage) -> Int? {
+  :draft or :revising  => 0
+  :weighing            => 1
+  :proposed            => 2
+  :agreed              => 3
+  :declined or :closed => none
 }
 
 // Returns a headline and a sentence or two.
