@@ -20,6 +20,7 @@ main { overflow-wrap: anywhere }
 .two-sides { display: grid; grid-template-columns: repeat(auto-fit, minmax(min(14rem, 100%), 1fr)); gap: 0.75rem }
 .two-sides[hidden] { display: none }
 .side-panel { padding: 1rem; border-radius: var(--radius); background: var(--side-tint) }
+input[type=range] { --primary: var(--side); --primary-text: var(--side) }
 .side-name { color: var(--side); font-weight: 600 }
 
 .bar { display: flex; height: 0.5rem; overflow: hidden; border-radius: 0.25rem; background: var(--side-tint); print-color-adjust: exact }

@@ -9,6 +9,8 @@ pub type Name = mediation.Name
 
 export query me(user: User, db: State) -> Person { db.person(user) }
 
+export query my_name(user: User?, db: State) -> Text? by anyone { db.person(try user).name }
+
 // The page calls this twice: the first call mails a code, and the second brings it. Without that, a
 // stranger could take someone's address, and with it their side of a case.
 export mutation join(

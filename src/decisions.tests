@@ -1,7 +1,7 @@
 import calls { Edit }
-import test_tabs { css }
+import test_tabs { css, open_tab }
 import server/scenarios { TestClient, anonymous, becomes_true }
-import ./account { joined }
+import ./account { join_by_form, joined }
 import ./cases { case_for, drafted, seen_by }
 import ./issues
 import ./main { play }
@@ -31,8 +31,11 @@ test "the sides see the list once it's sent, even if they join afterward" with t
     desk.click("Send it")
     expect desk.is_visible("Waiting for Ann and Bo")
     expect becomes_true(15s, () => home.is_visible("Between you and Bo"))
-    titles = joined("Bo").open_tab("/cases/{id}").texts(css(".issue h3"))
-    expect titles == ["The name", "The van", "The oven", "The lease"]
+
+    link = open_tab("/cases/{id}")
+    expect link.has_text(css(".alert"), "create an account with that address")
+    join_by_form(link, "Bo")
+    expect link.texts(css(".issue h3")) == ["The name", "The van", "The oven", "The lease"]
   })
 }
 

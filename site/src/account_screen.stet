@@ -1,8 +1,8 @@
 // A user's own account.
 import ../../src/account
-import ./layout { Field, MemberLayout }
+import ./layout { Field, MainLayout }
 
-view AccountScreen() at "/account" in MemberLayout {
+view AccountScreen() at "/account" in MainLayout {
   live me = await Server.account.me()
   var is_changed = false
 

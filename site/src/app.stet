@@ -6,9 +6,10 @@ import ./layout { PublicLayout }
 import ./account_screen
 import ./case_screen
 import ./details_forms
+import ./example_screen
 import ./home_screen
 import ./reset_screens
-import ./sign_in { SignInForm }
+import ./welcome { Welcome }
 
 // Housemates may share a computer, so signing out leaves no typing behind.
 const config = site.Config { erase_unsent_at_sign_out: true }
@@ -18,7 +19,7 @@ const config = site.Config { erase_unsent_at_sign_out: true }
 view ErrorPage(error: CallError) at else in PublicLayout {
   // If a session has just ended, the layout is already offering a sign-in.
   if error.kind is :signed_out and not Server.session_ended {
-    <SignInForm/>
+    <Welcome/>
   } else {
     <h1>{error.message}</h1>
     <a href="/">"Go to your cases"</a>

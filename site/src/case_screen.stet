@@ -5,14 +5,14 @@ import ../../src/history
 import ./answer_bar { AnswerBar }
 import ./case_sidebar { Sidebar }
 import ./issue_list { IssueList }
-import ./layout { MemberLayout }
+import ./layout { MainLayout }
 import ./list_editor { ListEditor }
 import ./mediator_tools { MediatorTools }
 import ./points_form { PointsForm, TakeBackButton }
 import ./proposal { Proposal, ProposalTabs }
 import ./situation { Situation }
 
-view CaseScreen(id: Text) at "/cases/{id}" in MemberLayout {
+view CaseScreen(id: Text) at "/cases/{id}" in MainLayout {
   live case = await Server.cases.one(id)
   live entries = await Server.history.recent(id)
 

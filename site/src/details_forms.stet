@@ -4,9 +4,9 @@ import router
 import widgets/dialog
 import ../../src/cases { CaseView }
 import ../../src/mediation { Details }
-import ./layout { Field, LongField, MemberLayout }
+import ./layout { Field, LongField, MainLayout }
 
-view NewCase() at "/cases/new" in MemberLayout {
+view NewCase() at "/cases/new" in MainLayout {
   var draft = Draft<Details>.blank()
 
   <title>"Mediate a case"</title>

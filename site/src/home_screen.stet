@@ -3,9 +3,9 @@ import icons { Icon }
 import ../../src/account
 import ../../src/cases { Summary }
 import ../../src/mediation { Stage }
-import ./layout { MemberLayout }
+import ./layout { MainLayout }
 
-view Home() at "/" in MemberLayout {
+view Home() at "/" in MainLayout {
   live me = await Server.account.me()
   live mine = await Server.cases.mine()
 

@@ -1,5 +1,4 @@
 // What the screens share.
-import avatar { Avatar }
 import icons { Icon }
 import router
 import widgets/dialog
@@ -19,48 +18,57 @@ view Layout(children: view()) {
   if Server.session_ended { <title>"Sign in again"</title> }
 }
 
-// Goes around the screens that anyone may open.
-pub view PublicLayout(children: view()) in Layout {
-  <div class="shell">
-    <header><Brand/></header>
-    <main class="flow">children()</main>
-  </div>
-}
+// Goes around the screens that have to work without asking the server who is signed in.
+pub view PublicLayout(children: view()) in Layout { <Frame name={none}>children()</Frame> }
 
 // Goes around a public screen that's just one form.
 pub view FormLayout(children: view()) in PublicLayout {
   <div class="stack form-page">children()</div>
 }
 
-// Goes around the screens that need an account.
-pub view MemberLayout(children: view()) in Layout {
-  live me = await Server.account.me()
-  live section = router.segments().first() else "cases"
+pub view MainLayout(children: view()) in Layout {
+  live name = await Server.account.my_name()
 
-  task live { await Server.follow_changes() }
+  task live {
+    run while @name is not none
 
+    await Server.follow_changes()
+  }
+
+  <Frame name={@name}>children()</Frame>
+}
+
+// `name` is none for a visitor.
+view Frame(name: Text?, children: view()) {
   <div class="shell">
     <header>
-      <Brand/>
+      <a class="brand" href="/"><Icon name={icons.scale}/>"Settle the Whole List"</a>
       <nav>
-        <a href="/" aria-current={if @section == "cases" { "page" }}>
-          <Icon name={icons.folder_open}/>"Cases"
-        </a>
-        <a href="/account" aria-current={if @section == "account" { "page" }}>
-          <Icon name={icons.user}/>"Account"
-        </a>
+        <NavLink href="/" section="cases"><Icon name={icons.folder_open}/>"Cases"</NavLink>
+        <NavLink href="/how-it-works" section="how-it-works">
+          <Icon name={icons.lightbulb}/>"How it works"
+        </NavLink>
+        if name is not none {
+          <NavLink href="/account" section="account"><Icon name={icons.user}/>"Account"</NavLink>
+        }
       </nav>
-      <div class="row">
-        <Avatar name={@me.name} title={@me.name}/>
-        <button class="ghost" on.click={Server.sign_out("/")}>"Sign out"</button>
-      </div>
+      if name is some(member) {
+        <div class="row screen-only">
+          <span class="muted wide-only">{member}</span>
+          <button class="ghost" on.click={Server.sign_out("/")}>"Sign out"</button>
+        </div>
+      }
     </header>
     <main class="flow">children()</main>
   </div>
 }
 
-view Brand() {
-  <a class="brand" href="/"><Icon name={icons.scale}/>"Settle the Whole List"</a>
+view NavLink(section: Str, children: view(), ...a) {
+  live is_current = section == (router.segments().first() else "cases")
+
+  <a aria-current={if @is_current { "page" }} ...>
+    children()
+  </a>
 }
 
 // An input and its label. If what's typed is refused, Stet puts the reason after the label, inside

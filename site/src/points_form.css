@@ -7,7 +7,6 @@ form { max-width: none; gap: 0 }
 }
 
 .control { display: grid; grid-template-columns: 1fr 4.75rem; gap: 0.75rem; align-items: center }
-.control input[type=range] { --primary: var(--side); --primary-text: var(--side); color: var(--side) }
 .control input[type=number] { font-size: 1.1rem; font-weight: 600; color: var(--side) }
 
 /* The running total stays in view however long the list is. */
