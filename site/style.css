@@ -10,7 +10,9 @@
 
 h1 { font-size: 2rem }
 h2 { font-size: 1.3rem }
-p { margin-block: 0 }
+h2, h3, p { margin-block: 0 }
+hgroup > p { margin-top: 0.25rem }
+.flow > section { display: grid; gap: 1rem; border-top: 0 }
 main { overflow-wrap: anywhere }
 
 /* Whatever belongs to a side is drawn in that side's color. Neither looks like a warning. */
@@ -20,7 +22,8 @@ main { overflow-wrap: anywhere }
 .two-sides { display: grid; grid-template-columns: repeat(auto-fit, minmax(min(14rem, 100%), 1fr)); gap: 0.75rem }
 .two-sides[hidden] { display: none }
 .side-panel { padding: 1rem; border-radius: var(--radius); background: var(--side-tint) }
-input[type=range] { --primary: var(--side); --primary-text: var(--side) }
+.side-first input[type=range] { @palette { color: #0b7074; gray: warm } }
+.side-second input[type=range] { @palette { color: #8a3f92; gray: warm } }
 .side-name { color: var(--side); font-weight: 600 }
 
 .bar { display: flex; height: 0.5rem; overflow: hidden; border-radius: 0.25rem; background: var(--side-tint); print-color-adjust: exact }
@@ -31,8 +34,12 @@ input[type=range] { --primary: var(--side); --primary-text: var(--side) }
 
 .form-page { width: 100%; max-width: 40rem; margin-inline: auto }
 
+@media screen {
+  .print-only { display: none }
+}
+
 @media print {
-  .screen-only { display: none }
+  .screen-only { display: none !important }
 }
 
 .sign-in { width: 100%; max-width: 24rem; margin-inline: auto }

@@ -197,7 +197,7 @@ test "all three are shown who gets what, how, and from which points" with test_t
   play(() => {
     Cast { mia, ann, bo, id } = both_submitted()
     tab = each(mia, ann, bo).open_tab("/cases/{id}")
-    expect tab.texts(css(".portion h3")) == ["Ann gets", "Bo gets"]
+    expect tab.texts(css(".portion h3")) == ["Going Ann's way", "Going Bo's way"]
     expect tab.texts(css(".side-first li strong")) == ["The name", "The oven (68%)"]
     expect tab.texts(css(".side-first li .number")) == ["50", "20.4"]
     expect tab.texts(css(".side-second li strong")) == ["The van", "The oven (32%)", "The lease"]
@@ -217,7 +217,7 @@ test "all three are shown who gets what, how, and from which points" with test_t
     expect tab.texts(css(".scores .number")) == ["90", "55", "80", "64", "70.4", "70.4"]
 
     tab.click("All the points")
-    expect tab.texts(css("thead th")) == ["Issue", "Ann", "Bo", "Goes to"]
+    expect tab.texts(css("thead th")) == ["Issue", "Ann", "Bo", "Won by"]
     expect tab.texts(css("tbody tr"))
       == ["The name 50 16 Ann", "The van 10 9 Bo", "The oven 30 20 Shared", "The lease 10 55 Bo"]
   })

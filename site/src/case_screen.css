@@ -5,4 +5,4 @@
 }
 
 .case-body { --gap: 1.5rem }
-hgroup { max-width: 44rem }
+hgroup { flex: 1 1 24rem }

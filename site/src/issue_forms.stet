@@ -63,7 +63,7 @@ view WordingFields(edit wording: Draft<Wording>, names: Pair<Text>) {
   </div>
   <Field
     label="If it has to be shared"
-    placeholder="Take turns by the week, or sell it and split the money"
+    placeholder="Take turns, or split the money"
     value={edit @wording.if_shared}
     autocomplete="off"
   />

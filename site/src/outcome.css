@@ -18,5 +18,5 @@ h3 { font-size: 1.2rem }
 .shared { --gap: 0.6rem; break-inside: avoid }
 .shared .bar { gap: 3px; height: 1rem }
 .shares { display: flex; gap: 1rem; justify-content: space-between }
-.shares p { display: grid }
+.shares p { display: grid; flex: 1; align-content: start }
 .shares p:last-child { text-align: end }

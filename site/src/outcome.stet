@@ -21,7 +21,7 @@ view Portion(proposal: Proposal, side: Side) {
   live parts = @settlement.parts()
 
   <div class="portion side-panel side-{side.name}">
-    <h3 class="side-name">"{proposal.names.of(side)} gets"</h3>
+    <h3 class="side-name">"Going {proposal.names.of(side)}'s way"</h3>
     <ul>
       for i, issue in proposal.issues if @settlement.share(i, side) > 0 key i {
         share = @settlement.share(i, side)
@@ -63,6 +63,9 @@ view SharedIssue(proposal: Proposal, position: Size) {
           <small class="muted">
             "exactly {lowest_terms(@settlement.share(position, side), @settlement.parts())}"
           </small>
+          if not @issue.wants.of(side).is_blank() {
+            <small class="typed">"Wanted: {@issue.wants.of(side)}"</small>
+          }
         </p>
       }
     </div>

@@ -4,7 +4,7 @@ import extra/data_table
 import ../../share/sides { Side }
 import ./proposal { Proposal }
 
-data Row { title: Text, first: Int, second: Int, goes_to: Text }
+data Row { title: Text, first: Int, second: Int, won_by: Text }
 Row is fields.Fields
 
 pub view PointsTable(proposal: Proposal) {
@@ -12,13 +12,13 @@ pub view PointsTable(proposal: Proposal) {
     data_table.column("title", "Issue", cell_class: "wrap"),
     data_table.column("first", proposal.names.first),
     data_table.column("second", proposal.names.second),
-    data_table.column("goes_to", "Goes to"),
+    data_table.column("won_by", "Won by"),
   ]
   live rows = List.filled_by(proposal.issues.size, i => row_at(proposal, i))
   live highest = @rows.map(row => max(row.first, row.second)).max() else 100
   live table = data_table.table(@rows, row => row.title, @columns)
 
-  <data_table.Table table={@table} label="Both sides' points" cards={false}>
+  <data_table.Table table={@table} label="Both sides' points">
     view cell(row, field) {
       match field {
         "first" => <PointsBar side={:first} amount={row.first} highest={@highest}/>
@@ -36,13 +36,13 @@ fn row_at(proposal: Proposal, position: Int) -> Row {
     title: proposal.issues[position].title,
     first: award.bid.first,
     second: award.bid.second,
-    goes_to: if is_shared { "Shared" } else { proposal.names.of(award.holder) },
+    won_by: if is_shared { "Shared" } else { proposal.names.of(award.holder) },
   }
 }
 
 view PointsBar(side: Side, amount: Int, highest: Int) {
   <div class="points side-{side.name}">
-    <div class="bar wide-only"><div style.width="{100 * amount / highest}%"></div></div>
+    <div class="bar"><div style.width="{100 * amount / highest}%"></div></div>
     <span>"{amount}"</span>
   </div>
 }

@@ -29,6 +29,11 @@ pub view ProposalTabs(proposal: Proposal) {
   >
     view label(item) { {item.label} }
   </tabs.Tabs>
+
+  // A printout has the terms, whichever tab is open.
+  if @tab is not :outcome {
+    <div class="stack print-only"><Outcome proposal={proposal}/></div>
+  }
   <tabs.Panel id="proposal" class="stack">
     match @tab {
       :outcome => <Outcome proposal={proposal}/>

@@ -6,8 +6,15 @@ import ../../src/mediation { Progress, Stage }
 pub view Situation(case: CaseView) {
   live words = describe(case)
 
+  // Someone who acts at the foot of a long list would otherwise miss the news.
+  task reveal_news {
+    restart on case.standing.stage
+
+    Window.scroll_into_view("situation")
+  }
+
   if phase_of(case.standing.stage) is some(current) { <Phases current={current}/> }
-  <div class="situation" class.agreed={case.standing.stage is :agreed} role="status">
+  <div id="situation" class="situation" class.agreed={case.standing.stage is :agreed} role="status">
     <h2>{@words.0}</h2>
     <p>{@words.1}</p>
     if case.earlier_id is some(id) {

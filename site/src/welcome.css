@@ -1,6 +1,6 @@
 .welcome { display: flex; flex-wrap: wrap; gap: 2rem 4rem; align-items: center; padding-block: 1rem }
 .welcome > :first-child { flex: 1 1 22rem }
-h1 { max-width: 24ch; font-size: clamp(2rem, 5vw, 3.4rem); line-height: 1.1 }
+h1 { font-size: clamp(1.8rem, 5vw, 3.4rem); line-height: 1.1 }
 .lead { max-width: 52ch; font-size: 1.15rem; color: var(--muted-foreground) }
 
 .method { display: grid; grid-template-columns: repeat(auto-fit, minmax(14rem, 1fr)); gap: 1.5rem; padding: 0; list-style: none }

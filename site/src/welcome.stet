@@ -5,9 +5,9 @@ import ./sign_in { SignInForm }
 pub view Welcome() {
   <div class="welcome">
     <div class="stack">
-      <h1>"Stop arguing point by point. Settle the whole list."</h1>
+      <h1>"Stop arguing item by item." <br/> "Settle the whole list."</h1>
       <p class="lead">
-        "Two people rarely care most about the same things. Each of you says in private what matters, and you both come out equally satisfied, usually with well over half of what you wanted."
+        "Two people rarely care most about the same things. Each of you says in private what matters, and you both come out equally satisfied, with at least half of what you wanted."
       </p>
       <p><a href="/how-it-works">"Try it on an example"</a></p>
     </div>
