@@ -85,3 +85,10 @@ proof fn scores_cover_the_list(bids: [Bid], settlement: Settlement, leader: Side
     mul_monotonic(bids.sum(bid => bid.of(leader.other())) + surplus, held, division.parts)
   }
 }
+
+// All of every issue is handed out, and of any two issues, at least one goes whole to one side.
+pub proof fn divides_at_most_one(proposed: Settlement, i: Size, j: Size) {
+  require i < proposed.awards.size and j < proposed.awards.size
+  claim proposed.share(i, :first) + proposed.share(i, :second) == proposed.parts()
+  claim i == j or any side: Side { proposed.share(i, side) == 0 or proposed.share(j, side) == 0 }
+}

@@ -137,6 +137,8 @@ pub fn Settlement.parts(self) -> Int { @division?.parts else 1 }
 
 // How many parts of the issue at this position go to `side`.
 pub fn Settlement.share(self, position: Int, side: Side) -> Int {
+  claim 0 <= result <= @parts()
+
   given = if @division is some(division) and division.position == position {
     division.given
   } else {

@@ -13,6 +13,7 @@ import server/http
 import server/private_rows
 import server/saved_state
 import ./routes
+import ./secrecy
 import ./state { database }
 
 // A ballot is only ever read by its owner, or once both sides have submitted.

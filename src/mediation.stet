@@ -41,9 +41,8 @@ pub type ListStatus = draft | sent | revising
 pub type Progress = weighing | submitted | accepted | declined(reason: Note)
 
 // Everyone in a case may see all of this. The settlement has both sides' points in it, and is saved
-// so that no later version of the app can change what people have accepted. The `where` says that
-// points are only submitted on a list that's out, and that there's no settlement before both have
-// been.
+// so that no later version of the app can change what people have accepted. The `where` keeps the
+// steps in order: a list that's out, then two submissions, then a settlement, and then any answers.
 pub data Case {
   mediator: Person,
   details: Details,
@@ -56,8 +55,11 @@ pub data Case {
   earlier_id: Text? = none,  // For a copy, this is the last case that revealed points for the list.
 }
   where (list_status is :sent or (progress.first is :weighing and progress.second is :weighing))
-    and (settlement is none
-      or (progress.first is not :weighing and progress.second is not :weighing))
+    and if settlement is none {
+      (progress.first is :weighing | :submitted) and (progress.second is :weighing | :submitted)
+    } else {
+      progress.first is not :weighing and progress.second is not :weighing
+    }
 
 // One side's private points, by issue id. An issue that's missing has none.
 pub data Ballot { points: Map<Text, Points> = Map() }

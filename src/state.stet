@@ -149,3 +149,8 @@ pub fn State.save_ballot(edit self, seat: Seat, take ballot: Ballot) {
 pub fn State.add_event(edit self, seat: Seat, id: Str, take event: Event) {
   @events.insert((seat.case_id, id), event)
 }
+
+// This is for a proof in secrecy.stet, which can't name the tables.
+pub spec fn State.has_same_case(self, other: State, id: Text) -> Bool {
+  identical(@cases.row(id), other.cases.row(id))
+}

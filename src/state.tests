@@ -75,9 +75,9 @@ test "a case that's been sent stays, with the same people in it" {
 
 // A case whose sides have got this far, with the settlement that's due if both have submitted.
 fn reached(first: Progress, second: Progress) -> Case {
-  var case = Case { ..sent(), progress: Pair { first, second } }
-  if case.have_both_submitted() { case.settlement = settle(bids_of([70, 30], [40, 60])) }
-  case
+  is_due = first is not :weighing and second is not :weighing
+  proposed: Settlement? = if is_due { settle(bids_of([70, 30], [40, 60])) } else { none }
+  Case { ..sent(), progress: Pair { first, second }, settlement: proposed }
 }
 
 test "only a side changes its points, and not once they're submitted" {
@@ -127,7 +127,7 @@ test "an answer is to a settlement that's on offer, and is final" {
   rule = "an answer is to a settlement that's on offer, and is final"
   (proposed, accepted) = (reached(:submitted, :submitted), reached(:accepted, :submitted))
   expect rule_against("Ann", proposed, accepted) is none
-  expect rule_against("Ann", reached(:submitted, :weighing), reached(:accepted, :weighing)) == rule
+  expect rule_against("Bo", reached(:submitted, :weighing), reached(:submitted, :accepted)) == rule
   expect rule_against("Ann", accepted, each(proposed, reached(:declined(""), :submitted))) == rule
   expect rule_against(
     "Ann",
