@@ -46,6 +46,7 @@ test "a decline ends the case, and everyone sees why" with test_tabs {
     expect mia.open_tab("/cases/{id}")
       .has_text(css(".situation"), "Bo said, “We can't share an oven.”")
     expect tab.is_visible("Bo declined this settlement")
+    expect tab.texts(css(".history p"))[0] == "Bo declined"
     expect ann.send(Server.answers.accept(id)) fails e and e.message.contains("has been declined")
   })
 }

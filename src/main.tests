@@ -21,6 +21,10 @@ test "a visitor tries the method on an example" with scenarios, test_tabs {
 
     // Noor starts ahead by 80 to 55, and gives up 25/65 of the bedroom.
     expect tab.texts(css(".total strong")) == ["66.5", "66.5"] and tab.is_visible("exactly 5/13")
+    expect tab.texts(css(".portion.side-second small"))
+      == ["Shared, as below", "It's for Sam's van.", "Noor does it."]
+    expect tab.texts(css(".shared .typed"))
+      == ["Wanted: Noor keeps it.", "Wanted: Sam moves in.", "How: Swap partway through the year."]
 
     tab.type("The parking space, for Sam", "100")
     tab.type("The cleaning, for Sam", "80")

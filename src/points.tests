@@ -153,7 +153,7 @@ test "a side spreads points, comes back to them, scales them and submits" with t
     tab.type("Points for The lease", "51")
     expect tab.is_visible("50 points too many")
     tab.click("Submit my points")
-    expect tab.is_visible("Your points add up to 150. Change some, or scale them to 100.")
+    expect tab.is_visible("Spread exactly 100 points, and then submit.")
     tab.click("Scale to 100")
     tab.click("Submit my points")
     expect tab.has_text(css("dialog"), "You can take them back until Ann submits.")
@@ -165,6 +165,21 @@ test "a side spreads points, comes back to them, scales them and submits" with t
     tab.click("Take my points back")
     expect tab.is_visible("All 100 points spread")
     expect becomes_true(15s, () => desk.is_visible("Waiting for Ann and Bo"))
+  })
+}
+
+test "the second side is warned that submitting is final, and then sees the settlement"
+    with test_tabs {
+  play(() => {
+    Cast { bo, id, .. } = ann_submitted()
+    tab = bo.open_tab("/cases/{id}")
+    tab.type("Points for The lease", "100")
+    tab.click("Submit my points")
+    expect tab.has_text(css("dialog"), "Ann has already submitted.")
+    tab.click("Submit them")
+
+    // Bo starts ahead by 100 to 90, and gives up 1/11 of the lease.
+    expect tab.texts(css(".total strong")) == ["90.9", "90.9"] and tab.is_visible("Ann 9.1%")
   })
 }
 
@@ -215,9 +230,13 @@ test "all three are shown who gets what, how, and from which points" with test_t
       "Ann is ahead. Of Ann's issues, this is valued most alike, at 10 points to 9.",
     ]
     expect tab.texts(css(".scores .number")) == ["90", "55", "80", "64", "70.4", "70.4"]
+    expect tab.attribute(css(".steps li:nth-child(2) .side-second > div"), "style") == "width: 64%;"
 
     tab.click("All the points")
     expect tab.texts(css("thead th")) == ["Issue", "Ann", "Bo", "Won by"]
+
+    // The longest bar is for 55 points, and this one is for 50.
+    expect tab.attribute(css("tr:first-child .side-first .bar > div"), "style") == "width: 90%;"
     expect tab.texts(css("tbody tr"))
       == ["The name 50 16 Ann", "The van 10 9 Bo", "The oven 30 20 Shared", "The lease 10 55 Bo"]
   })

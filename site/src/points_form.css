@@ -28,3 +28,4 @@ form { max-width: none; gap: 0 }
 .budget.over { --side: var(--destructive) }
 .gauge { display: grid; flex: 1 1 14rem; gap: 0.35rem }
 output { font-weight: 600; color: var(--side) }
+form :global(.form-error) { max-width: none; margin-top: 0.75rem; scroll-margin-bottom: 5rem }

@@ -25,7 +25,7 @@ pub view PointsForm(case: CaseView, side: Side) {
 
   fn submit() {
     if @shown.sum() != points_each {
-      fail calls.invalid("Your points add up to {@shown.sum()}. Change some, or scale them to 100.")
+      fail calls.invalid("Spread exactly 100 points, and then submit.")
     }
 
     lines = as_lines(case.issues, @shown)

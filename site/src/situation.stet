@@ -68,7 +68,10 @@ fn describe(case: CaseView) -> (Text, Text) {
 fn describe_weighing(case: CaseView) -> (Text, Text) {
   waiting: Text = "Waiting for {names_at(case, :weighing)}"
   :side(side) = case.role
-    else return (waiting, "You'll see their points when both have submitted, and so will they.")
+    else return (
+      waiting,
+      "Each side's points are private, even from you, until both have submitted.",
+    )
   other = case.names.of(side.other())
   if case.progress.of(side) is not :weighing {
     return (waiting, "You've submitted. Until {other} does too, only you can see your points.")
