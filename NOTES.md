@@ -32,13 +32,14 @@ The settlement:
 
 ## Other rules that a user would notice
 - A list has 2 to 20 issues when it's sent, and no two have the same title.
-- Points are whole numbers, and an issue may get none.
+- Points are whole numbers, and an issue may get none. One that gets none from either side never shifts.
+- The two sides of a case need different names.
 - "Most alike" goes by the ratio of the two sides' points, so 30 to 25 is more alike than 4 to 2. Of two that are as alike, the earlier in the list shifts first.
 - Shares are exact fractions. Screens round them to a tenth, and give the fraction too.
 - A side is whoever signs in with the address that the mediator wrote. They needn't have an account yet.
-- A side can save unfinished points, and can take submitted ones back until the other side submits.
+- A side's unfinished points are saved as they go. They can take submitted ones back until the other side submits.
 - If the mediator takes the list back for changes, both sides have to submit again. Their points are kept for the issues that remain.
 - The mediator can close a case until it's agreed or declined. If both sides hadn't submitted, their points are never shown.
-- Everyone in a case sees who has submitted or answered, and any reason given for declining.
-- People are mailed when the list is sent or taken back, when the settlement is ready, and when the case ends. No mail has any points in it.
+- Everyone in a case sees who has submitted or answered, any reason given for declining, and the latest 20 steps.
+- When the list is sent or taken back, the settlement is ready, or the case ends, the two people who didn't cause that are mailed. No mail has any points in it.
 - A mediator can send lists 20 times in 24 hours, since each sending mails two addresses.
