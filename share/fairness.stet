@@ -9,7 +9,7 @@ pub spec fn Settlement.has_no_better_trade(self) -> Bool {
   every i, mine in @awards {
     every j, theirs in @awards {
       if @share(i, :first) > 0 and @share(j, :second) > 0 {
-        leans_as_far(mine.bid, theirs.bid, :first)
+        mine.bid.first * theirs.bid.second >= theirs.bid.first * mine.bid.second
       }
     }
   }
