@@ -1,5 +1,6 @@
 import test_tabs { css }
 import server/scenarios { wait }
+import ./account { joined }
 import ./answers
 import ./decisions { Cast }
 import ./main { play }
@@ -29,5 +30,12 @@ test "a case shows who has done what, newest first" with test_tabs {
     ]
     times = tab.texts(css(".history small"))
     expect times[0].starts_with("Mar 2, 2027") and times[1].starts_with("Mar 1, 2027")
+  })
+}
+
+test "a stranger can't read a case's history" {
+  play(() => {
+    id = ann_submitted().id
+    expect joined("Eve").send(Server.history.recent(id)) fails e and e.kind is :not_found
   })
 }
