@@ -1,6 +1,6 @@
 import calls { Edit, Seen }
 import server/access_test { Customer }
-import server/scenarios { anonymous }
+import server/scenarios { TestClient, anonymous }
 import server/two_worlds
 import ./account { joined }
 import ./answers
@@ -67,6 +67,7 @@ test "nobody else can tell what points a side has saved" {
     bo.send(submission(bo, id, bos_points))
     saving = Server.points.save(id, lines_for(ann, id, anns_points))
     _ = worlds.secretly(owner: ann, outsiders: [bo, mia, anonymous()], () => ann.post_call(saving))
+    pry(bo, id)
   })
 }
 
@@ -87,5 +88,13 @@ test "nobody else can tell what one side has submitted, even if the case is then
     )
     bo.send(Server.points.save(id, lines_for(bo, id, bos_points)))
     if is_closed { mia.send(Server.decisions.close(seen_by(mia, id))) }
+    pry(bo, id)
   }, except: revealing)
+}
+
+// Makes the calls that two_worlds can't work out by itself, so that their replies are compared too.
+fn pry(side: TestClient, id: Str) {
+  _ = side.post_call(Server.answers.accept(id))
+  _ = side.post_call(Server.answers.decline(id, ""))
+  _ = side.post_call(Server.points.take_back(id))
 }
