@@ -1,6 +1,7 @@
 // The adjusted winner procedure of Brams and Taylor, which turns two sides' points into a
 // settlement.
 part fairness
+part method
 
 import json { Json }
 import ./sides { Pair, Side }
@@ -30,6 +31,7 @@ pub Settlement is Json
 pub fn settle(bids: [Bid]) -> Settlement {
   claim result.awards.size == bids.size
   claim every i, award in result.awards { award.bid == bids[i] and award.went_to_higher_bid() }
+  claim gives_ties_to_side_behind(bids, result.awards.map(award => award.winner))
   claim result.score(:first) == result.score(:second)
   claim result.has_no_better_trade()
 
@@ -44,6 +46,7 @@ pub fn settle(bids: [Bid]) -> Settlement {
     invariant awards.size == bids.size
     invariant every i, award in awards { award.bid == bids[i] and award.went_to_higher_bid() }
     invariant points_held(awards, leader) >= points_held(awards, leader.other())
+    invariant gives_ties_to_side_behind(bids, awards.map(award => award.winner))
     invariant keeps_its_best(awards, leader)
 
     gap = points_held(awards, leader) - points_held(awards, leader.other())
@@ -73,8 +76,20 @@ fn first_awards(bids: [Bid]) -> List<Award> {
     award.bid == bids[i] and award.went_to_higher_bid() and award.holder == award.winner
   }
 
+  claim gives_ties_to_side_behind(bids, result.map(award => award.winner))
+
   var first_lead = bids.sum(outright_lead), awards = List<Award>()
-  for bid in bids {
+  for at, bid in bids {
+    spec winners = awards.map(award => award.winner)
+
+    invariant awards.size == at
+    invariant gives_ties_to_side_behind(bids, winners)
+    invariant first_lead
+      == won_outright(bids, :first)
+        + won_in_ties(bids, winners, :first)
+        - won_outright(bids, :second)
+        - won_in_ties(bids, winners, :second)
+
     var winner: Side = if bid.first > bid.second { :first } else { :second }
     if bid.first == bid.second {
       winner = if first_lead <= 0 { :first } else { :second }
