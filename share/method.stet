@@ -27,3 +27,58 @@ spec fn won_in_ties(bids: [Bid], winners: [Side], side: Side) -> Int {
   earlier = won_in_ties(bids, winners[..winners.size - 1], side)
   if winner == side and bid.first == bid.second { earlier + bid.first } else { earlier }
 }
+
+// ## Shifts
+
+// The side that holds this issue is ahead, and of all that it holds and values, this is valued most
+// alike, or is the earliest of those that are.
+spec fn is_next_to_shift(awards: [Award], position: Int) -> Bool {
+  chosen = awards.get(position) else return false
+  (giver, taker) = (chosen.holder, chosen.holder.other())
+  points_held(awards, giver) > points_held(awards, taker)
+    and chosen.bid.of(giver) > 0
+    and every i, rival in awards {
+      if rival.holder == giver and rival.bid.of(giver) > 0 {
+        // These compare the two ratios, with each multiplied by both of the taker's points.
+        chosen_ratio = chosen.bid.of(giver) * rival.bid.of(taker)
+        rival_ratio = rival.bid.of(giver) * chosen.bid.of(taker)
+        chosen_ratio < rival_ratio or (chosen_ratio == rival_ratio and position <= i)
+      }
+    }
+}
+
+// An issue has changed hands exactly if it's in `shifts`, which has none twice.
+pub spec fn Settlement.lists_what_changed_hands(self) -> Bool {
+  (every i, award in @awards { @shifts.has(i) == (award.holder != award.winner) })
+    and every step, position in @shifts {
+      position < @awards.size and not @shifts[..step].has(position)
+    }
+}
+
+// Each shift is the one that was due after those before it.
+spec fn shifts_in_order(awards: [Award], shifts: [Size]) -> Bool {
+  every step, position in shifts { is_due_whole(after_shifts(awards, shifts[..step]), position) }
+}
+
+// It's next to shift, and giving up all of it doesn't leave its holder behind.
+spec fn is_due_whole(awards: [Award], position: Int) -> Bool {
+  opaque
+
+  Award { bid, holder, .. } = awards.get(position) else return false
+  is_next_to_shift(awards, position)
+    and points_held(awards, holder) - bid.of(holder)
+      >= points_held(awards, holder.other()) + bid.of(holder.other())
+}
+
+// Who holds what, if just the issues at these positions have left their winners.
+spec fn after_shifts(awards: [Award], positions: [Size]) -> [Award] {
+  range_list(0, awards.size).map(i => Award {
+    ..awards[i],
+    holder: if positions.has(i) { awards[i].winner.other() } else { awards[i].winner },
+  })
+}
+
+// Replaying the shifts doesn't depend on who holds what now.
+proof fn replays_alike(start: [Award], shifts: [Size], positions: [Size]) {
+  claim after_shifts(after_shifts(start, shifts), positions) == after_shifts(start, positions)
+}

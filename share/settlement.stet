@@ -32,6 +32,14 @@ pub fn settle(bids: [Bid]) -> Settlement {
   claim result.awards.size == bids.size
   claim every i, award in result.awards { award.bid == bids[i] and award.went_to_higher_bid() }
   claim gives_ties_to_side_behind(bids, result.awards.map(award => award.winner))
+
+  // Issues shift from the side that's ahead, most alike first, and the next in line is divided.
+  claim result.lists_what_changed_hands()
+  claim shifts_in_order(result.awards, result.shifts)
+  claim if result.division is some(divided) {
+    is_next_to_shift(result.awards, divided.position) and not result.shifts.has(divided.position)
+  }
+
   claim result.score(:first) == result.score(:second)
   claim result.has_no_better_trade()
 
@@ -40,28 +48,47 @@ pub fn settle(bids: [Bid]) -> Settlement {
     result.score(:first) >= 50 * result.parts()
   }
 
+  claim terminates
+  claim never panics
+
   var awards = first_awards(bids), shifts = List<Size>(), division: Division? = none
   leader = side_behind(awards).other()
+  spec start = awards
   loop {
     invariant awards.size == bids.size
     invariant every i, award in awards { award.bid == bids[i] and award.went_to_higher_bid() }
     invariant points_held(awards, leader) >= points_held(awards, leader.other())
     invariant gives_ties_to_side_behind(bids, awards.map(award => award.winner))
     invariant keeps_its_best(awards, leader)
+    invariant every position in shifts {
+      position < start.size and start[position].winner == leader
+    }
+
+    invariant every step, position in shifts { not shifts[..step].has(position) }
+    invariant awards == after_shifts(start, shifts)
+    invariant shifts_in_order(start, shifts)
 
     gap = points_held(awards, leader) - points_held(awards, leader.other())
     if gap == 0 { break }
 
     // Shifting an issue closes the gap from both ends, so it counts for both sides' points.
     position = most_alike(awards, leader) else panic("a side that's ahead holds something of value")
+    prove is_next_to_shift(awards, position)
     swing = awards[position].bid.first + awards[position].bid.second
     if swing > gap {
       division = Division { position, given: gap, parts: swing }
       break
     }
 
+    prove is_due_whole(awards, position)
     awards[position].holder = leader.other()
     shifts.push(position)
+  }
+
+  prove every step, position in shifts {
+    is_due_whole(after_shifts(awards, shifts[..step]), position)
+  } by {
+    replays_alike(start, shifts, shifts[..step])
   }
 
   settlement = Settlement { awards, shifts, division }
@@ -118,9 +145,10 @@ fn most_alike(awards: [Award], leader: Side) -> Size? {
     best < awards.size
       and awards[best].holder == leader
       and awards[best].bid.of(leader) > 0
-      and every award in awards {
-        if award.holder == leader {
-          leans_as_far(award.bid, awards[best].bid, leader) or award.bid.of(leader) == 0
+      and every i, award in awards {
+        if award.holder == leader and award.bid.of(leader) > 0 {
+          leans_as_far(award.bid, awards[best].bid, leader)
+            and (best <= i or not leans_as_far(awards[best].bid, award.bid, leader))
         }
       }
   } else {
