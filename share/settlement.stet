@@ -175,6 +175,20 @@ pub fn points_held(awards: [Award], side: Side) -> Int {
   awards.sum(award => if award.holder == side { award.bid.of(side) } else { 0 })
 }
 
+// Who held what after the first `count` shifts. "Step by step" is retold from this.
+pub fn Settlement.awards_after(self, count: Size) -> List<Award> {
+  require count <= @shifts.size
+
+  claim result == after_shifts(@awards, @shifts[..count])
+  claim if count == @shifts.size and @lists_what_changed_hands() { result == @awards }
+
+  List.filled_by(@awards.size, position => {
+    winner = @awards[position].winner
+    has_shifted = @shifts[..count].has(position)
+    Award { ..@awards[position], holder: if has_shifted { winner.other() } else { winner } }
+  })
+}
+
 // Shares and scores are counted in this many parts, so that they're exact.
 pub fn Settlement.parts(self) -> Int { @division?.parts else 1 }
 

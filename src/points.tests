@@ -241,3 +241,23 @@ test "all three are shown who gets what, how, and from which points" with test_t
       == ["The name 50 16 Ann", "The van 10 9 Bo", "The oven 30 20 Shared", "The lease 10 55 Bo"]
   })
 }
+
+test "several shifts are retold in their order, with the totals after each" with test_tabs {
+  play(() => {
+    Cast { mia, ann, bo, id } = list_sent()
+    ann.send(submission(ann, id, [7, 9, 40, 44]))
+    bo.send(submission(bo, id, [10, 10, 75, 5]))
+    tab = mia.open_tab("/cases/{id}")
+    tab.click("Step by step")
+
+    // Bo is still ahead by 15 after two shifts, and so gives up 15/115 of the oven.
+    expect tab.texts(css(".steps h3"))[1..] == [
+      "2. “The van” shifts to Ann",
+      "3. “The name” shifts to Ann",
+      "4. 13% of “The oven” shifts to Ann",
+    ]
+    expect tab.texts(css(".steps p"))[2]
+      == "Bo is ahead. Of Bo's issues, this is valued most alike, at 10 points to 7."
+    expect tab.texts(css(".scores .number")) == ["44", "95", "53", "85", "60", "75", "65.2", "65.2"]
+  })
+}

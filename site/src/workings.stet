@@ -28,11 +28,9 @@ pub view Workings(proposal: Proposal) {
 }
 
 fn steps(proposal: Proposal) -> List<Step> {
-  var awards = proposal.settlement.awards.map(award => Award { ..award, holder: award.winner })
-  var told: List<Step> = [first_award(proposal, awards)]
-  for position in proposal.settlement.shifts {
-    awards[position] = proposal.settlement.awards[position]
-    told.push(shift(proposal, awards, position))
+  var told: List<Step> = [first_award(proposal, proposal.settlement.awards_after(0))]
+  for earlier, position in proposal.settlement.shifts {
+    told.push(shift(proposal, proposal.settlement.awards_after(earlier + 1), position))
   }
 
   if proposal.settlement.division is some(division) {
