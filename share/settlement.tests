@@ -64,3 +64,46 @@ test "any points give equal scores of at least 50" (cuts: List<(u8, u8)>) {
   expect settlement.score(:first) == settlement.score(:second)
   expect settlement.score(:first) >= 50 * settlement.parts()
 }
+
+// The method as someone would do it on paper. It calls nothing in settlement.stet, so it also
+// checks the helpers that the claims share with the code.
+fn settle_on_paper(first: [Points], second: [Points]) -> Settlement {
+  (given, positions) = ([first, second], List.filled_by(first.size, i => Size(i)))
+  var winners = List.filled(first.size, 0), totals = [0, 0]
+  for i in positions.sorted_by(i => first[i] == second[i]) {
+    is_firsts = first[i] > second[i] or (first[i] == second[i] and totals[0] <= totals[1])
+    winners[i] = if is_firsts { 0 } else { 1 }
+    totals[winners[i]] += given[winners[i]][i]
+  }
+
+  var worked = Settlement {
+    awards: positions.map(i => Award {
+      bid: Bid { first: first[i], second: second[i] },
+      winner: Side.all[winners[i]],
+      holder: Side.all[winners[i]],
+    }),
+  }
+
+  (ahead, behind) = if totals[0] > totals[1] { (0, 1) } else { (1, 0) }
+  movable = positions.filter(i => winners[i] == ahead and given[ahead][i] > 0)
+  for i in movable.sorted_by(i => -(1_000_000 * given[behind][i] / given[ahead][i])) {
+    gap = totals[ahead] - totals[behind]
+    if gap <= 0 { break }
+    totals[ahead] -= given[ahead][i]
+    totals[behind] += given[behind][i]
+    if totals[ahead] < totals[behind] {
+      worked.division = Division { position: i, given: gap, parts: first[i] + second[i] }
+    } else {
+      worked.awards[i].holder = Side.all[behind]
+      worked.shifts.push(i)
+    }
+  }
+
+  worked
+}
+
+test "any points are settled as they would be on paper" (cuts: List<(u8, u8)>) {
+  step = each(1, 5, 20)
+  (first, second) = (spread(cuts.map(cut => cut.0), step), spread(cuts.map(cut => cut.1), step))
+  expect settle(bids_of(first, second)) == settle_on_paper(first, second)
+}
