@@ -90,6 +90,18 @@ fn settles_equally(before: State, after: State) -> Bool {
   )
 }
 
+// This only tests a new settlement, so an older one can still be answered if the method changes.
+fn settles_by_method(before: State, after: State) -> Bool {
+  after.cases.all_new_values(
+    before.cases,
+    case => case.settlement,
+    saved => {
+      proposal = saved else return true
+      proposal == settle(proposal.awards.map(award => award.bid))
+    },
+  )
+}
+
 fn settles_from_ballots(before: State, after: State) -> Bool {
   after.cases.all_changes(before.cases, (id, _, now) => {
     case = now else return true

@@ -10,6 +10,7 @@ import server/members
 import server/private_rows { Private }
 import server/saved_state { Tx }
 import server/store
+import ../share/settlement { settle }
 import ../share/sides { Pair, Side }
 import ./actions { Action }
 import ./mediation { Ballot, Case, Event, Person, Role }
@@ -116,6 +117,12 @@ pub State is saved_state.Stored {
     kept_equality =
       tx.keeps_rule("a settlement gives both sides equal points", settles_equally(before, after))
     proved require kept_equality
+
+    kept_method = tx.keeps_rule(
+      "a settlement is the one that the method gives for its points",
+      settles_by_method(before, after),
+    )
+    proved require kept_method
 
     kept_answers = tx.keeps_rule(
       "an answer is to a settlement that's on offer, and is final",

@@ -1,6 +1,6 @@
 // These tests break each rule on purpose. The mutations never do, so nothing else would notice if
 // one were weakened.
-import ../share/settlement { Points, Settlement, bids_of, settle }
+import ../share/settlement { Award, Division, Points, Settlement, bids_of }
 import ./mediation { Issue, Progress, bakery, person, titled }
 
 // Returns the rule that `user_id` would break by this edit, if `case` were saved as "1".
@@ -121,6 +121,21 @@ test "a settlement is equal, and comes from what was submitted" {
   swapped = settle(bids_of([40, 60], [70, 30]))
   expect rule_against("Bo", waiting, Case { ..proposed, settlement: swapped })
     == "a settlement comes from the 100 points that each side submitted"
+}
+
+test "a settlement is the one that the method gives for its points" {
+  (waiting, proposed) = (reached(:submitted, :weighing), reached(:submitted, :submitted))
+  fair = settle(bids_of([70, 30], [40, 60]))
+
+  // Each gets the issue that they valued less, and Bo gives up 1/11 of his, for 36.4 each.
+  backward = Settlement {
+    awards: fair.awards.map(award => Award { ..award, holder: award.winner.other() }),
+    division: Division { position: 0, given: 10, parts: 110 },
+  }
+
+  wrong = each(backward, Settlement { ..fair, shifts: [1] })
+  expect rule_against("Bo", waiting, Case { ..proposed, settlement: wrong })
+    == "a settlement is the one that the method gives for its points"
 }
 
 test "an answer is to a settlement that's on offer, and is final" {
