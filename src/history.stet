@@ -17,6 +17,10 @@ export query recent(user: User, db: State, id: Text) -> List<Entry> {
 
 // Saves a case that the person in `seat` has moved on, records what they did, and tells the others.
 pub fn advance(edit db: State, edit tx: Tx, seat: Seat, deed: Deed, take case: Case) {
+  claim if succeeds and (old db).is_valid() and (old db).fits_ballots(seat.case_id, old case) {
+    db.is_valid()
+  }
+
   db.add_event(seat, tx.new_id(), Event { at: tx.now, user_id: tx.user_id, role: seat.role, deed })
   if case.stage() != seat.case.stage() { case_mail.announce(edit tx, seat, case.stage()) }
   db.save_case(seat, case)

@@ -16,8 +16,13 @@ import ./routes
 import ./secrecy
 import ./state { database }
 
-// A ballot is only ever read by its owner, or once both sides have submitted.
-claim never uses private_rows.read_as except [state.State.own_ballot, state.State.revealed_ballots]
+// A ballot is only ever read by its owner, or once both sides have submitted. The invariants read
+// them too, but can't show what they find.
+claim never uses private_rows.read_as except [
+  state.State.own_ballot,
+  state.State.revealed_ballots,
+  state.State.invariants,
+]
 
 fn main() {
   system.private_file_modes()  // so that this machine's other users can't read what it saves

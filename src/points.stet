@@ -24,6 +24,8 @@ export mutation submit(
   seen: Seen<Standing>,
   lines: List<Line>,
 ) {
+  claim if succeeds and (old db).is_valid() { db.is_valid() }
+
   seat = db.seat_to(:weigh, user, seen.value.id)
   seen.check_unchanged(Standing(seat), message: "The list has changed. Read it, and submit again.")
   ballot = filled_in(Ballot {}, seat, lines)
@@ -35,6 +37,8 @@ export mutation submit(
   db.save_ballot(seat, ballot)
   var case = seat.case
   case.progress.set(seat.side(), :submitted)
+  prove if (old db).is_valid() { db.is_valid() }
+  prove if (old db).is_valid() { db.fits_ballots(seat.case_id, case) }
   history.advance(edit db, edit tx, seat, :submitted, case)
 
   // The second submission makes the settlement, in the same transaction.
@@ -45,6 +49,8 @@ export mutation submit(
     second: ballots.second.points_for(issue),
   }))
 
+  prove if (old db).is_valid() { db.is_valid() }
+  prove if (old db).is_valid() { db.fits_ballots(seat.case_id, case) }
   db.save_case(seat, case)
 }
 

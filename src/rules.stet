@@ -102,18 +102,6 @@ fn settles_by_method(before: State, after: State) -> Bool {
   )
 }
 
-fn settles_from_ballots(before: State, after: State) -> Bool {
-  after.cases.all_changes(before.cases, (id, _, now) => {
-    case = now else return true
-    proposal = case.settlement else return true
-    ballots = after.revealed_ballots(id) else return false
-    Side.all.all(side => {
-      given = proposal.awards.map(award => award.bid.of(side))
-      given.sum() == 100 and given == case.issues.map(issue => ballots.of(side).points_for(issue))
-    })
-  })
-}
-
 // ## Answers
 
 fn answers_once(before: State, after: State) -> Bool {

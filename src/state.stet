@@ -1,6 +1,7 @@
 // What the server saves. Rows are held in memory, and each change is synced to a log on disk before
 // the reply is sent. rules.stet says how they may change, and access.stet who may see them.
 part access
+part invariants
 part rules
 
 import calls
@@ -136,18 +137,42 @@ pub State is saved_state.Stored {
     )
     proved require kept_history
 
-    // A proof can't see inside a private row, so this one is only checked as each change is made.
-    tx.guard_rule(
+    // No mutation trips the guards below.
+    if not tx.skips_proof {
+      proved require if before.is_valid() { after.is_valid() }
+    }
+  }
+
+  // A start also runs these on the rows that another release saved, so every State is valid.
+  fn invariants(before: State, after: State, edit checks: saved_state.Checks) {
+    are_full = all_touched_cases(before, after, (id, case) => after.has_full_submissions(id, case))
+    checks.guard_rule("a side that has submitted has spread exactly 100 points", are_full)
+
+    are_from_ballots =
+      all_touched_cases(before, after, (id, case) => after.is_settled_from_ballots(id, case))
+    checks.guard_rule(
       "a settlement comes from the 100 points that each side submitted",
-      settles_from_ballots(before, after),
+      are_from_ballots,
     )
+
+    // At a start, `before` is empty. This repeats those two tests in a way that a proof can follow.
+    starts_valid = before.cases.size() > 0 or after.has_only_valid_cases()
+    checks.guard_rule("every case fits its ballots", starts_valid)
+    proved require if before.is_valid() and starts_valid and checks.have_passed() {
+      after.is_valid()
+    }
   }
 }
 
 pub fn State.add_person(edit self, id: Str, take person: Person) { @people.insert(id, person) }
 pub fn State.add_case(edit self, id: Str, take case: Case) { @cases.insert(id, case) }
-pub fn State.save_case(edit self, seat: Seat, take case: Case) { @cases.put(seat.case_id, case) }
 pub fn State.remove_case(edit self, seat: Seat) { @cases.remove(seat.case_id) }
+
+pub fn State.save_case(edit self, seat: Seat, take case: Case) {
+  claim if (old self).is_valid() and (old self).fits_ballots(seat.case_id, old case) { @is_valid() }
+
+  @cases.put(seat.case_id, case)
+}
 
 pub fn State.save_ballot(edit self, seat: Seat, take ballot: Ballot) {
   @ballots.put((seat.case_id, seat.side().name), Private(seat.user_id, ballot))

@@ -88,6 +88,33 @@ test "only a side changes its points, and not once they're submitted" {
   expect if user == "Bo" and side == "second" { broken is none } else { broken == rule }
 }
 
+test "a side that has submitted has spread exactly 100 points" {
+  // Points for an issue that isn't on the list don't count.
+  (issue_id, rest) = each(("oven", 40), ("oven", 39), ("oven", 41), ("cat", 40))
+  var points = Map<Text, Points>()
+  points["van"] = 60
+  points[issue_id] = Points(rest)
+  broken = broken_rule(sent(), "Ann", db => {
+    db.ballots.put(("1", "first"), Private("Ann", Ballot { points }))
+    db.cases.put("1", reached(:submitted, :weighing))
+  })
+
+  if issue_id == "oven" and rest == 40 {
+    expect broken is none
+  } else {
+    expect broken == "a side that has submitted has spread exactly 100 points"
+  }
+}
+
+test "a side can't submit without a ballot" {
+  broken = broken_rule(sent(), "Bo", db => {
+    db.ballots.remove(("1", "second"))
+    db.cases.put("1", reached(:weighing, :submitted))
+  })
+
+  expect broken == "a side that has submitted has spread exactly 100 points"
+}
+
 test "nobody acts for a side but that side" {
   rule = "nobody acts for a side but that side"
   expect rule_against("Ann", sent(), reached(:submitted, :weighing)) is none
@@ -118,8 +145,13 @@ test "a settlement is equal, and comes from what was submitted" {
   unequal = Settlement { ..settle(bids_of([70, 30], [40, 60])), division: none }
   expect rule_against("Bo", waiting, Case { ..proposed, settlement: unequal })
     == "a settlement gives both sides equal points"
-  swapped = settle(bids_of([40, 60], [70, 30]))
-  expect rule_against("Bo", waiting, Case { ..proposed, settlement: swapped })
+  other_bids = each(
+    bids_of([40, 60], [70, 30]),
+    bids_of([71, 29], [40, 60]),
+    bids_of([70, 30], [41, 59]),
+    bids_of([70], [40]),
+  )
+  expect rule_against("Bo", waiting, Case { ..proposed, settlement: settle(other_bids) })
     == "a settlement comes from the 100 points that each side submitted"
 }
 
