@@ -76,6 +76,19 @@ test "once both have submitted, all three get one settlement, and it's locked fo
   })
 }
 
+test "once a case is closed, the other side can't reveal a lone side's points by submitting" {
+  play(() => {
+    Cast { mia, bo, id, .. } = ann_submitted()
+    stale = submission(bo, id, bos_points)
+    mia.send(Server.decisions.close(seen_by(mia, id)))
+    for attempt in [stale, submission(bo, id, bos_points)] {
+      expect bo.send(attempt) fails e and e.message == "The mediator has closed this case."
+    }
+
+    expect case_for(bo, id).settlement is none
+  })
+}
+
 test "a changed list keeps the points that still apply, but has to be submitted again" {
   play(() => {
     Cast { mia, ann, bo, id } = ann_submitted()

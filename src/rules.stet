@@ -115,3 +115,21 @@ fn answers_once(before: State, after: State) -> Bool {
     })
   })
 }
+
+// ## Endings
+
+// If a closed case could be reopened or submitted to, that would reveal a lone side's points.
+fn keeps_ended_cases(before: State, after: State) -> Bool {
+  after.cases.all_old_rows(before.cases, case => not has_ended(case))
+    and after.ballots.all_changes(before.ballots, ((case_id, _), _, _) => {
+      before.cases.get(case_id) is some(case) and not has_ended(case)
+    })
+}
+
+// This doesn't call `Case.stage`, or a mistake there would change the rule along with the code.
+fn has_ended(case: Case) -> Bool {
+  case.is_closed
+    or (case.progress.first, case.progress.second) is (:accepted, :accepted)
+      | (:declined(_), _)
+      | (_, :declined(_))
+}

@@ -131,6 +131,12 @@ pub State is saved_state.Stored {
     )
     proved require kept_answers
 
+    kept_ending = tx.keeps_rule(
+      "a case that has ended never changes, and nor do its points",
+      keeps_ended_cases(before, after),
+    )
+    proved require kept_ending
+
     kept_history = tx.keeps_rule(
       "the history is never rewritten",
       after.events.all_old_rows(before.events, _ => false),

@@ -183,6 +183,28 @@ test "an answer is to a settlement that's on offer, and is final" {
   ) == rule
 }
 
+const ending_rule = "a case that has ended never changes, and nor do its points"
+
+fn closed(case: Case) -> Case { Case { ..case, is_closed: true } }
+
+test "a closed case stays closed, and nobody submits or saves points in it" {
+  (waiting, proposed) = (reached(:submitted, :weighing), reached(:submitted, :submitted))
+  expect rule_against("Mia", waiting, closed(waiting)) is none
+  expect rule_against("Mia", closed(waiting), waiting) == ending_rule
+  expect rule_against("Bo", closed(waiting), closed(proposed)) == ending_rule
+  expect rule_against("Ann", closed(sent()), closed(waiting)) == ending_rule
+  expect broken_rule(closed(waiting), "Bo", db => db.ballots.put(("1", "second"), ballot("Bo", 5)))
+    == ending_rule
+}
+
+test "an agreement can't be closed, and nobody answers after a decline" {
+  (agreed, no) = (reached(:accepted, :accepted), Progress.declined(""))
+  expect rule_against("Bo", reached(:accepted, :submitted), agreed) is none
+  expect rule_against("Mia", agreed, closed(agreed)) == ending_rule
+  expect rule_against("Bo", reached(no, :submitted), reached(no, :accepted)) == ending_rule
+  expect rule_against("Ann", reached(:submitted, no), reached(:accepted, no)) == ending_rule
+}
+
 test "the history is never rewritten" {
   expect broken_rule(sent(), "Mia", db => db.events.remove(("1", "1")))
     == "the history is never rewritten"
