@@ -62,3 +62,11 @@ fn State.any_ballot(self, id: Text, side: Side) -> Ballot? {
   stored = try @ballots.get((id, side.name))
   stored.read(private_rows.read_as(stored.owner))
 }
+
+// `settle` only promises 50 each if both sides spread 100, and in a saved case they have.
+pub proof fn saved_settlement_gives_half(db: State, id: Text, proposal: Settlement, side: Side) {
+  require db.is_valid() and db.cases.row(id)?.settlement == proposal
+
+  spec bids = proposal.awards.map(award => award.bid)
+  claim if proposal == settle(bids) { proposal.score(side) >= 50 * proposal.parts() }
+}

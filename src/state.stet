@@ -11,7 +11,7 @@ import server/members
 import server/private_rows { Private }
 import server/saved_state { Tx }
 import server/store
-import ../share/settlement { settle }
+import ../share/settlement { Settlement, settle }
 import ../share/sides { Pair, Side }
 import ./actions { Action }
 import ./mediation { Ballot, Case, Event, Person, Role }

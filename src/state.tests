@@ -1,6 +1,6 @@
 // These tests break each rule on purpose. The mutations never do, so nothing else would notice if
 // one were weakened.
-import ../share/settlement { Award, Division, Points, Settlement, bids_of }
+import ../share/settlement { Award, Division, Points, bids_of }
 import ./mediation { Issue, Progress, bakery, person, titled }
 
 // Returns the rule that `user_id` would break by this edit, if `case` were saved as "1".
