@@ -12,6 +12,8 @@ import server/earlier_pages
 import server/http
 import server/private_rows
 import server/saved_state
+import ./cases
+import ./points
 import ./routes
 import ./secrecy
 import ./state { database }
@@ -23,6 +25,10 @@ claim never uses private_rows.read_as except [
   state.State.revealed_ballots,
   state.State.invariants,
 ]
+
+// So no other query or mutation can show saved points, name them in a refusal, or copy them.
+claim never uses state.State.own_ballot except [cases.one, points.save]
+claim never uses state.State.revealed_ballots except [points.submit]
 
 fn main() {
   system.private_file_modes()  // so that this machine's other users can't read what it saves

@@ -2,6 +2,7 @@
 import calls { Seen }
 import server/backend { Tx, User }
 import ../share/settlement { Bid, Points, points_each, settle }
+import ../share/sides { Side }
 import ./cases { Standing }
 import ./history
 import ./mediation { Ballot }
@@ -11,6 +12,12 @@ pub data Line { issue_id: Text, points: Points }
 
 // Saves some unfinished points. The issues that have no line keep theirs.
 export mutation save(user: User, edit db: State, id: Text, lines: List<Line>) {
+  claim if succeeds {
+    any side: Side {
+      (old db).is_side(user, id, side) and db.differs_only_in_ballot(old db, id, side)
+    }
+  }
+
   seat = db.seat_to(:weigh, user, id)
   db.save_ballot(seat, filled_in(db.own_ballot(seat), seat, lines))
 }
@@ -25,6 +32,10 @@ export mutation submit(
   lines: List<Line>,
 ) {
   claim if succeeds and (old db).is_valid() { db.is_valid() }
+
+  // A refusal saves nothing, so one that came after a look at the other side's points could give
+  // them away without locking the caller's.
+  claim if fails { State.revealed_ballots never called }
 
   seat = db.seat_to(:weigh, user, seen.value.id)
   seen.check_unchanged(Standing(seat), message: "The list has changed. Read it, and submit again.")

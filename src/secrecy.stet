@@ -1,72 +1,97 @@
-// Proves that one side's points make no difference to what anyone else is shown of a case, until
-// both have submitted. Nothing calls these functions.
+// Proves who can see a case, and that one side's points make no difference to what anyone else is
+// sent until both have submitted. Nothing calls these functions.
 import calls { Seen }
 import server/backend { Tx, User }
-import ./cases { CaseView, Standing }
+import ../share/sides { Side }
+import ./cases { Standing }
+import ./history
 import ./points { Line }
 import ./state { State }
 
-pub fn saving_shows_nothing(
-  edit db: State,
-  owner: User,
-  id: Text,
-  lines: List<Line>,
-  reader: User,
-  asked_id: Text,
-) -> Bool fails nothing {
+// A case and its history are shown to everyone who is in it, and to nobody else.
+pub fn only_its_people_see_a_case(db: State, reader: User, id: Text) -> ProofOnly<Bool>
+    fails nothing {
   claim result
 
-  if db.person(reader).email == db.person(owner).email { return true }
-  before = reply_to(reader, db, asked_id)
-  points.save(owner, edit db, id, lines) catch _ { return true }
-  before == reply_to(reader, db, asked_id)
+  sees_case = outcome(() => cases.one(reader, db, id)) is :replied(_)
+  sees_history = outcome(() => history.recent(reader, db, id)) is :replied(_)
+  listed = cases.mine(reader, db) catch _ { return proof_only(false) }
+  proof_only(
+    sees_case == db.may_see(reader, id)
+      and sees_history == sees_case
+      and every summary in listed { db.may_see(reader, summary.id) }
+  )
 }
 
-// This submits different points to two copies of the State. A refused call saves nothing.
-pub fn submitting_shows_no_points(
+// The first side to submit leaves its points nowhere but in its ballot. `points.save` claims the
+// same of unfinished points. A refused call saves nothing.
+// allow(lost-edit): The copies are only compared.
+pub fn submitted_points_stay_in_ballot(
   db: State,
-  edit tx: Tx,
+  tx: Tx,
   owner: User,
   seen: Seen<Standing>,
   lines: (List<Line>, List<Line>),
-  reader: User,
-  asked_id: Text,
-) -> Bool fails nothing {
+) -> ProofOnly<Bool> fails nothing {
   claim result
 
-  if db.person(reader).email == db.person(owner).email { return true }
-  seat = db.seat(owner, seen.value.id) catch _ { return true }
-  if seat.role is :side(side) and seat.case.progress.of(side.other()) is not :weighing {
-    return true
+  seat = db.seat(owner, seen.value.id) catch _ { return proof_only(true) }
+  :side(side) = seat.role else return proof_only(true)
+  if seat.case.progress.of(side.other()) is not :weighing { return proof_only(true) }
+
+  var one = copy db, another = copy db, one_tx = copy tx, another_tx = copy tx
+  points.submit(owner, edit one, edit one_tx, seen, lines.0) catch _ { return proof_only(true) }
+  points.submit(owner, edit another, edit another_tx, seen, lines.1) catch _ {
+    return proof_only(true)
   }
 
-  one = after_submitting(copy db, edit tx, owner, seen, lines.0) else return true
-  another = after_submitting(copy db, edit tx, owner, seen, lines.1) else return true
-  prove identical(one.person(reader), another.person(reader))
-  prove one.has_same_case(another, asked_id)
-  reply_to(reader, one, asked_id) == reply_to(reader, another, asked_id)
+  proof_only(one.differs_only_in_ballot(another, seen.value.id, side))
 }
 
-fn after_submitting(
-  take db: State,
-  edit tx: Tx,
-  owner: User,
-  seen: Seen<Standing>,
+// This starts from any two States at all, so it covers points that were saved, submitted, taken
+// back, kept through a revised list, or left in a case that was closed or started again. Add each
+// new query about cases to it.
+pub fn ballot_changes_no_reply(
+  one: State,
+  another: State,
+  id: Text,
+  side: Side,
+  reader: User,
+  asked_id: Text,
   lines: List<Line>,
-) -> State? {
-  points.submit(owner, edit db, edit tx, seen, lines) catch _ { return none }
-  db
+) -> ProofOnly<Bool> fails nothing {
+  claim result
+
+  same_case = replies_alike(one, another, db => cases.one(reader, db, asked_id))
+  same_list = replies_alike(one, another, db => cases.mine(reader, db))
+  same_history = replies_alike(one, another, db => history.recent(reader, db, asked_id))
+  same_after_saving = replies_alike(one, another, db => {
+    var saved = copy db
+
+    // allow(lost-edit): The copy is only read back.
+    points.save(reader, edit saved, asked_id, lines)
+    cases.one(reader, saved, asked_id)
+  })
+
+  proof_only(
+    if one.differs_only_in_ballot(another, id, side) and not one.is_side(reader, id, side) {
+      same_case and same_list and same_history and same_after_saving
+    }
+  )
 }
 
-type Reply = shown(CaseView) | refused(Text) | failed
+inline fn replies_alike<T, E>(
+  one: State,
+  another: State,
+  call: fn(State) -> T fails E,
+) -> ProofOnly<Bool> {
+  (reply, other_reply) = (outcome(() => call(one)), outcome(() => call(another)))
+  proof_only(identical(reply, other_reply))
+}
 
-fn reply_to(reader: User, db: State, id: Text) -> Reply {
-  case = cases.one(reader, db, id) catch failure {
-    return match failure {
-      calls.CallError(refusal) => :refused(refusal.message)
-      else => :failed
-    }
-  }
+// A refusal could give something away too.
+type Outcome<T, E> = replied(T) | refused(E)
 
-  :shown(case)
+fn outcome<T, E>(call: fn() -> T fails E) -> Outcome<T, E> {
+  :replied(call() catch failure { return :refused(failure) })
 }

@@ -188,7 +188,23 @@ pub fn State.add_event(edit self, seat: Seat, id: Str, take event: Event) {
   @events.insert((seat.case_id, id), event)
 }
 
-// This is for a proof in secrecy.stet, which can't name the tables.
-pub spec fn State.has_same_case(self, other: State, id: Text) -> Bool {
-  identical(@cases.row(id), other.cases.row(id))
+// ## For the proofs in secrecy.stet, which can't name the tables
+
+// The two States may hold any points, or none, for this side of this case. All else is the same.
+pub spec fn State.differs_only_in_ballot(self, other: State, id: Text, side: Side) -> Bool {
+  State { people, cases, ballots, events } = self  // A new table has to be listed here.
+  identical((people, cases, events), (other.people, other.cases, other.events))
+    and every key: (Text, Text) {
+      key == (id, side.name) or identical(ballots.row(key), other.ballots.row(key))
+    }
+}
+
+pub spec fn State.is_side(self, user: User, id: Text, side: Side) -> Bool {
+  @cases.row(id) is some(case) and @people.row(user.id)?.email == case.details.sides.of(side).email
+}
+
+pub spec fn State.may_see(self, user: User, id: Text) -> Bool {
+  case = @cases.row(id) else return false
+  @people.row(user.id)?.email == case.mediator.email
+    or (case.list_status is not :draft and any side: Side { @is_side(user, id, side) })
 }
