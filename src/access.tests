@@ -78,18 +78,69 @@ test "nobody else can tell what one side has submitted, even if the case is then
   // In an open case, Bo is meant to find out by submitting, which locks his own points.
   revealing: List<Str> = if is_closed { [] } else { ["POST /_calls/points/submit"] }
   two_worlds.run(play, worlds => {
-    Cast { mia, ann, bo, id } = list_sent()
-    (one, another) = (submission(ann, id, anns_points), submission(ann, id, [0, 100]))
-    _ = worlds.secretly_either(
-      owner: ann,
-      outsiders: [bo, mia, anonymous()],
-      () => ann.post_call(one),
-      () => ann.post_call(another),
-    )
+    Cast { mia, bo, id, .. } = ann_submitted_either(edit worlds)
     bo.send(Server.points.save(id, lines_for(bo, id, bos_points)))
     if is_closed { mia.send(Server.decisions.close(seen_by(mia, id))) }
     pry(bo, id)
   }, except: revealing)
+}
+
+test "points that were taken back stay hidden, even if the other side then submits" {
+  set_time_limit(5m)
+  two_worlds.run(play, worlds => {
+    Cast { ann, bo, id, .. } = ann_submitted_either(edit worlds)
+    ann.send(Server.points.take_back(id))
+    bo.send(submission(bo, id, bos_points))
+    pry(bo, id)
+  })
+}
+
+test "points that are kept through a revised list stay hidden" {
+  set_time_limit(5m)
+  is_sent_again = each(false, true)
+  two_worlds.run(play, worlds => {
+    Cast { mia, bo, id, .. } = ann_submitted_either(edit worlds)
+    mia.send(Server.decisions.revise(seen_by(mia, id)))
+
+    // Ann gave this issue points in only one of the worlds.
+    mia.send(Server.issues.remove(id, Seen.of(case_for(mia, id).issues[0])))
+    mia.send(Server.issues.add(id, titled("The cat")))
+    if is_sent_again {
+      mia.send(Server.decisions.send(seen_by(mia, id)))
+      bo.send(submission(bo, id, bos_points))
+    }
+
+    pry(bo, id)
+  })
+}
+
+test "points that are left in a closed case stay hidden when it's started again and settled" {
+  set_time_limit(5m)
+  two_worlds.run(play, worlds => {
+    Cast { mia, ann, bo, id } = ann_submitted_either(edit worlds)
+    mia.send(Server.decisions.close(seen_by(mia, id)))
+
+    // Mia puts Bo in Ann's place, where he'd see any points that were copied with the list.
+    new_id = mia.send(Server.decisions.start_again(id))
+    _ = mia.send(Server.cases.describe(new_id, Edit.of(bakery(), bakery("Bo", "Ann"))))
+    mia.send(Server.decisions.send(seen_by(mia, new_id)))
+    bo.send(submission(bo, new_id, bos_points))
+    ann.send(submission(ann, new_id, [25, 25, 25, 25]))
+    pry(bo, id)
+  })
+}
+
+fn ann_submitted_either(edit worlds: two_worlds.Worlds) -> Cast {
+  Cast { mia, ann, bo, id } = list_sent()
+  (one, another) = (submission(ann, id, anns_points), submission(ann, id, [0, 100]))
+  _ = worlds.secretly_either(
+    owner: ann,
+    outsiders: [bo, mia, anonymous()],
+    () => ann.post_call(one),
+    () => ann.post_call(another),
+  )
+
+  Cast { mia, ann, bo, id }
 }
 
 // Makes the calls that two_worlds can't work out by itself, so that their replies are compared too.
