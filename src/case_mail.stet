@@ -22,13 +22,30 @@ Outbox is jobs.Queue {
 // Writes to the other two people in the case. The letters are saved with the change that causes
 // them, so a crash can't lose one.
 pub fn announce(edit tx: Tx, seat: Seat, stage: Stage) {
+  for letter in letters(seat, stage) { Outbox {}.add(edit tx, seat.case_id, letter) }
+}
+
+fn letters(seat: Seat, stage: Stage) -> List<Letter> {
   (subject, text) =
-    news(stage, seat.case.person(seat.role).name, seat.case.details.title) else return
+    news(stage, seat.case.person(seat.role).name, seat.case.details.title) else return []
   everyone: List<Role> = [:mediator, :side(:first), :side(:second)]
-  for role in everyone.filter(role => role != seat.role) {
-    letter = Letter { to: "{seat.case.person(role).email}", subject, text, case_id: seat.case_id }
-    Outbox {}.add(edit tx, seat.case_id, letter)
-  }
+  everyone.filter(role => role != seat.role).map(role => Letter {
+    to: "{seat.case.person(role).email}",
+    subject,
+    text,
+    case_id: seat.case_id,
+  })
+}
+
+// Nothing else about a case makes any difference to its letters, so they have no points in them.
+pub proof fn letters_have_no_points(one: Seat, another: Seat, stage: Stage) {
+  require one.case_id == another.case_id and one.role == another.role
+  require identical(
+    (one.case.mediator, one.case.details),
+    (another.case.mediator, another.case.details),
+  )
+
+  claim letters(one, stage) == letters(another, stage)
 }
 
 // Returns the subject and the text, for when `name` has brought the case to this stage.

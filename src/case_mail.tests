@@ -3,17 +3,33 @@ import ./answers
 import ./cases { seen_by }
 import ./decisions { Cast, list_sent }
 import ./main { play }
-import ./points { both_submitted }
+import ./points { ann_submitted, bos_points, both_submitted, submission }
 
 with scenarios
 
-// Returns the first line of each mail about a case that this person has been sent.
-fn news_for(name: Str, id: Str, since: Checkpoint) -> List<Text> {
-  bodies = since.outgoing_calls("MAIL {name}@example.com").map(call => last_as_reply([call]).body)
-  bodies
-    .filter(body => body.contains("https://app.example/cases/{id}"))
-    .map(body => Text(body.lines()[0]))
-    .sorted()
+// A mail's subject, and what it says above the link.
+type News = (Text, Text)
+
+const invited: News = (
+  "A list is ready for your points",
+  "Mia is mediating “The bakery”, and asks you to spread 100 points over its issues.",
+)
+
+const ready: News = (
+  "A settlement is ready",
+  "Both sides have submitted their points for “The bakery”, and can now accept or decline.",
+)
+
+// Compares every word of every mail that this person has had, apart from the one with their code
+// for joining. So there's no room for any points.
+fn expect_mail(name: Str, id: Str, since: Checkpoint, expected: [News]) {
+  address = "{name}@example.com"
+  mails = since.outgoing_calls("MAIL {address}")
+    .map(call => (call.header("subject"), last_as_reply([call]).body))
+  ending =
+    "https://app.example/cases/{id}\n\nTo open it, sign in or create an account as {address}.\n"
+  expect mails.filter(mail => mail.0 != "Your code to join").sorted()
+    == expected.map(((subject, text)) => (subject, "{text}\n\n{ending}")).sorted()
 }
 
 test "each new stage is mailed to the two people who didn't bring it about" {
@@ -24,13 +40,61 @@ test "each new stage is mailed to the two people who didn't bring it about" {
     ann.send(Server.answers.accept(id))
     wait(1m)
 
-    agreed = "Both sides have accepted the settlement of “The bakery”."
-    ready =
-      "Both sides have submitted their points for “The bakery”, and can now accept or decline."
-    invited = "Mia is mediating “The bakery”, and asks you to spread 100 points over its issues."
-    expect news_for("ann", id, since) == [ready, invited]
-    expect news_for("bo", id, since) == [agreed, invited]
-    expect news_for("mia", id, since) == [agreed, ready]
+    agreed: News =
+      ("The settlement is agreed", "Both sides have accepted the settlement of “The bakery”.")
+    expect_mail("ann", id, since, [invited, ready])
+    expect_mail("bo", id, since, [invited, agreed])
+    expect_mail("mia", id, since, [ready, agreed])
+  })
+}
+
+test "the mail about a decline leaves out the reason, which may quote points" {
+  play(() => {
+    since = checkpoint()
+    Cast { bo, id, .. } = both_submitted()
+    bo.send(Server.answers.decline(id, "I gave the lease 55."))
+    wait(1m)
+
+    declined: News =
+      ("The settlement was declined", "Bo has declined the settlement of “The bakery”.")
+    expect_mail("ann", id, since, [invited, ready, declined])
+    expect_mail("bo", id, since, [invited])
+    expect_mail("mia", id, since, [ready, declined])
+  })
+}
+
+test "both sides are mailed when the list is taken back, but nobody is when points are" {
+  play(() => {
+    since = checkpoint()
+    Cast { mia, ann, bo, id } = ann_submitted()
+    ann.send(Server.points.take_back(id))
+    bo.send(submission(bo, id, bos_points))
+    mia.send(Server.decisions.revise(seen_by(mia, id)))
+    mia.send(Server.decisions.send(seen_by(mia, id)))
+    wait(1m)
+
+    taken_back: News = (
+      "Your list is being changed",
+      "Mia has taken back the list for “The bakery”. Both sides will be asked to submit afresh.",
+    )
+    for name in ["ann", "bo"] { expect_mail(name, id, since, [invited, taken_back, invited]) }
+    expect_mail("mia", id, since, [])
+  })
+}
+
+test "both sides are mailed when the case is closed, with or without a settlement" {
+  play(() => {
+    (since, is_settled) = (checkpoint(), each(false, true))
+    Cast { mia, id, .. } = if is_settled { both_submitted() } else { ann_submitted() }
+    mia.send(Server.decisions.close(seen_by(mia, id)))
+    _ = mia.send(Server.decisions.start_again(id))
+    wait(1m)
+
+    closed: News = ("Your case was closed", "Mia has closed “The bakery” with no agreement.")
+    if_settled: List<News> = if is_settled { [ready] } else { [] }
+    expect_mail("ann", id, since, if_settled + [invited, closed])
+    expect_mail("bo", id, since, [invited, closed])
+    expect_mail("mia", id, since, if_settled)
   })
 }
 
