@@ -67,7 +67,7 @@ test "any points give equal scores of at least 50" (cuts: List<(u8, u8)>) {
 
 // The method as someone would do it on paper. It calls nothing in settlement.stet, so it also
 // checks the helpers that the claims share with the code.
-fn settle_on_paper(first: [Points], second: [Points]) -> Settlement {
+pub fn settle_on_paper(first: [Points], second: [Points]) -> Settlement {
   (given, positions) = ([first, second], List.filled_by(first.size, i => Size(i)))
   var winners = List.filled(first.size, 0), totals = [0, 0]
   for i in positions.sorted_by(i => first[i] == second[i]) {

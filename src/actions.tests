@@ -1,0 +1,144 @@
+// Plays generated cases on both the server and a model of NOTES.md. A server that refused
+// everything would keep every proved rule, so this is what shows that each fair move works.
+import server/scenarios { TestClient }
+import ../share/settlement { Points }
+import ./answers
+import ./cases { case_for, seen_by }
+import ./decisions { Cast, list_sent }
+import ./issues
+import ./main { play }
+import ./mediation { Progress }
+import ./points { lines_for }
+
+with scenarios
+
+type Move =
+  | rotate_list
+  | send
+  | revise
+  | close
+  | start_again
+  | save
+  | submit
+  | take_back
+  | accept
+  | decline
+
+// The sides are people 0 and 1.
+const mediator = 2
+
+type Model {
+  is_revising: Bool = false,
+  is_closed: Bool = false,
+  progress: List<Progress> = [:weighing, :weighing],
+  points: List<List<Points>> = List.filled(3, [0, 0, 0, 0]),
+}
+
+fn Model.is_settled(self) -> Bool { not @progress.has(:weighing) }
+
+fn Model.allows(self, person: Int, move: Move) -> Bool {
+  if @progress.all(reached => reached is :accepted) { return false }
+  if @is_closed or @progress.has(:declined("No.")) {
+    return person == mediator and move is :start_again
+  }
+
+  if person == mediator {
+    return match move {
+      :rotate_list | :send => @is_revising
+      :revise => not @is_revising and not @is_settled()
+      else => move is :close
+    }
+  }
+
+  match move {
+    :save | :submit => not @is_revising and @progress[person] is :weighing
+    :take_back => not @is_revising and not @is_settled()
+    :accept | :decline => @is_settled() and @progress[person] is :submitted
+    else => false
+  }
+}
+
+// Saving keeps the points of the issues that it leaves out, and submitting doesn't.
+fn Model.apply(edit self, person: Int, move: Move, amount: Points) {
+  match move {
+    :rotate_list => for edit given in @points { given = given[1..] + given[..1] }
+    :send => @is_revising = false
+    :revise => {
+      @is_revising = true
+      @progress.fill(:weighing)
+    }
+    :close => @is_closed = true
+    :start_again => {}
+    :save => @points[person][2] = amount
+    :submit => {
+      @points[person] = [amount, 100 - amount, 0, 0]
+      @progress[person] = :submitted
+    }
+    :take_back => @progress[person] = :weighing
+    :accept => @progress[person] = :accepted
+    :decline => @progress[person] = :declined("No.")
+  }
+}
+
+// Returns the reply's status.
+fn attempt(person: TestClient, id: Str, move: Move, amount: Points) -> Int {
+  reply = match move {
+    :rotate_list =>
+      person.post_call(Server.issues.move(id, case_for(person, id).issues[0].id, none))
+    :send => person.post_call(Server.decisions.send(seen_by(person, id)))
+    :revise => person.post_call(Server.decisions.revise(seen_by(person, id)))
+    :close => person.post_call(Server.decisions.close(seen_by(person, id)))
+    :start_again => person.post_call(Server.decisions.start_again(id))
+    :save => person.post_call(Server.points.save(id, lines_for(person, id, [0, 0, amount])[2..]))
+    :submit => person.post_call(points.submission(person, id, [amount, 100 - amount]))
+    :take_back => person.post_call(Server.points.take_back(id))
+    :accept => person.post_call(Server.answers.accept(id))
+    :decline => person.post_call(Server.answers.decline(id, "No."))
+  }
+
+  reply.status()
+}
+
+type Steps = List<(u8, Points)> where it.size <= 8
+
+test "each move is allowed, refused and shown as the model says" (steps: Steps) {
+  set_time_limit(5m)
+  submitted_first = each(0..=2)  // so that many runs get as far as the answers
+  play(() => {
+    Cast { mia, ann, bo, id } = list_sent()
+    people = [ann, bo, mia]
+    var model = Model {}
+    for side in 0..submitted_first {
+      expect attempt(people[side], id, :submit, Points(70 - 30 * side)) == 200
+      model.apply(side, :submit, Points(70 - 30 * side))
+    }
+
+    for (pick, amount) in steps {
+      var allowed = List<(Int, Move)>()
+      for person, client in people {
+        for move in Move.all {
+          if model.allows(person, move) {
+            allowed.push((person, move))
+          } else {
+            expect attempt(client, id, move, amount) is 400 | 403
+          }
+        }
+      }
+
+      if allowed.is_empty() { break }
+      (mover, move) = allowed[Int(pick) % allowed.size]
+      expect attempt(people[mover], id, move, amount) == 200
+      model.apply(mover, move, amount)
+      for person, client in people {
+        shown = case_for(client, id)
+        expect [shown.progress.first, shown.progress.second] == model.progress
+        expect shown.my_points == model.points[person]
+        if model.is_settled() {
+          expect shown.settlement == settlement.settle_on_paper(model.points[0], model.points[1])
+        } else {
+          expect shown.settlement is none
+        }
+      }
+    }
+  })
+}
