@@ -61,6 +61,16 @@ test "a case takes three different people" {
   })
 }
 
+test "editing a draft can't make the mediator a side, or give one person both sides" {
+  play(() => {
+    mia = joined("Mia")
+    var edited = bakery()
+    edited.sides.second.email = mediation.person(each("Mia", "Ann")).email
+    expect mia.send(Server.cases.describe(drafted(mia), Edit.of(bakery(), edited))) fails e
+      and e.kind is :invalid
+  })
+}
+
 test "a mediator corrects a draft's details, and then deletes it" with test_tabs {
   play(() => {
     mia = joined("Mia")

@@ -1,3 +1,4 @@
+import calls { Edit }
 import tasks
 import test_tabs { css }
 import server/scenarios { TestClient, becomes_true, kill, start, wait }
@@ -5,7 +6,7 @@ import ./cases { case_for, seen_by }
 import ./decisions { Cast, list_sent }
 import ./issues
 import ./main { play }
-import ./mediation { titled }
+import ./mediation { Details, bakery, titled }
 
 with scenarios
 
@@ -103,6 +104,27 @@ test "a changed list keeps the points that still apply, but has to be submitted 
     expect bo.send(Server.points.save(id, stale_lines)) fails e and e.message.contains("no longer")
     expect case_for(ann, id).my_points == [10, 30, 10, 0]
     expect case_for(ann, id).progress.first is :weighing
+  })
+}
+
+test "points for the list as it was are refused, however little it has changed" {
+  play(() => {
+    Cast { mia, bo, id, .. } = list_sent()
+    (stale, issue) = (submission(bo, id, bos_points), copy case_for(mia, id).issues[0])
+    mia.send(Server.decisions.revise(seen_by(mia, id)))
+    match each("wording", "order", "background") {
+      "wording" => {
+        _ = mia.send(Server.issues.reword(id, issue.id, Edit.of(issue.wording, titled("The debt"))))
+      }
+      "order" => mia.send(Server.issues.move(id, issue.id, none))
+      else => {
+        details = Details { ..bakery(), background: "The oven is broken." }
+        _ = mia.send(Server.cases.describe(id, Edit.of(bakery(), details)))
+      }
+    }
+
+    mia.send(Server.decisions.send(seen_by(mia, id)))
+    expect bo.send(stale) fails e and e.message.starts_with("The list has changed.")
   })
 }
 
