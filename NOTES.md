@@ -15,10 +15,12 @@ Who may see and do what:
 - Only the mediator writes the list, sends it, takes it back for changes, or closes the case.
 - Nobody spreads points, submits, accepts or declines for someone else.
 - Once the list has been sent, nobody can change who is in the case, or delete it.
+- A case that's been closed, declined or agreed never changes again. So if only one side had submitted, its points are never shown.
 
 The points:
 - Each side submits exactly 100 points.
 - Nobody else sees a side's points until both have submitted, not even the mediator.
+- No mail has any points in it.
 - The list never changes under points that have been submitted.
 - Once both have submitted, the points, the list and the settlement never change.
 
@@ -39,7 +41,7 @@ The settlement:
 - A side is whoever signs in with the address that the mediator wrote. They needn't have an account yet.
 - A side's unfinished points are saved as they go. They can take submitted ones back until the other side submits.
 - If the mediator takes the list back for changes, both sides have to submit again. Their points are kept for the issues that remain.
-- The mediator can close a case until it's agreed or declined. If both sides hadn't submitted, their points are never shown.
+- The mediator can close a case until it's agreed or declined.
 - Everyone in a case sees who has submitted or answered, any reason given for declining, and the latest 20 steps.
-- When the list is sent or taken back, the settlement is ready, or the case ends, the two people who didn't cause that are mailed. No mail has any points in it.
+- When the list is sent or taken back, the settlement is ready, or the case ends, the two people who didn't cause that are mailed. The reason for a decline isn't mailed.
 - A mediator can send lists 20 times in 24 hours, since each sending mails two addresses.

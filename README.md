@@ -9,29 +9,41 @@ Two business partners or housemates have several disagreements, and a mediator w
 "How it works" has an example that needs no account. For a real case, join as three people in separate browser profiles, with the codes that the server prints. Anyone can mediate, and there's no admin.
 
 ## What's proved
-For any points (share/settlement.stet and share/fairness.stet):
-- Both sides get exactly equal points, and at most one issue is divided.
+The method, for any points (share/settlement.stet, share/method.stet and share/fairness.stet):
+- It always gives a settlement. Both sides get exactly equal points, and at most one issue is divided.
+- Each issue first goes to whoever valued it more, and each tie to the side that's behind.
+- Issues only shift from a side that's ahead, starting with the most alike, and the earlier of equals. The one that's divided is the next in line.
+- The shifts that "Step by step" replays are exactly the issues that changed hands, in that order.
 - If both spread 100 points, neither gets fewer than 50.
-- An issue is never first awarded to the side that valued it less.
 - No swap of part of one issue for part of another would leave both better off.
 
-For every mutation (src/state.stet and src/rules.stet). These are checked on every change too:
+The saved data, for every mutation (src/state.stet, src/rules.stet and src/invariants.stet). The rules are checked on every change too, and no change may skip its proof:
 - Only the mediator writes or sends the list, or closes the case. Once it's sent, the case can't be deleted and its people can't change.
 - Nobody saves points, submits or answers for someone else. The mediator can only undo a submission by taking the list back.
-- The list never changes under submitted points.
-- The second submission saves a settlement with equal points. After that, neither it nor the points ever change.
+- A side that has submitted has exactly 100 points on the list's issues, and the list never changes under them.
+- The second submission saves the settlement that the method gives for the two sides' points, so it's equal, and each gets at least 50. After that, neither it nor the points ever change.
 - An answer is final. A case counts as agreed exactly when both sides have accepted (src/mediation.stet).
+- A case that's closed, declined or agreed never changes again, so nobody can reopen it or submit in it.
 
-About secrecy (src/secrecy.stet and src/main.stet):
-- Until both have submitted, one side's points make no difference to what the query for a case sends anyone else.
-- Only two functions can look inside saved points. One reads the caller's own, and the other gives nothing until both have submitted.
+Secrecy (src/secrecy.stet, src/points.stet, src/case_mail.stet and src/main.stet):
+- A case and its history are shown to its mediator, to its sides once it's been sent, and to nobody else. Nor is it in anyone else's list.
+- Saving points, or submitting first, puts them in none of the app's tables but the ballots.
+- A side's ballot makes no difference to what anyone else gets from the three queries about cases, or from saving their own points. That includes refusals, and holds whatever has happened to the case. So only a settlement can show them.
+- No other query or mutation can read a ballot, apart from submitting. That gets nothing until both have submitted, and never refuses once it has looked.
+- The letters about a new stage depend only on that stage, who brought it about, and the case's id, people and details, so they can't have points in them.
 
-The proofs are about calls that return, and they trust Stet's store and sign-in.
+Where the proofs stop:
+- Apart from the method's, they're about calls that return, and they trust Stet's store and sign-in. They say nothing of how long a reply takes.
+- A start checks the rows that another release saved for the 100 points, and that each settlement has the points that were submitted. It doesn't check the other rules, so an old settlement stands if the method changes.
+- The secrecy proofs name each query, so a new one has to be added to them.
 
-## What's only checked or tested
-- That a settlement is made from the 100 points that each side submitted is checked on every change.
-- That the other queries and the refusals keep points secret is tested, by playing a case twice with different points and comparing the replies. Keeping strangers out of a case is tested on each route.
-- The order of the shifts, the handling of ties, the limits, the mail, and that allowed actions succeed are only tested. So is all that the screens show, including their rounding. The tests include stale screens, races, lost replies and crashes.
+## What's only tested
+- That each fair move succeeds, and saves what was asked for. Generated cases are played against a model (src/actions.tests).
+- That the other mutations' replies give nothing away, such as whether a side has saved anything. A case is played twice with different points, which are saved, submitted, taken back, kept through a revised list, or left in a case that's closed or started again (src/access.tests). That leaves out setting a forgotten password. Keeping strangers out of the mutations is tested on each route.
+- Sending the mail. The tests compare the recipient, the subject and the whole text of each kind of mail about a case.
+- That a case has three different people, that a stale screen is refused, and the limits.
+- Adding up the points that a side holds, which the method's claims share with its code. The method is compared with a separate version, done as on paper.
+- All that the screens show, including their rounding, and what happens in races, lost replies and crashes.
 
 Whoever runs the server can read its files, and so the points.
 

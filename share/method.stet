@@ -1,5 +1,5 @@
 // The steps of the method as NOTES.md gives them, for the claims in settlement.stet. None of it
-// runs, and it shares no helper with the code that picks the winners and the shifts.
+// runs. It compares bids in its own words, so that it can catch a slip in how the code does.
 part of settlement
 
 // ## Ties
