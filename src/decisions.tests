@@ -109,3 +109,26 @@ test "neither a side, a stranger nor a visitor can do the mediator's job" {
     }
   })
 }
+
+test "a mediator has up to 50 drafts, whether they're new or copied" {
+  play(() => {
+    Cast { mia, ann, id, .. } = list_sent()
+    mia.send(Server.decisions.close(seen_by(mia, id)))
+    (copying, creating) = (Server.decisions.start_again(id), Server.cases.create(bakery()))
+    var drafts = List<Text>()
+    for _ in 0..25 { drafts.extend([mia.send(copying), mia.send(creating)]) }
+    full = "You can have up to 50 drafts. Send or delete one first."
+    expect mia.send(copying) fails e and e.message == full
+    expect mia.send(creating) fails e and e.message == full
+
+    // The drafts that name Ann don't count against her.
+    _ = ann.send(Server.cases.create(bakery(first: "Cy")))
+
+    // Those that Mia has can still be written, and sending or deleting one makes room for another.
+    mia.send(Server.issues.add(drafts[0], titled("The cat")))
+    mia.send(Server.decisions.send(seen_by(mia, drafts[0])))
+    mia.send(Server.decisions.delete(seen_by(mia, drafts[1])))
+    for opening in [copying, creating] { _ = mia.send(opening) }
+    expect mia.send(creating) fails e and e.message == full
+  })
+}
