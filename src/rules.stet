@@ -133,3 +133,15 @@ fn has_ended(case: Case) -> Bool {
       | (:declined(_), _)
       | (_, :declined(_))
 }
+
+// ## Room
+// Anyone can join, so each table that one account can add to needs a limit.
+
+// This only tests a new case, so a mediator who has more drafts from before can still work on them.
+fn adds_few_cases(before: State, after: State) -> Bool {
+  after.cases.all_changes(before.cases, (_, was, now) => {
+    (none, some(case)) = (was, now) else return true
+    case.list_status is :draft
+      and after.cases.count_by(it => it.drafter, "{case.mediator.email}") <= 50
+  })
+}

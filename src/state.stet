@@ -16,12 +16,16 @@ import ../share/sides { Pair, Side }
 import ./actions { Action }
 import ./mediation { Ballot, Case, Event, Person, Role }
 
-pub data CaseIndexes { reader: store.Index<Text> }
+pub data CaseIndexes { reader: store.Index<Text>, drafter: store.Index<Text> }
 
 pub CaseIndexes is store.Indexes<Text, Case> {
   fn add_keys(edit self, _id: Text, case: Case) {
     @reader.add("{case.mediator.email}")
-    if case.list_status is :draft { return }
+    if case.list_status is :draft {
+      @drafter.add("{case.mediator.email}")
+      return
+    }
+
     @reader.add("{case.details.sides.first.email}")
     @reader.add("{case.details.sides.second.email}")
   }
@@ -142,6 +146,12 @@ pub State is saved_state.Stored {
       after.events.all_old_rows(before.events, _ => false),
     )
     proved require kept_history
+
+    kept_draft_limit = tx.keeps_rule(
+      "a new case is one of at most 50 drafts that its mediator has",
+      adds_few_cases(before, after),
+    )
+    proved require kept_draft_limit
 
     // No mutation trips the guards below.
     if not tx.skips_proof {

@@ -209,3 +209,12 @@ test "the history is never rewritten" {
   expect broken_rule(sent(), "Mia", db => db.events.remove(("1", "1")))
     == "the history is never rewritten"
 }
+
+test "a new case is one of at most 50 drafts that its mediator has" {
+  rule = "a new case is one of at most 50 drafts that its mediator has"
+  count = each(50, 51)
+  broken =
+    broken_rule(sent(), "Mia", db => for i in 0..count { db.cases.put("draft {i}", draft()) })
+  expect if count == 50 { broken is none } else { broken == rule }
+  expect broken_rule(sent(), "Mia", db => db.cases.put("2", sent())) == rule
+}
