@@ -44,4 +44,5 @@ The settlement:
 - The mediator can close a case until it's agreed or declined.
 - Everyone in a case sees who has submitted or answered, any reason given for declining, and the latest 20 steps.
 - When the list is sent or taken back, the settlement is ready, or the case ends, the two people who didn't cause that are mailed. The reason for a decline isn't mailed.
+- A mediator can have up to 50 drafts at once, including copies of ended cases. Sending or deleting one makes room.
 - A mediator can send lists 20 times in 24 hours, since each sending mails two addresses.

@@ -181,7 +181,18 @@ pub State is saved_state.Stored {
 }
 
 pub fn State.add_person(edit self, id: Str, take person: Person) { @people.insert(id, person) }
-pub fn State.add_case(edit self, id: Str, take case: Case) { @cases.insert(id, case) }
+
+// This is more than a mediator could send in two days.
+const max_drafts = 50
+
+pub fn State.add_case(edit self, id: Str, take case: Case) {
+  if @cases.count_by(it => it.drafter, "{case.mediator.email}") >= max_drafts {
+    fail calls.invalid("You can have up to {max_drafts} drafts. Send or delete one first.")
+  }
+
+  @cases.insert(id, case)
+}
+
 pub fn State.remove_case(edit self, seat: Seat) { @cases.remove(seat.case_id) }
 
 pub fn State.save_case(edit self, seat: Seat, take case: Case) {
