@@ -2,7 +2,8 @@ import test_tabs { css }
 import server/scenarios { wait }
 import ./account { joined }
 import ./answers
-import ./decisions { Cast }
+import ./cases { case_for }
+import ./decisions { Cast, list_sent }
 import ./main { play }
 import ./points { ann_submitted, anns_points, bos_points, submission }
 
@@ -37,5 +38,25 @@ test "a stranger can't read a case's history" {
   play(() => {
     id = ann_submitted().id
     expect joined("Eve").send(Server.history.recent(id)) fails e and e.kind is :not_found
+  })
+}
+
+test "a person takes up to 200 steps a day, and that holds up nobody else" {
+  play(() => {
+    Cast { ann, bo, id, .. } = list_sent()
+    submitting = submission(ann, id, anns_points)
+    for _ in 0..100 {
+      ann.send(submitting)
+      ann.send(Server.points.take_back(id))
+    }
+
+    expect ann.send(submitting) fails e
+      and e.message == "You can take up to 200 steps a day in your cases. Try again tomorrow."
+    bo.send(submission(bo, id, bos_points))
+    expect case_for(bo, id).settlement is none
+
+    wait(24h)
+    ann.send(submitting)
+    expect case_for(bo, id).settlement is not none
   })
 }
