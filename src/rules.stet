@@ -145,3 +145,12 @@ fn adds_few_cases(before: State, after: State) -> Bool {
       and after.cases.count_by(it => it.drafter, "{case.mediator.email}") <= 50
   })
 }
+
+fn adds_few_steps(before: State, after: State, user_id: Str, now: Moment) -> Bool {
+  after.events.all_changes(before.events, (_, _, added) => {
+    event = added else return true
+    event.user_id == user_id
+      and event.at == now
+      and after.events.count_by(it => it.doer_and_day, (event.user_id, time.date(now))) <= 200
+  })
+}

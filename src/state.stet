@@ -6,6 +6,7 @@ part rules
 
 import calls
 import email { Email }
+import time
 import server/backend { User }
 import server/members
 import server/private_rows { Private }
@@ -31,10 +32,14 @@ pub CaseIndexes is store.Indexes<Text, Case> {
   }
 }
 
-pub data EventIndexes { list_sender: store.Index<Text> }
+pub data EventIndexes {
+  list_sender: store.Index<Text>,
+  doer_and_day: store.Index<(Text, time.Date)>,
+}
 
 pub EventIndexes is store.Indexes<(Text, Text), Event> {
   fn add_keys(edit self, _key: (Text, Text), event: Event) {
+    @doer_and_day.add((event.user_id, time.date(event.at)))
     if event.deed is :sent_list { @list_sender.add(event.user_id) }
   }
 }
@@ -152,6 +157,12 @@ pub State is saved_state.Stored {
       adds_few_cases(before, after),
     )
     proved require kept_draft_limit
+
+    kept_step_limit = tx.keeps_rule(
+      "a new step is one of at most 200 that the caller has taken today",
+      adds_few_steps(before, after, tx.user_id, tx.now),
+    )
+    proved require kept_step_limit
 
     // No mutation trips the guards below.
     if not tx.skips_proof {

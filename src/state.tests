@@ -10,17 +10,16 @@ fn broken_rule(case: Case, user_id: Str, make_edit: fn(edit State)) -> Text? {
   before.cases.insert("1", case)
   before.ballots.insert(("1", "first"), ballot("Ann", 70))
   before.ballots.insert(("1", "second"), ballot("Bo", 40))
-  before.events.insert(("1", "1"), Event {
-    at: Moment.epoch(),
-    user_id: "Mia",
-    role: :mediator,
-    deed: :sent_list,
-  })
+  before.events.insert(("1", "1"), mias_step())
 
   var after = copy before, tx = saved_state.fake_tx(user_id, Moment.epoch())
   make_edit(edit after)
   saved_state.run_rules(before, after, edit tx)
   tx.broken_rule.map(rule => "{rule.text()}")
+}
+
+fn mias_step() -> Event {
+  Event { at: Moment.epoch(), user_id: "Mia", role: :mediator, deed: :sent_list }
 }
 
 fn ballot(owner: Str, for_van: Points) -> Private<Ballot> {
@@ -217,4 +216,17 @@ test "a new case is one of at most 50 drafts that its mediator has" {
     broken_rule(sent(), "Mia", db => for i in 0..count { db.cases.put("draft {i}", draft()) })
   expect if count == 50 { broken is none } else { broken == rule }
   expect broken_rule(sent(), "Mia", db => db.cases.put("2", sent())) == rule
+}
+
+test "a new step is one of at most 200 that the caller has taken today" {
+  rule = "a new step is one of at most 200 that the caller has taken today"
+  total = each(200, 201)  // Mia has already taken one, in another case.
+  broken =
+    broken_rule(sent(), "Mia", db => for i in 1..total { db.events.put(("2", "{i}"), mias_step()) })
+  expect if total == 200 { broken is none } else { broken == rule }
+
+  // Otherwise it wouldn't be counted.
+  misfiled =
+    each(Event { ..mias_step(), user_id: "Ann" }, Event { ..mias_step(), at: Moment.epoch() + 24h })
+  expect broken_rule(sent(), "Mia", db => db.events.put(("1", "2"), misfiled)) == rule
 }
