@@ -46,3 +46,4 @@ The settlement:
 - When the list is sent or taken back, the settlement is ready, or the case ends, the two people who didn't cause that are mailed. The reason for a decline isn't mailed.
 - A mediator can have up to 50 drafts at once, including copies of ended cases. Sending or deleting one makes room.
 - A mediator can send lists 20 times in 24 hours, since each sending mails two addresses.
+- A person can take 200 steps a day, by UTC, in all their cases together. A step is whatever a history shows, such as submitting or taking points back. Saving unfinished points isn't one.

@@ -216,7 +216,17 @@ pub fn State.save_ballot(edit self, seat: Seat, take ballot: Ballot) {
   @ballots.put((seat.case_id, seat.side().name), Private(seat.user_id, ballot))
 }
 
+// A mediator who sent and took back as many lists as they may would have 160 steps to spare.
+const max_steps_a_day = 200
+
 pub fn State.add_event(edit self, seat: Seat, id: Str, take event: Event) {
+  taken = @events.count_by(it => it.doer_and_day, (event.user_id, time.date(event.at)))
+  if taken >= max_steps_a_day {
+    fail calls.invalid(
+      "You can take up to {max_steps_a_day} steps a day in your cases. Try again tomorrow."
+    )
+  }
+
   @events.insert((seat.case_id, id), event)
 }
 
