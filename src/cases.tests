@@ -1,5 +1,7 @@
 import calls { Seen }
+import tasks
 import test_tabs { css }
+import server/backend { fake_user }
 import server/scenarios { TestClient }
 import ./account { joined }
 import ./issues
@@ -8,6 +10,7 @@ import ./mediation { bakery, titled }
 import ./answers
 import ./decisions { Cast }
 import ./points { ann_submitted, bos_points, submission }
+import ./state { with_long_cases }
 
 with scenarios
 
@@ -117,4 +120,12 @@ test "each person's cases are sorted by whose turn it is" with test_tabs {
     ann.send(Server.answers.accept(id))
     expect overview(bo) == ["Finished", "Agreed"]
   })
+}
+
+// A real request may use 256 MiB. This has a hundredth of that, so that it needs few cases.
+const small_request = tasks.Limits { memory: 2_500_000 }
+
+test "someone who has been sent many long lists can still list their cases" {
+  db = with_long_cases(30)
+  expect tasks.isolated(limits: small_request, () => mine(fake_user("Ann"), db)).size == 30
 }

@@ -1,7 +1,7 @@
 // These tests break each rule on purpose. The mutations never do, so nothing else would notice if
 // one were weakened.
 import ../share/settlement { Award, Division, Points, bids_of }
-import ./mediation { Issue, Progress, bakery, person, titled }
+import ./mediation { Issue, Note, Progress, Wording, bakery, person, titled }
 
 // Returns the rule that `user_id` would break by this edit, if `case` were saved as "1".
 fn broken_rule(case: Case, user_id: Str, make_edit: fn(edit State)) -> Text? {
@@ -35,6 +35,17 @@ fn draft() -> Case {
 }
 
 fn sent() -> Case { Case { ..draft(), list_status: :sent } }
+
+// Ann has been sent this many cases of about 150 KB each, whose ids count up from "0".
+pub fn with_long_cases(count: Size) -> State {
+  note = Note("🥖".repeat(600))
+  wording = Wording { title: "A long one", wants: Pair { first: note, second: note }, if_shared: note }
+  issues = List.filled_by(20, i => Issue { id: "{i}", wording })
+  var db = State {}
+  db.people.insert("Ann", person("Ann"))
+  for id in 0..count { db.cases.insert("{id}", Case { ..sent(), issues }) }
+  db
+}
 
 test "an account keeps the address that it joined with" {
   rule = "an account keeps the address that it joined with"
