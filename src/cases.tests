@@ -4,6 +4,7 @@ import test_tabs { css }
 import server/backend { fake_user }
 import server/scenarios { TestClient }
 import ./account { joined }
+import ./history
 import ./issues
 import ./main { play }
 import ./mediation { bakery, titled }
@@ -124,6 +125,17 @@ test "each person's cases are sorted by whose turn it is" with test_tabs {
 
 // A real request may use 256 MiB. This has a hundredth of that, so that it needs few cases.
 const small_request = tasks.Limits { memory: 2_500_000 }
+
+type CaseCount = Int where 1 <= it <= 100
+
+test "each query answers in the same room, however many long lists someone has been sent" (
+  count: CaseCount,
+) {
+  (db, ann) = (with_long_cases(count), fake_user("Ann"))
+  expect tasks.isolated(limits: small_request, () => mine(ann, db)).size == count
+  expect tasks.isolated(limits: small_request, () => one(ann, db, "0")).issues.size == 20
+  expect tasks.isolated(limits: small_request, () => history.recent(ann, db, "0")).is_empty()
+}
 
 test "someone who has been sent many long lists can still list their cases" {
   db = with_long_cases(30)
