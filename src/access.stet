@@ -32,9 +32,10 @@ fn State.find_seat(self, user: User, case_id: Str) -> Seat? {
   Seat { case_id, case, role, user_id: user.id }
 }
 
-pub fn State.seats(self, user: User) -> List<Seat> {
+// A seat holds a whole case, and a person may be in any number, so `keep` is given one at a time.
+pub inline fn State.map_seats<T: Owned>(self, user: User, keep: fn(Seat) -> T) -> List<T> {
   ids = @cases.all_with_key(it => it.reader, "{@person(user).email}").keys()
-  ids.filter_map(id => @find_seat(user, id))
+  ids.filter_map(id => some(keep(try @find_seat(user, id))))
 }
 
 // A stranger gets the same answer as they would if there were no such case.

@@ -60,7 +60,7 @@ export query one(user: User, db: State, id: Text) -> CaseView {
 }
 
 export query mine(user: User, db: State) -> List<Summary> {
-  db.seats(user).map(summarize).reversed()
+  db.map_seats(user, summarize).reversed()
 }
 
 fn summarize(seat: Seat) -> Summary {

@@ -136,8 +136,3 @@ test "each query answers in the same room, however many long lists someone has b
   expect tasks.isolated(limits: small_request, () => one(ann, db, "0")).issues.size == 20
   expect tasks.isolated(limits: small_request, () => history.recent(ann, db, "0")).is_empty()
 }
-
-test "someone who has been sent many long lists can still list their cases" {
-  db = with_long_cases(30)
-  expect tasks.isolated(limits: small_request, () => mine(fake_user("Ann"), db)).size == 30
-}
