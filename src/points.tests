@@ -232,6 +232,17 @@ test "points show at once, and the last ones are kept, whatever the network does
   })
 }
 
+test "a number that's typed again still follows its slider" with test_tabs {
+  play(() => {
+    Cast { bo, id, .. } = list_sent()
+    bo.send(Server.points.save(id, lines_for(bo, id, [60])))
+    tab = bo.open_tab("/cases/{id}")
+    tab.type("Points for The name", "60")
+    tab.type("How much The name matters", "100")
+    expect tab.value("Points for The name") == "100"
+  })
+}
+
 test "someone who takes their points back a moment too late is told why they can't" with test_tabs {
   play(() => {
     Cast { ann, bo, id, .. } = ann_submitted()
