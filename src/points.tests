@@ -1,4 +1,5 @@
 import calls { Edit }
+import random
 import tasks
 import test_tabs { css }
 import server/scenarios { TestClient, becomes_true, kill, start, wait }
@@ -240,6 +241,44 @@ test "a number that's typed again still follows its slider" with test_tabs {
     tab.type("Points for The name", "60")
     tab.type("How much The name matters", "100")
     expect tab.value("Points for The name") == "100"
+  })
+}
+
+type Touch = type_number | slide | press_enter | scale
+
+// A scene is slow to start, so each takes many touches. There are few amounts, so they often
+// repeat.
+test "each box, each slider and the total show the same points" (seed: u8) with test_tabs {
+  set_time_limit(5m)
+  play(() => {
+    Cast { bo, id, .. } = list_sent()
+    (tab, titles) = (bo.open_tab("/cases/{id}"), ["The name", "The van"])
+    var given: List<Points> = [0, 0], dice = random.new(seed)
+    for _ in 0..60 {
+      (touch, position) = (Touch.all[dice.below(Touch.all.size)], dice.below(2))
+      (box, slider) = ("Points for {titles[position]}", "How much {titles[position]} matters")
+      match touch {
+        :type_number | :slide => {
+          given[position] = 20 * dice.below(3)
+          tab.type(if touch is :slide { slider } else { box }, "{given[position]}")
+        }
+        :press_enter => if given.sum() != 100 { tab.press_in(box, "enter") }
+        :scale => if given.sum() is not 0 | 100 {
+          tab.click("Scale to 100")
+          first = Points((200 * given[0] + given.sum()) / (2 * given.sum()))
+          given = [first, 100 - first]
+        }
+      }
+
+      wait(1s)
+      for i, title in titles {
+        expect tab.value("Points for {title}") == "{given[i]}"
+        expect tab.value("How much {title} matters") == "{given[i]}"
+      }
+
+      gap = if given.sum() == 100 { "All 100" } else { "{(100 - given.sum()).abs()} point" }
+      expect tab.texts(css("output"))[0].starts_with(gap)
+    }
   })
 }
 
