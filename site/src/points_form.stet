@@ -94,7 +94,7 @@ view PointsControl(title: Str, amount: Points, on.adjust: Points, on.choose: Poi
       min="0"
       max="100"
       aria-label="Points for {title}"
-      value={@typed else "{amount}"}
+      value={box_text(amount, @typed)}
       on.input={
         @typed = value
         on.adjust(nearest_points(value))
@@ -105,6 +105,11 @@ view PointsControl(title: Str, amount: Points, on.adjust: Points, on.choose: Poi
       }
     />
   </div>
+}
+
+// What was typed, such as a blank for 0, stays only for as long as it stands for the amount.
+fn box_text(amount: Points, typed: Text?) -> Text {
+  if typed is some(text) and nearest_points(text) == amount { text } else { "{amount}" }
 }
 
 // A field that's been cleared counts as 0, and one that's over 100 as 100.
