@@ -244,6 +244,23 @@ test "a number that's typed again still follows its slider" with test_tabs {
   })
 }
 
+test "a typed number is kept if the tab is closed, or the list is taken back" with test_tabs {
+  play(() => {
+    Cast { mia, bo, id, .. } = list_sent()
+    tab = bo.open_tab("/cases/{id}")
+    tab.type("Points for The name", "60")
+    wait(1m)
+    if each(true, false) {
+      tab.close()
+    } else {
+      mia.send(Server.decisions.revise(seen_by(mia, id)))
+    }
+
+    wait(1m)
+    expect case_for(bo, id).my_points == [60, 0, 0, 0]
+  })
+}
+
 type Touch = type_number | slide | press_enter | scale
 
 // A scene is slow to start, so each takes many touches. There are few amounts, so they often
