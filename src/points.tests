@@ -265,7 +265,8 @@ type Touch = type_number | slide | press_enter | scale
 
 // A scene is slow to start, so each takes many touches. There are few amounts, so they often
 // repeat.
-test "each box, each slider and the total show the same points" (seed: u8) with test_tabs {
+test "each box, each slider and the total show the points that are saved" (seed: u8)
+    with test_tabs {
   set_time_limit(5m)
   play(() => {
     Cast { bo, id, .. } = list_sent()
@@ -288,6 +289,7 @@ test "each box, each slider and the total show the same points" (seed: u8) with 
       }
 
       wait(1s)
+      expect case_for(bo, id).my_points[..2] == given
       for i, title in titles {
         expect tab.value("Points for {title}") == "{given[i]}"
         expect tab.value("How much {title} matters") == "{given[i]}"
