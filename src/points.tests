@@ -224,9 +224,10 @@ test "points show at once, and the last ones are kept, whatever the network does
     Cast { ann, id, .. } = list_sent()
     tab = ann.open_tab("/cases/{id}")
     tab.set_network(each(:late_request(5s), :lost_request(1), :lost_reply(1), :repeat(5s)))
-    tab.type("How much The van matters", "10")
+    control = each("How much The van matters", "Points for The van")
+    tab.type(control, "10")
     tab.set_network(:ok)
-    tab.type("How much The van matters", "30")
+    tab.type(control, "30")
     expect tab.is_visible("70 points left")
     wait(45s)
     expect tab.is_visible("70 points left") and case_for(ann, id).my_points == [0, 30, 0, 0]
@@ -241,6 +242,20 @@ test "a number that's typed again still follows its slider" with test_tabs {
     tab.type("Points for The name", "60")
     tab.type("How much The name matters", "100")
     expect tab.value("Points for The name") == "100"
+  })
+}
+
+test "a box can be cleared while typing, and is tidied once it's left" with test_tabs {
+  play(() => {
+    Cast { bo, id, .. } = list_sent()
+    (tab, box) = (bo.open_tab("/cases/{id}"), "Points for The name")
+    tab.type(box, "7")
+    tab.press("backspace")
+    wait(1s)
+    expect tab.value(box) == ""
+    tab.type(box, "250")
+    tab.press("tab")
+    expect tab.value(box) == "100" and case_for(bo, id).my_points[0] == 100
   })
 }
 

@@ -13,7 +13,7 @@ import ./scaling { scale_to_fit }
 pub view PointsForm(case: CaseView, side: Side) {
   live decision = calls.deciding_on(case.standing)
 
-  // This is a slider that's still held, or a number that's still being typed.
+  // This is a slider that's still held. A typed number has no such end, so it's saved at each key.
   var unfinished: List<Line> = []
   live saving = Server.points.save.pending.flat_map(call => call.args.lines)
   live shown = with_changes(case, @saving + @unfinished)
@@ -97,12 +97,9 @@ view PointsControl(title: Str, amount: Points, on.adjust: Points, on.choose: Poi
       value={box_text(amount, @typed)}
       on.input={
         @typed = value
-        on.adjust(nearest_points(value))
-      }
-      on.change={
         on.choose(nearest_points(value))
-        @typed = none
       }
+      on.change={@typed = none}
     />
   </div>
 }
