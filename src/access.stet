@@ -71,6 +71,10 @@ pub fn State.earlier_seat(self, user: User, seat: Seat) -> Seat? {
 }
 
 pub fn State.latest_events(self, seat: Seat, count: Size) -> List<Event> {
+  claim every event in result {
+    any key: (Text, Text) { key.0 == seat.case_id and @events.row(key) == event }
+  }
+
   @events.all().under(seat.case_id).reversed().limit(count).values()
 }
 

@@ -2,9 +2,10 @@ import test_tabs { css }
 import server/scenarios { wait }
 import ./account { joined }
 import ./answers
-import ./cases { case_for }
+import ./cases { case_for, drafted, seen_by }
 import ./decisions { Cast, list_sent }
 import ./main { play }
+import ./mediation { bakery }
 import ./points { ann_submitted, anns_points, bos_points, submission }
 
 with scenarios
@@ -38,6 +39,16 @@ test "a stranger can't read a case's history" {
   play(() => {
     id = ann_submitted().id
     expect joined("Eve").send(Server.history.recent(id)) fails e and e.kind is :not_found
+  })
+}
+
+test "a history has no steps from an earlier case or a later one" {
+  play(() => {
+    Cast { mia, .. } = ann_submitted()
+    (id, later) = (drafted(mia, bakery("Cy", "Di")), drafted(mia))
+    for sent in [copy id, copy later] { mia.send(Server.decisions.send(seen_by(mia, sent))) }
+    mia.send(Server.decisions.close(seen_by(mia, later)))
+    expect joined("Cy").send(Server.history.recent(id)).map(entry => entry.deed) == [:sent_list]
   })
 }
 
