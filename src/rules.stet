@@ -17,11 +17,32 @@ fn leaves_list_to_mediator(before: State, after: State, caller: Email?) -> Bool 
     earlier = was else return true
     if caller == earlier.mediator.email { return true }
     later = now else return false
-    later.details == earlier.details
-      and later.issues == earlier.issues
-      and later.list_status == earlier.list_status
-      and later.is_closed == earlier.is_closed
+    has_same_list(earlier, later)
   })
+}
+
+// Compares all that isn't the sides' to change.
+fn has_same_list(earlier: Case, later: Case) -> Bool {
+  // A new field won't compile until it's listed here.
+  Case {
+    mediator,
+    details,
+    issues,
+    revision,
+    list_status,
+    is_closed,
+    earlier_id,
+    progress: _,
+    settlement: _,
+  } = earlier
+
+  later.mediator == mediator
+    and later.details == details
+    and later.issues == issues
+    and later.revision == revision
+    and later.list_status == list_status
+    and later.is_closed == is_closed
+    and later.earlier_id == earlier_id
 }
 
 fn keeps_sent_cases(before: State, after: State) -> Bool {
@@ -60,7 +81,7 @@ fn moves_only_own_side(before: State, after: State, caller: Email?) -> Bool {
 fn keeps_list_under_points(before: State, after: State) -> Bool {
   after.cases.all_changes(before.cases, (_, was, now) => {
     case = now else return true
-    was?.issues == case.issues
+    (was?.issues == case.issues and was?.details == case.details)
       or (case.progress.first is :weighing and case.progress.second is :weighing)
   })
 }

@@ -1,7 +1,7 @@
 // These tests break each rule on purpose. The mutations never do, so nothing else would notice if
 // one were weakened.
 import ../share/settlement { Award, Division, Points, bids_of }
-import ./mediation { Issue, Note, Progress, Wording, bakery, person, titled }
+import ./mediation { Details, Issue, Note, Progress, Wording, bakery, person, titled }
 
 // Returns the rule that `user_id` would break by this edit, if `case` were saved as "1".
 fn broken_rule(case: Case, user_id: Str, make_edit: fn(edit State)) -> Text? {
@@ -39,7 +39,12 @@ fn sent() -> Case { Case { ..draft(), list_status: :sent } }
 // Ann has been sent this many cases of about 150 KB each, whose ids count up from "0".
 pub fn with_long_cases(count: Size) -> State {
   note = Note("🥖".repeat(600))
-  wording = Wording { title: "A long one", wants: Pair { first: note, second: note }, if_shared: note }
+  wording = Wording {
+    title: "A long one",
+    wants: Pair { first: note, second: note },
+    if_shared: note,
+  }
+
   issues = List.filled_by(20, i => Issue { id: "{i}", wording })
   var db = State {}
   db.people.insert("Ann", person("Ann"))
@@ -72,6 +77,16 @@ test "only the mediator writes and sends the list, or closes the case" {
   expect broken_rule(draft(), "Ann", db => db.cases.remove("1")) == rule
   expect rule_against("Ann", draft(), sent()) == rule
   expect rule_against("Ann", sent(), Case { ..sent(), is_closed: true }) == rule
+}
+
+test "nobody takes over a draft, or hides that the list has changed or has been tried before" {
+  rule = "only the mediator writes and sends the list, or closes the case"
+  expect rule_against("Eve", draft(), Case { ..draft(), mediator: person("Eve") }) == rule
+  expect rule_against(
+    "Ann",
+    each(Case { ..sent(), revision: 2 }, Case { ..sent(), earlier_id: "0" }),
+    sent(),
+  ) == rule
 }
 
 test "a case that's been sent stays, with the same people in it" {
@@ -134,8 +149,12 @@ test "nobody acts for a side but that side" {
 
 test "the list never changes under submitted points" {
   case = reached(:submitted, :weighing)
-  expect rule_against("Mia", case, Case { ..case, issues: [] })
-    == "the list never changes under submitted points"
+  retold = Details { ..bakery(), background: "The oven is broken." }
+  expect rule_against(
+    "Mia",
+    case,
+    each(Case { ..case, issues: [] }, Case { ..case, details: retold }),
+  ) == "the list never changes under submitted points"
 }
 
 test "there's a settlement as soon as both have submitted" {
