@@ -2,9 +2,12 @@
 
 ## Open questions for the owner
 The brief is silent on these. Each says what the app does today.
-- **What follows a decline?** The case ends, and its points stay locked. The mediator can copy the list into a new case. By then each side has seen the other's old points and could play on them, so the app says so.
+- **What follows a decline?** The case ends, and its points stay locked. The mediator can copy the list into a new case. By then each side has seen the other's old points and could play on them, so the app says so, to those who were in the last such case. A side can use that on purpose: submit any points, read the other's, and decline. In the tests' bakery, that turns 70.4 each into 83 to 51.5, by their true points. The alternative is to show the other side's points only once both have accepted, though the settlement alone still gives some away.
 - **Does the mediator see the points?** Only when the sides do, after both have submitted.
-- **Can one of the sides be the mediator?** No. A case has three different email addresses. The app can't tell if one person has two of them, so it shows all three to everyone in the case.
+- **Can one of the sides be the mediator?** No. A case has three different email addresses. The app can't tell if one person has two of them, so it shows all three to everyone in the case. So mia@ can name mia+bo@ as the other side, submit there, and read the first side's points. The alternative is to refuse addresses that differ only by a +tag, which wouldn't stop a second mailbox.
+- **May the mediator close a case once there's a settlement?** Yes, even after one side has accepted. So a mediator who dislikes the result can stop the other from accepting it. The alternative is to leave it to the sides from then on, and a case whose side never answers would stay open.
+- **May just anyone join and send lists?** Yes. The limits are for each account, and one person can make many. A hundred accounts stored over 1 GB in half a minute, and a full server refuses new cases. The alternative is to have mediators invited or approved.
+- **Can a side leave a case, or hide it?** No. A list from a stranger stays among their cases for good, and no sent case is ever erased. The alternatives are a way to refuse a list, and erasing ended cases after a time.
 - **Who gets an issue that both value alike, or that neither values?** Once the others are awarded, each goes, in the list's order, to the side that's behind just then, or to the first side if they're level.
 - **What if the issue to be shared can't be cut up?** The app gives the shares anyway. The mediator can write beforehand how each issue would be shared, such as by time or by money.
 
@@ -21,7 +24,7 @@ The points:
 - Each side submits exactly 100 points.
 - Nobody else sees a side's points until both have submitted, not even the mediator.
 - No mail has any points in it.
-- The list never changes under points that have been submitted.
+- The list, its title and its background never change under points that have been submitted.
 - Once both have submitted, the points, the list and the settlement never change.
 
 The settlement:
@@ -39,7 +42,7 @@ The settlement:
 - "Most alike" goes by the ratio of the two sides' points, so 30 to 25 is more alike than 4 to 2. Of two that are as alike, the earlier in the list shifts first.
 - Shares are exact fractions. Screens round them to a tenth, and give the fraction too.
 - A side is whoever signs in with the address that the mediator wrote. They needn't have an account yet.
-- A side's unfinished points are saved as they go. They can take submitted ones back until the other side submits.
+- A side's unfinished points are saved as they go, even a number that's half typed. They can take submitted ones back until the other side submits.
 - If the mediator takes the list back for changes, both sides have to submit again. Their points are kept for the issues that remain.
 - The mediator can close a case until it's agreed or declined.
 - Everyone in a case sees who has submitted or answered, any reason given for declining, and the latest 20 steps.
