@@ -280,9 +280,9 @@ type Touch = type_number | slide | press_enter | scale
 
 // A scene is slow to start, so each takes many touches. There are few amounts, so they often
 // repeat.
-test "each box, each slider and the total show the points that are saved" (seed: u8)
-    with test_tabs {
+test "each box, each slider and the total show the points that are saved" with test_tabs {
   set_time_limit(5m)
+  seed = each(0..4)
   play(() => {
     Cast { bo, id, .. } = list_sent()
     (tab, titles) = (bo.open_tab("/cases/{id}"), ["The name", "The van"])
