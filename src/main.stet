@@ -26,7 +26,7 @@ claim never uses private_rows.read_as except [
   state.State.invariants,
 ]
 
-// So no other query or mutation can show saved points, name them in a refusal, or copy them.
+// So another query or mutation can only get at saved points by calling one of these three.
 claim never uses state.State.own_ballot except [cases.one, points.save]
 claim never uses state.State.revealed_ballots except [points.submit]
 
