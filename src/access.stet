@@ -49,6 +49,10 @@ pub fn State.seat_to(self, action: Action, user: User, case_id: Str) -> Seat {
   seat = @seat(user, case_id)
   if actions.role_refusal(action, seat.role) is some(reason) { fail calls.forbidden(reason) }
   if actions.stage_refusal(action, seat.case.stage()) is some(reason) { fail calls.invalid(reason) }
+  if actions.case_refusal(action, seat.role, seat.case) is some(reason) {
+    fail calls.invalid(reason)
+  }
+
   seat
 }
 
@@ -57,6 +61,7 @@ pub fn Seat.allowed(self) -> List<Action> {
   Action.all.filter(
     action => actions.role_refusal(action, @role) is none
       and actions.stage_refusal(action, @case.stage()) is none
+      and actions.case_refusal(action, @role, @case) is none
   )
 }
 

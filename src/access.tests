@@ -2,6 +2,7 @@ import calls { Edit, Seen }
 import server/access_test { Customer }
 import server/scenarios { TestClient, anonymous }
 import server/two_worlds
+import ../share/terms { Terms }
 import ./account { joined }
 import ./answers
 import ./cases { case_for, drafted, seen_by }
@@ -10,6 +11,7 @@ import ./issues
 import ./main { play }
 import ./mediation { bakery, titled }
 import ./points { anns_points, bos_points, lines_for, submission }
+import ./proposals { proposing }
 
 with scenarios
 
@@ -44,6 +46,7 @@ fn set_up_people(name: Str) -> Customer {
   ann.send(submission(ann, id, [100]))
   ann.send(Server.points.take_back(id))
   for side in [copy ann, copy bo] { side.send(submission(side, id, [60, 40])) }
+  bo.send(proposing(bo, id, :words("{name} keeps the cat.")))
   ann.send(Server.answers.accept(id))
   bo.send(Server.answers.decline(id, "{name} left out the dog."))
 
@@ -147,5 +150,6 @@ fn ann_submitted_either(edit worlds: two_worlds.Worlds) -> Cast {
 fn pry(side: TestClient, id: Str) {
   _ = side.post_call(Server.answers.accept(id))
   _ = side.post_call(Server.answers.decline(id, ""))
+  _ = side.post_call(proposing(side, id, :words("Take turns.")))
   _ = side.post_call(Server.points.take_back(id))
 }

@@ -1,12 +1,13 @@
 // What can be done to a case, by whom and when. Each table gives the reason for a refusal, or none,
 // from its first row that matches.
-import ./mediation { Role, Stage }
+import ./mediation { Case, Role, Stage }
 
-pub type Action = write | send | delete | revise | close | start_again | weigh | answer
+pub type Action = write | send | delete | revise | close | start_again | weigh | answer | propose
 
 pub table role_refusal(action: Action, role: Role) -> Str? {
   :weigh or :answer | :mediator => "Only the two sides can do that."
   :weigh or :answer | _         => none
+  :propose | _ => none
   _                 | :mediator => none
   _                 | _         => "Only the mediator can do that."
 }
@@ -17,7 +18,7 @@ pub table stage_refusal(action: Action, stage: Stage) -> Str? {
   :revise         | :weighing                           => none
   :close          | :weighing or :revising or :proposed => none
   :weigh          | :weighing                           => none
-  :answer         | :proposed                           => none
+  :answer or :propose | :proposed                           => none
   :start_again    | :declined or :closed                => none
   :delete         | _                                   => "A case that has been sent can't be deleted."
   _               | :draft                              => "The list hasn't been sent yet."
@@ -27,4 +28,24 @@ pub table stage_refusal(action: Action, stage: Stage) -> Str? {
   _               | :agreed                             => "Both sides have accepted, so this case is settled."
   _               | :declined                           => "The settlement has been declined, so this case has ended."
   _               | :closed                             => "The mediator has closed this case."
+}
+
+const max_proposals_each = 10
+
+// Proposing terms depends on more of the case than its stage.
+pub fn case_refusal(action: Action, role: Role, case: Case) -> Text? {
+  if action is not :propose { return none }
+  if case.settlement?.division is none {
+    return "This settlement divides no issue, so it needs no terms."
+  }
+
+  if role is :side(side) and case.progress.of(side) is :accepted {
+    return "You've already accepted, so you can't propose other terms."
+  }
+
+  if case.proposals.count(made => made.role == role) >= max_proposals_each {
+    return "You've made all {max_proposals_each} of your proposals in this case."
+  }
+
+  none
 }

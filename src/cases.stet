@@ -5,7 +5,7 @@ import server/backend { Tx, User }
 import ../share/settlement { Points, Settlement }
 import ../share/sides { Pair, Side }
 import ./actions { Action }
-import ./mediation { Case, Details, Issue, Person, Progress, Role, Stage }
+import ./mediation { Case, Details, Issue, Person, Progress, ProposedTerms, Role, Stage }
 import ./state { Seat, State }
 
 pub data Summary {
@@ -36,13 +36,14 @@ pub data CaseView {
   progress: Pair<Progress>,
   my_points: List<Points>,  // These are in the list's order, and all 0 for the mediator.
   settlement: Settlement?,
+  proposals: List<ProposedTerms>,
   earlier_id: Text?,
   allowed: List<Action>,
 }
 
 export query one(user: User, db: State, id: Text) -> CaseView {
   seat = db.seat(user, id)
-  Case { mediator, details, issues, progress, settlement, .. } = seat.case
+  Case { mediator, details, issues, progress, settlement, proposals, .. } = seat.case
   ballot = db.own_ballot(seat)
   CaseView {
     standing: Standing(seat),
@@ -54,6 +55,7 @@ export query one(user: User, db: State, id: Text) -> CaseView {
     progress,
     my_points: issues.map(issue => ballot.points_for(issue)),
     settlement,
+    proposals,
     earlier_id: db.earlier_seat(user, seat)?.case_id,
     allowed: seat.allowed(),
   }

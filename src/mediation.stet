@@ -4,6 +4,7 @@ import email { Email }
 import json { Json }
 import ../share/settlement { Points, Settlement }
 import ../share/sides { Pair, Side }
+import ../share/terms { Terms }
 
 pub type Name = Text
   where not it.is_blank() and it.char_count() <= 40, "Enter a name of up to 40 characters."
@@ -37,8 +38,13 @@ pub Issue is Json
 // A draft has never been sent. A list that's being revised has been, and was then taken back.
 pub type ListStatus = draft | sent | revising
 
-// How far one side has got.
-pub type Progress = weighing | submitted | accepted | declined(reason: Note)
+// How far one side has got. An acceptance is always of the latest terms, since it has `lapsed` if
+// others have been proposed since.
+pub type Progress = weighing | submitted | accepted | declined(reason: Note) | lapsed
+
+// The parts are saved, as the settlement is, so that no later version of the app can change them.
+pub data ProposedTerms { terms: Terms, parts: Pair<Int>?, role: Role, at: Moment }
+pub ProposedTerms is Json
 
 // Everyone in a case may see all of this. The settlement has both sides' points in it, and is saved
 // so that no later version of the app can change what people have accepted. The `where` keeps the
@@ -51,6 +57,7 @@ pub data Case {
   list_status: ListStatus = :draft,
   progress: Pair<Progress> = Pair { first: :weighing, second: :weighing },
   settlement: Settlement? = none,
+  proposals: List<ProposedTerms> = [],  // The last has the current terms.
   is_closed: Bool = false,
   earlier_id: Text? = none,  // For a copy, this is the last case that revealed points for the list.
 }
@@ -91,7 +98,7 @@ pub fn Case.is_waiting_for(self, role: Role) -> Bool {
   match (@stage(), role) {
     (:draft | :revising, :mediator) => true
     (:weighing, :side(side)) => @progress.of(side) is :weighing
-    (:proposed, :side(side)) => @progress.of(side) is :submitted
+    (:proposed, :side(side)) => @progress.of(side) is :submitted | :lapsed
     else => false
   }
 }
@@ -118,5 +125,6 @@ pub type Deed =
   | accepted
   | declined
   | closed
+  | proposed_terms
 
 pub data Event { at: Moment, user_id: Text, role: Role, deed: Deed }

@@ -10,6 +10,7 @@ import ./history
 import ./issues
 import ./decisions
 import ./points
+import ./proposals
 import ./reset
 import ./state { database }
 
@@ -28,6 +29,7 @@ pub fn add(edit router: backend.Router) {
   issues.add_routes(edit router)
   decisions.add_routes(edit router)
   points.add_routes(edit router)
+  proposals.add_routes(edit router)
   reset.add_routes(edit router)
   backend.add_sign_out(edit router, database)
   router.background(() => account_mail.send_codes(database))

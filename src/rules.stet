@@ -34,6 +34,7 @@ fn has_same_list(earlier: Case, later: Case) -> Bool {
     earlier_id,
     progress: _,
     settlement: _,
+    proposals: _,
   } = earlier
 
   later.mediator == mediator
@@ -66,7 +67,8 @@ fn edits_only_own_open_ballot(before: State, after: State, caller: Email?) -> Bo
   })
 }
 
-// Taking the list back is the one way that the mediator can undo a submission.
+// Taking the list back is the one way that the mediator can undo a submission. `answers_once` says
+// when an acceptance may lapse.
 fn moves_only_own_side(before: State, after: State, caller: Email?) -> Bool {
   after.cases.all_changes(before.cases, (_, was, now) => {
     case = now else return true
@@ -74,6 +76,7 @@ fn moves_only_own_side(before: State, after: State, caller: Email?) -> Bool {
     Side.all.all(side => {
       caller == case.details.sides.of(side).email
         or case.progress.of(side) == (was?.progress.of(side) else :weighing)
+        or (was?.progress.of(side) == :accepted and case.progress.of(side) is :lapsed)
     })
   })
 }
@@ -131,7 +134,8 @@ fn answers_once(before: State, after: State) -> Bool {
     is_on_offer = earlier.have_both_submitted() and not earlier.is_closed
     Side.all.all(side => match (earlier.progress.of(side), later.progress.of(side)) {
       (:weighing | :submitted, :weighing | :submitted) => true
-      (:submitted, _) => is_on_offer
+      (:submitted | :lapsed, :accepted | :declined(_)) => is_on_offer
+      (:accepted, :lapsed) => later.proposals.size > earlier.proposals.size
       (from, to) => from == to
     })
   })

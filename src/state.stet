@@ -135,7 +135,7 @@ pub State is saved_state.Stored {
     proved require kept_method
 
     kept_answers = tx.keeps_rule(
-      "an answer is to a settlement that's on offer, and is final",
+      "an answer is to a settlement that's on offer, and is final unless new terms follow",
       answers_once(before, after),
     )
     proved require kept_answers

@@ -199,12 +199,13 @@ test "a settlement is the one that the method gives for its points" {
     == "a settlement is the one that the method gives for its points"
 }
 
-test "an answer is to a settlement that's on offer, and is final" {
-  rule = "an answer is to a settlement that's on offer, and is final"
+test "an answer is to a settlement that's on offer, and is final unless new terms follow" {
+  rule = "an answer is to a settlement that's on offer, and is final unless new terms follow"
   (proposed, accepted) = (reached(:submitted, :submitted), reached(:accepted, :submitted))
   expect rule_against("Ann", proposed, accepted) is none
   expect rule_against("Bo", reached(:submitted, :weighing), reached(:submitted, :accepted)) == rule
   expect rule_against("Ann", accepted, each(proposed, reached(:declined(""), :submitted))) == rule
+  expect rule_against(each("Ann", "Bo", "Mia"), accepted, reached(:lapsed, :submitted)) == rule
   expect rule_against(
     "Ann",
     Case { ..proposed, is_closed: true },

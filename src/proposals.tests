@@ -1,0 +1,160 @@
+import calls
+import server/scenarios { TestClient, kill, start }
+import ../share/settlement { Points }
+import ../share/sides { Pair }
+import ../share/terms { Split, buy_out, euros, split, turns }
+import ./account { joined }
+import ./answers
+import ./cases { case_for, seen_by }
+import ./decisions { Cast, list_sent }
+import ./main { play }
+import ./points { ann_submitted, both_submitted, submission }
+
+with scenarios
+
+pub fn proposing(person: TestClient, id: Str, terms: Terms) -> calls.ExportCall<()> {
+  Server.proposals.add(id, terms)
+}
+
+// Mia has proposed that Ann buys the oven at a value of € 5,000.
+pub fn buy_out_proposed() -> Cast {
+  cast = both_submitted()
+  cast.mia.send(proposing(cast.mia, cast.id, buy_out("5000")))
+  cast
+}
+
+// The sides give these points to the first issues, and none to the rest.
+pub fn settled(anns: [Points], bos: [Points]) -> Cast {
+  cast = list_sent()
+  cast.ann.send(submission(cast.ann, cast.id, anns))
+  cast.bo.send(submission(cast.bo, cast.id, bos))
+  cast
+}
+
+test "any of the three proposes terms, which all three see, and which change nothing else" {
+  play(() => {
+    Cast { mia, ann, bo, id } = both_submitted()
+    (proposer, before) = (each(copy mia, copy ann, copy bo), case_for(mia, id))
+    proposer.send(proposing(proposer, id, buy_out("5000")))
+    for person in [mia, ann, bo] {
+      case = case_for(person, id)
+      expect case.proposals.map(made => made.terms) == [buy_out("5000")]
+      expect case.proposals[0].parts == Pair { first: 3400_00, second: 1600_00 }
+      expect case.proposals[0].role == case_for(proposer, id).role
+      expect case.settlement == before.settlement and case.progress == before.progress
+    }
+  })
+}
+
+test "terms that leave a side's part at nothing are refused" {
+  play(() => {
+    Cast { mia, id, .. } = both_submitted()
+    for terms in [split("0.01"), buy_out("0.01"), buy_out("0.01", keeper: :second)] {
+      expect mia.send(proposing(mia, id, terms)) fails e
+        and e.message == "Bo's part would round to nothing."
+    }
+  })
+}
+
+test "a small share of a short period can be nothing for the first side too" {
+  play(() => {
+    // Ann has 1/11 of the lease.
+    Cast { mia, id, .. } = settled([50, 10, 30, 10], [0, 0, 0, 100])
+    expect mia.send(proposing(mia, id, turns(5))) fails e
+      and e.message == "Ann's part would round to nothing."
+    mia.send(proposing(mia, id, turns(6)))
+  })
+}
+
+test "new terms make an acceptance lapse, and it then takes both acceptances to agree" {
+  play(() => {
+    Cast { mia, ann, bo, id } = buy_out_proposed()
+    ann.send(Server.answers.accept(id))
+    for undoing in [proposing(ann, id, turns(7)), Server.answers.decline(id, "")] {
+      expect ann.send(undoing) fails e and e.message.starts_with("You've already accepted")
+    }
+
+    for same in [buy_out("5000"), buy_out("5000.00", note: " Paid by 1 March\n")] {
+      expect bo.send(proposing(bo, id, same)) fails e
+        and e.message == "Those are the current terms already."
+    }
+
+    expect case_for(ann, id).progress.first is :accepted
+
+    bo.send(proposing(bo, id, buy_out("6000")))
+    expect case_for(ann, id).progress.first is :lapsed
+    expect ann.send(Server.cases.mine())[0].is_my_turn
+    bo.send(Server.answers.accept(id))
+    expect case_for(mia, id).standing.stage is :proposed
+    ann.send(Server.answers.accept(id))
+
+    kill()
+    start([])
+    agreed = case_for(mia, id)
+    expect agreed.standing.stage is :agreed
+    expect agreed.proposals.map(made => made.parts?.second) == [some(1600_00), some(1920_00)]
+  })
+}
+
+test "spaces around what's typed are dropped from each kind of terms" {
+  padded = Money { ..euros("5"), currency: " €\u{a0}" }
+  expect trimmed(:split(Split { sum: padded, note: "\n" })) == split("5")
+  expect trimmed(:buy_out(terms.BuyOut { keeper: :first, value: padded, note: " By May " }))
+    == buy_out("5", note: "By May")
+  expect trimmed(:turns(terms.Turns { days: 7, note: " " })) == turns(7)
+  expect trimmed(:words(" Ann bakes.\nBo sells. ")) == :words("Ann bakes.\nBo sells.")
+}
+
+test "there are no terms before both have submitted, or from a stranger" {
+  play(() => {
+    Cast { mia, ann, bo, id } = ann_submitted()
+    early = proposing(mia, id, turns(7))
+    for person in [copy mia, ann, copy bo] {
+      expect person.send(early) fails e and e.message.contains("still spreading their points")
+    }
+
+    bo.send(submission(bo, id, points.bos_points))
+    expect joined("Eve").send(early) fails e and e.kind is :not_found
+  })
+}
+
+test "there are no terms where nothing is divided" {
+  play(() => {
+    Cast { mia, id, .. } = settled([70, 30], [30, 70])
+    expect mia.send(proposing(mia, id, each(turns(7), Terms.words("Be kind.")))) fails e
+      and e.message == "This settlement divides no issue, so it needs no terms."
+  })
+}
+
+test "an ended case keeps its proposals and takes no more, and a copy of it has none" {
+  play(() => {
+    Cast { mia, ann, bo, id } = buy_out_proposed()
+    ending = each("settled", "declined", "closed")
+    match ending {
+      "settled" => for side in [copy ann, copy bo] { side.send(Server.answers.accept(id)) }
+      "declined" => bo.send(Server.answers.decline(id, ""))
+      else => mia.send(Server.decisions.close(seen_by(mia, id)))
+    }
+
+    for person in [copy mia, ann, bo] {
+      expect person.send(proposing(person, id, turns(7))) fails e and e.message.contains(ending)
+      expect case_for(person, id).proposals.map(made => made.terms) == [buy_out("5000")]
+    }
+
+    if ending != "settled" {
+      expect case_for(mia, mia.send(Server.decisions.start_again(id))).proposals.is_empty()
+    }
+  })
+}
+
+test "each person makes up to ten proposals in a case, and can then still answer" {
+  play(() => {
+    Cast { mia, ann, bo, id } = both_submitted()
+    for days in 2..12 { bo.send(proposing(bo, id, turns(days))) }
+    expect bo.send(proposing(bo, id, turns(12))) fails e
+      and e.message == "You've made all 10 of your proposals in this case."
+    ann.send(proposing(ann, id, turns(12)))
+    mia.send(proposing(mia, id, turns(2)))  // Only the current terms can't be repeated.
+    bo.send(each(Server.answers.accept(id), Server.answers.decline(id, "")))
+  })
+}
