@@ -1,4 +1,4 @@
-// Tells people by email when their case reaches a new stage.
+// Tells people by email when their case reaches a new stage, or has new terms.
 import error
 import json { Json }
 import smtp
@@ -6,7 +6,7 @@ import server/backend { Tx }
 import server/jobs
 import server/mail
 import ./mail_settings { Mailer }
-import ./mediation { Role, Stage }
+import ./mediation { Deed, Role, Stage }
 import ./state { Seat, database }
 
 data Letter { to: Text, subject: Text, text: Text, case_id: Text }
@@ -21,13 +21,13 @@ Outbox is jobs.Queue {
 
 // Writes to the other two people in the case. The letters are saved with the change that causes
 // them, so a crash can't lose one.
-pub fn announce(edit tx: Tx, seat: Seat, stage: Stage) {
-  for letter in letters(seat, stage) { Outbox {}.add(edit tx, seat.case_id, letter) }
+pub fn announce(edit tx: Tx, seat: Seat, deed: Deed, stage: Stage) {
+  for letter in letters(seat, deed, stage) { Outbox {}.add(edit tx, seat.case_id, letter) }
 }
 
-fn letters(seat: Seat, stage: Stage) -> List<Letter> {
+fn letters(seat: Seat, deed: Deed, stage: Stage) -> List<Letter> {
   (subject, text) =
-    news(stage, seat.case.person(seat.role).name, seat.case.details.title) else return []
+    news(deed, stage, seat.case.person(seat.role).name, seat.case.details.title) else return []
   everyone: List<Role> = [:mediator, :side(:first), :side(:second)]
   everyone.filter(role => role != seat.role).map(role => Letter {
     to: "{seat.case.person(role).email}",
@@ -37,19 +37,19 @@ fn letters(seat: Seat, stage: Stage) -> List<Letter> {
   })
 }
 
-// Nothing else about a case makes any difference to its letters, so they have no points in them.
-pub proof fn letters_have_no_points(one: Seat, another: Seat, stage: Stage) {
+// Nothing else about a case makes any difference to its letters, so they have no points or terms.
+pub proof fn letters_have_no_points(one: Seat, another: Seat, deed: Deed, stage: Stage) {
   require one.case_id == another.case_id and one.role == another.role
   require identical(
     (one.case.mediator, one.case.details),
     (another.case.mediator, another.case.details),
   )
 
-  claim letters(one, stage) == letters(another, stage)
+  claim letters(one, deed, stage) == letters(another, deed, stage)
 }
 
-// Returns the subject and the text, for when `name` has brought the case to this stage.
-fn news(stage: Stage, name: Str, title: Str) -> (Text, Text)? {
+// Returns the subject and the text, for when `name`'s deed has left the case at this stage.
+fn news(deed: Deed, stage: Stage, name: Str, title: Str) -> (Text, Text)? {
   match stage {
     :draft => none
     :weighing => (
@@ -59,6 +59,10 @@ fn news(stage: Stage, name: Str, title: Str) -> (Text, Text)? {
     :revising => (
       "Your list is being changed",
       "{name} has taken back the list for “{title}”. Both sides will be asked to submit afresh.",
+    )
+    :proposed if deed is :proposed_terms => (
+      "New terms are proposed",
+      "{name} has proposed terms for the shared issue in “{title}”. Any earlier acceptance has lapsed, so both sides need to answer.",
     )
     :proposed => (
       "A settlement is ready",

@@ -1,9 +1,11 @@
 import server/scenarios { Checkpoint, checkpoint, last_as_reply, wait }
+import ../share/terms { buy_out }
 import ./answers
 import ./cases { seen_by }
 import ./decisions { Cast, list_sent }
 import ./main { play }
 import ./points { ann_submitted, bos_points, both_submitted, submission }
+import ./proposals { proposing }
 
 with scenarios
 
@@ -60,6 +62,31 @@ test "the mail about a decline leaves out the reason, which may quote points" {
     expect_mail("ann", id, since, [invited, ready, declined])
     expect_mail("bo", id, since, [invited])
     expect_mail("mia", id, since, [ready, declined])
+  })
+}
+
+fn proposed_by(name: Str) -> News {
+  (
+    "New terms are proposed",
+    "{name} has proposed terms for the shared issue in “The bakery”. Any earlier acceptance has lapsed, so both sides need to answer.",
+  )
+}
+
+test "each proposal is mailed to the other two, with none of its figures or words" {
+  play(() => {
+    since = checkpoint()
+    Cast { mia, ann, bo, id } = both_submitted()
+    mia.send(proposing(mia, id, buy_out("5000")))
+    ann.send(Server.answers.accept(id))
+    for words in ["Ann bakes first.", "Bo bakes first."] {
+      bo.send(proposing(bo, id, :words(words)))
+    }
+
+    wait(1m)
+    (mias, bos) = (proposed_by("Mia"), proposed_by("Bo"))
+    expect_mail("ann", id, since, [invited, ready, mias, bos, bos])
+    expect_mail("bo", id, since, [invited, mias])
+    expect_mail("mia", id, since, [ready, bos, bos])
   })
 }
 

@@ -22,6 +22,9 @@ pub fn advance(edit db: State, edit tx: Tx, seat: Seat, deed: Deed, take case: C
   }
 
   db.add_event(seat, tx.new_id(), Event { at: tx.now, user_id: tx.user_id, role: seat.role, deed })
-  if case.stage() != seat.case.stage() { case_mail.announce(edit tx, seat, case.stage()) }
+  if case.stage() != seat.case.stage() or deed is :proposed_terms {
+    case_mail.announce(edit tx, seat, deed, case.stage())
+  }
+
   db.save_case(seat, case)
 }
