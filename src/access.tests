@@ -2,9 +2,8 @@ import calls { Edit, Seen }
 import server/access_test { Customer }
 import server/scenarios { TestClient, anonymous }
 import server/two_worlds
-import ../share/terms { Terms }
 import ./account { joined }
-import ./answers
+import ./answers { accepting, declining }
 import ./cases { case_for, drafted, seen_by }
 import ./decisions { Cast, list_sent }
 import ./issues
@@ -47,8 +46,8 @@ fn set_up_people(name: Str) -> Customer {
   ann.send(Server.points.take_back(id))
   for side in [copy ann, copy bo] { side.send(submission(side, id, [60, 40])) }
   bo.send(proposing(bo, id, :words("{name} keeps the cat.")))
-  ann.send(Server.answers.accept(id))
-  bo.send(Server.answers.decline(id, "{name} left out the dog."))
+  ann.send(accepting(ann, id))
+  bo.send(declining(bo, id, "{name} left out the dog."))
 
   abandoned = drafted(mia, details)
   mia.send(Server.decisions.send(seen_by(mia, abandoned)))
@@ -148,8 +147,8 @@ fn ann_submitted_either(edit worlds: two_worlds.Worlds) -> Cast {
 
 // Makes the calls that two_worlds can't work out by itself, so that their replies are compared too.
 fn pry(side: TestClient, id: Str) {
-  _ = side.post_call(Server.answers.accept(id))
-  _ = side.post_call(Server.answers.decline(id, ""))
+  _ = side.post_call(accepting(side, id))
+  _ = side.post_call(declining(side, id, ""))
   _ = side.post_call(proposing(side, id, :words("Take turns.")))
   _ = side.post_call(Server.points.take_back(id))
 }

@@ -7,27 +7,27 @@ pub type Action = write | send | delete | revise | close | start_again | weigh |
 pub table role_refusal(action: Action, role: Role) -> Str? {
   :weigh or :answer | :mediator => "Only the two sides can do that."
   :weigh or :answer | _         => none
-  :propose | _ => none
+  :propose          | _         => none
   _                 | :mediator => none
   _                 | _         => "Only the mediator can do that."
 }
 
 pub table stage_refusal(action: Action, stage: Stage) -> Str? {
-  :write or :send | :draft or :revising                 => none
-  :delete         | :draft                              => none
-  :revise         | :weighing                           => none
-  :close          | :weighing or :revising or :proposed => none
-  :weigh          | :weighing                           => none
+  :write or :send     | :draft or :revising                 => none
+  :delete             | :draft                              => none
+  :revise             | :weighing                           => none
+  :close              | :weighing or :revising or :proposed => none
+  :weigh              | :weighing                           => none
   :answer or :propose | :proposed                           => none
-  :start_again    | :declined or :closed                => none
-  :delete         | _                                   => "A case that has been sent can't be deleted."
-  _               | :draft                              => "The list hasn't been sent yet."
-  _               | :weighing                           => "The list has been sent, and the sides are still spreading their points."
-  _               | :revising                           => "The mediator has taken the list back for changes."
-  _               | :proposed                           => "Both sides have submitted, so the points and the list are locked."
-  _               | :agreed                             => "Both sides have accepted, so this case is settled."
-  _               | :declined                           => "The settlement has been declined, so this case has ended."
-  _               | :closed                             => "The mediator has closed this case."
+  :start_again        | :declined or :closed                => none
+  :delete             | _                                   => "A case that has been sent can't be deleted."
+  _                   | :draft                              => "The list hasn't been sent yet."
+  _                   | :weighing                           => "The list has been sent, and the sides are still spreading their points."
+  _                   | :revising                           => "The mediator has taken the list back for changes."
+  _                   | :proposed                           => "Both sides have submitted, so the points and the list are locked."
+  _                   | :agreed                             => "Both sides have accepted, so this case is settled."
+  _                   | :declined                           => "The settlement has been declined, so this case has ended."
+  _                   | :closed                             => "The mediator has closed this case."
 }
 
 const max_proposals_each = 10

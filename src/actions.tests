@@ -2,7 +2,7 @@
 // everything would keep every proved rule, so this is what shows that each fair move works.
 import server/scenarios { TestClient }
 import ../share/settlement { Points }
-import ./answers
+import ./answers { accepting, declining }
 import ./cases { case_for, seen_by }
 import ./decisions { Cast, list_sent }
 import ./issues
@@ -92,8 +92,8 @@ fn attempt(person: TestClient, id: Str, move: Move, amount: Points) -> Int {
     :save => person.post_call(Server.points.save(id, lines_for(person, id, [0, 0, amount])[2..]))
     :submit => person.post_call(points.submission(person, id, [amount, 100 - amount]))
     :take_back => person.post_call(Server.points.take_back(id))
-    :accept => person.post_call(Server.answers.accept(id))
-    :decline => person.post_call(Server.answers.decline(id, "No."))
+    :accept => person.post_call(accepting(person, id))
+    :decline => person.post_call(declining(person, id, "No."))
   }
 
   reply.status()

@@ -1,20 +1,21 @@
-// A side's answer to the settlement. That never changes, so an answer can't be to an old one.
-import calls
+// A side's answer to the settlement, together with the latest terms.
+import calls { Seen }
 import server/backend { Tx, User }
+import ./cases { Offer }
 import ./history
 import ./mediation { Deed, Note, Progress }
 import ./state { State }
 
-export mutation accept(user: User, edit db: State, edit tx: Tx, id: Text) {
-  answer(edit db, edit tx, user, id, :accepted)
+export mutation accept(user: User, edit db: State, edit tx: Tx, seen: Seen<Offer>) {
+  answer(edit db, edit tx, user, seen, :accepted)
 }
 
-export mutation decline(user: User, edit db: State, edit tx: Tx, id: Text, reason: Note) {
-  answer(edit db, edit tx, user, id, :declined(reason))
+export mutation decline(user: User, edit db: State, edit tx: Tx, seen: Seen<Offer>, reason: Note) {
+  answer(edit db, edit tx, user, seen, :declined(reason))
 }
 
-fn answer(edit db: State, edit tx: Tx, user: User, id: Str, take progress: Progress) {
-  seat = db.seat_to(:answer, user, id)
+fn answer(edit db: State, edit tx: Tx, user: User, seen: Seen<Offer>, take progress: Progress) {
+  seat = cases.replying(db, :answer, user, seen)
   var case = seat.case
   if case.progress.of(seat.side()) is :accepted {
     fail calls.invalid("You've already accepted, and an answer is final.")

@@ -1,13 +1,21 @@
 import tasks
 import test_tabs { css }
-import server/scenarios { becomes_true, kill, start, wait }
+import server/scenarios { TestClient, becomes_true, kill, start, wait }
 import ./account { joined }
-import ./cases { case_for, seen_by }
+import ./cases { case_for, offer_to, seen_by }
 import ./decisions { Cast }
 import ./main { play }
 import ./points { ann_submitted, both_submitted }
 
 with scenarios
+
+pub fn accepting(person: TestClient, id: Str) -> calls.ExportCall<()> {
+  Server.answers.accept(offer_to(person, id))
+}
+
+pub fn declining(person: TestClient, id: Str, reason: Note) -> calls.ExportCall<()> {
+  Server.answers.decline(offer_to(person, id), reason)
+}
 
 test "agreement takes both acceptances" with test_tabs {
   play(() => {
@@ -47,14 +55,14 @@ test "a decline ends the case, and everyone sees why" with test_tabs {
       .has_text(css(".situation"), "Bo said, “We can't share an oven.”")
     expect tab.is_visible("Bo declined this settlement")
     expect tab.texts(css(".history p"))[0] == "Bo declined"
-    expect ann.send(Server.answers.accept(id)) fails e and e.message.contains("has been declined")
+    expect ann.send(accepting(ann, id)) fails e and e.message.contains("has been declined")
   })
 }
 
 test "nobody answers early, and only the sides answer at all" {
   play(() => {
     Cast { mia, ann, id, .. } = ann_submitted()
-    answering = each(Server.answers.accept(id), Server.answers.decline(id, ""))
+    answering = each(accepting(ann, id), declining(ann, id, ""))
     expect ann.send(answering) fails e and e.message.contains("still spreading their points")
     expect mia.send(answering) fails e and e.kind is :forbidden
     expect joined("Eve").send(answering) fails e and e.kind is :not_found
@@ -64,11 +72,11 @@ test "nobody answers early, and only the sides answer at all" {
 test "a side can't accept twice or change its answer, and an agreement lasts" {
   play(() => {
     Cast { mia, ann, bo, id } = both_submitted()
-    ann.send(Server.answers.accept(id))
-    again = each(Server.answers.accept(id), Server.answers.decline(id, ""))
+    ann.send(accepting(ann, id))
+    again = each(accepting(ann, id), declining(ann, id, ""))
     expect ann.send(again) fails e and e.message.contains("an answer is final")
 
-    bo.send(Server.answers.accept(id))
+    bo.send(accepting(bo, id))
     kill()
     start([])
     agreed = "Both sides have accepted, so this case is settled."
@@ -81,8 +89,8 @@ test "if both accept as the mediator closes, it's agreed only if both were told 
   play(() => {
     Cast { mia, ann, bo, id } = both_submitted()
     moves = [
-      (ann, Server.answers.accept(id)),
-      (bo, Server.answers.accept(id)),
+      (ann, accepting(ann, id)),
+      (bo, accepting(bo, id)),
       (copy mia, Server.decisions.close(seen_by(mia, id))),
     ]
     worked = simulate(
@@ -99,7 +107,7 @@ test "after a decline, the mediator starts again with the list but none of the p
   play(() => {
     Cast { mia, ann, bo, id } = both_submitted()
     expect mia.send(Server.decisions.start_again(id)) fails e and e.message.contains("locked")
-    bo.send(Server.answers.decline(id, ""))
+    bo.send(declining(bo, id, ""))
     expect bo.send(Server.decisions.start_again(id)) fails e and e.kind is :forbidden
 
     desk = mia.open_tab("/cases/{id}")

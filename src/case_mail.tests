@@ -1,6 +1,6 @@
 import server/scenarios { Checkpoint, checkpoint, last_as_reply, wait }
 import ../share/terms { buy_out }
-import ./answers
+import ./answers { accepting, declining }
 import ./cases { seen_by }
 import ./decisions { Cast, list_sent }
 import ./main { play }
@@ -38,8 +38,8 @@ test "each new stage is mailed to the two people who didn't bring it about" {
   play(() => {
     since = checkpoint()
     Cast { ann, bo, id, .. } = both_submitted()
-    bo.send(Server.answers.accept(id))
-    ann.send(Server.answers.accept(id))
+    bo.send(accepting(bo, id))
+    ann.send(accepting(ann, id))
     wait(1m)
 
     agreed: News =
@@ -54,7 +54,7 @@ test "the mail about a decline leaves out the reason, which may quote points" {
   play(() => {
     since = checkpoint()
     Cast { bo, id, .. } = both_submitted()
-    bo.send(Server.answers.decline(id, "I gave the lease 55."))
+    bo.send(declining(bo, id, "I gave the lease 55."))
     wait(1m)
 
     declined: News =
@@ -77,7 +77,7 @@ test "each proposal is mailed to the other two, with none of its figures or word
     since = checkpoint()
     Cast { mia, ann, bo, id } = both_submitted()
     mia.send(proposing(mia, id, buy_out("5000")))
-    ann.send(Server.answers.accept(id))
+    ann.send(accepting(ann, id))
     for words in ["Ann bakes first.", "Bo bakes first."] {
       bo.send(proposing(bo, id, :words(words)))
     }

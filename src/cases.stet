@@ -1,5 +1,5 @@
 // Opening a case, and reading one's own.
-import calls { Edit }
+import calls { Edit, Seen }
 import unicode
 import server/backend { Tx, User }
 import ../share/settlement { Points, Settlement }
@@ -26,8 +26,24 @@ pub fn Standing.new(seat: Seat) -> Standing {
   Standing { id: seat.case_id, stage: seat.case.stage(), revision: seat.case.revision }
 }
 
+// What an answer or a proposal is a reply to. Proposals are only ever added, so their number says
+// which terms the screen showed.
+pub data Offer { id: Text, proposal_count: Int }
+
+pub fn Offer.new(seat: Seat) -> Offer {
+  Offer { id: seat.case_id, proposal_count: seat.case.proposals.size }
+}
+
+// Returns the user's seat if they may do `action` now, and have been shown the latest proposal.
+pub fn replying(db: State, action: Action, user: User, seen: Seen<Offer>) -> Seat {
+  seat = db.seat_to(action, user, seen.value.id)
+  seen.check_unchanged(Offer(seat), message: "New terms have been proposed. Read them first.")
+  seat
+}
+
 pub data CaseView {
   standing: Standing,
+  offer: Offer,
   role: Role,
   mediator: Person,
   details: Details,
@@ -47,6 +63,7 @@ export query one(user: User, db: State, id: Text) -> CaseView {
   ballot = db.own_ballot(seat)
   CaseView {
     standing: Standing(seat),
+    offer: Offer(seat),
     role: seat.role,
     mediator,
     details,

@@ -8,7 +8,7 @@ import ./history
 import ./issues
 import ./main { play }
 import ./mediation { bakery, titled }
-import ./answers
+import ./answers { accepting }
 import ./decisions { Cast }
 import ./points { ann_submitted, bos_points, submission }
 import ./state { with_long_cases }
@@ -30,6 +30,8 @@ pub fn case_for(person: TestClient, id: Str) -> CaseView { person.send(Server.ca
 pub fn seen_by(person: TestClient, id: Str) -> Seen<Standing> {
   Seen.of(case_for(person, id).standing)
 }
+
+pub fn offer_to(person: TestClient, id: Str) -> Seen<Offer> { Seen.of(case_for(person, id).offer) }
 
 test "a mediator opens a case, and finds it in their list" with test_tabs {
   play(() => {
@@ -113,12 +115,12 @@ test "each person's cases are sorted by whose turn it is" with test_tabs {
     expect overview(bo) == ["Your turn", "Spread your points"]
 
     bo.send(submission(bo, id, bos_points))
-    bo.send(Server.answers.accept(id))
+    bo.send(accepting(bo, id))
     expect overview(ann) == ["Your turn", "Accept or decline"]
     expect overview(bo) == ["Waiting for others", "Waiting for an answer"]
     expect bo.open_tab("/cases/{id}").texts(css("[aria-current=step]")) == ["Settlement"]
 
-    ann.send(Server.answers.accept(id))
+    ann.send(accepting(ann, id))
     expect overview(bo) == ["Finished", "Agreed"]
   })
 }

@@ -53,6 +53,7 @@ export mutation start_again(user: User, edit db: State, edit tx: Tx, id: Text) -
     mediator: ended.mediator,
     details: ended.details,
     issues: ended.issues,
+    proposals: [],
     earlier_id,
   })
 

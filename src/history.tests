@@ -1,7 +1,7 @@
 import test_tabs { css }
 import server/scenarios { wait }
 import ./account { joined }
-import ./answers
+import ./answers { accepting }
 import ./cases { case_for, drafted, seen_by }
 import ./decisions { Cast, list_sent }
 import ./main { play }
@@ -17,7 +17,7 @@ test "a case shows who has done what, newest first" with test_tabs {
     bo.send(submission(bo, id, bos_points))
     ann.send(submission(ann, id, anns_points))
     wait(24h)
-    bo.send(Server.answers.accept(id))
+    bo.send(accepting(bo, id))
 
     tab = mia.open_tab("/cases/{id}")
     expect tab.texts(css(".people p")) == ["Ann", "Bo", "Mia (you)"]

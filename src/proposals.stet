@@ -1,16 +1,17 @@
 // Proposing terms for the issue that a settlement divides.
-import calls
+import calls { Seen }
 import unicode
 import server/backend { Tx, User }
 import ../share/sides { Side }
 import ../share/terms { Currency, Money, Remark, Terms, Words }
+import ./cases { Offer }
 import ./history
 import ./mediation { ProposedTerms }
 import ./state { State }
 
 // allow(mass-assignment): The proposer writes all of the terms.
-export mutation add(user: User, edit db: State, edit tx: Tx, id: Text, typed: Terms) {
-  seat = db.seat_to(:propose, user, id)
+export mutation add(user: User, edit db: State, edit tx: Tx, seen: Seen<Offer>, typed: Terms) {
+  seat = cases.replying(db, :propose, user, seen)
   var case = seat.case
   terms = trimmed(typed)
   if case.proposals.last()?.terms == terms {

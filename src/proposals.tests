@@ -1,19 +1,20 @@
-import calls
+import tasks
 import server/scenarios { TestClient, kill, start }
 import ../share/settlement { Points }
 import ../share/sides { Pair }
-import ../share/terms { Split, buy_out, euros, split, turns }
+import ../share/terms { Period, Split, buy_out, euros, split, turns }
 import ./account { joined }
-import ./answers
-import ./cases { case_for, seen_by }
+import ./answers { accepting, declining }
+import ./cases { case_for, offer_to, seen_by }
 import ./decisions { Cast, list_sent }
+import ./history
 import ./main { play }
 import ./points { ann_submitted, both_submitted, submission }
 
 with scenarios
 
 pub fn proposing(person: TestClient, id: Str, terms: Terms) -> calls.ExportCall<()> {
-  Server.proposals.add(id, terms)
+  Server.proposals.add(offer_to(person, id), terms)
 }
 
 // Mia has proposed that Ann buys the oven at a value of € 5,000.
@@ -69,8 +70,8 @@ test "a small share of a short period can be nothing for the first side too" {
 test "new terms make an acceptance lapse, and it then takes both acceptances to agree" {
   play(() => {
     Cast { mia, ann, bo, id } = buy_out_proposed()
-    ann.send(Server.answers.accept(id))
-    for undoing in [proposing(ann, id, turns(7)), Server.answers.decline(id, "")] {
+    ann.send(accepting(ann, id))
+    for undoing in [proposing(ann, id, turns(7)), declining(ann, id, "")] {
       expect ann.send(undoing) fails e and e.message.starts_with("You've already accepted")
     }
 
@@ -84,15 +85,87 @@ test "new terms make an acceptance lapse, and it then takes both acceptances to 
     bo.send(proposing(bo, id, buy_out("6000")))
     expect case_for(ann, id).progress.first is :lapsed
     expect ann.send(Server.cases.mine())[0].is_my_turn
-    bo.send(Server.answers.accept(id))
+    bo.send(accepting(bo, id))
     expect case_for(mia, id).standing.stage is :proposed
-    ann.send(Server.answers.accept(id))
+    ann.send(accepting(ann, id))
 
     kill()
     start([])
     agreed = case_for(mia, id)
     expect agreed.standing.stage is :agreed
     expect agreed.proposals.map(made => made.parts?.second) == [some(1600_00), some(1920_00)]
+  })
+}
+
+test "an answer or a proposal from a screen that's behind is refused, and changes nothing" {
+  play(() => {
+    Cast { mia, ann, bo, id } = if each(true, false) {
+      buy_out_proposed()
+    } else {
+      both_submitted()
+    }
+
+    stale = [accepting(ann, id), declining(ann, id, ""), proposing(ann, id, turns(7))]
+
+    // The screen is still behind once the terms have come back to the ones that it shows.
+    for value in ["6000", "5000"] {
+      bo.send(proposing(bo, id, buy_out(value)))
+      bo.send(accepting(bo, id))
+      before = (case_for(mia, id), mia.send(Server.history.recent(id)))
+      for call in stale {
+        expect ann.send(call) fails e and e.message.starts_with("New terms have been proposed.")
+      }
+
+      expect (case_for(mia, id), mia.send(Server.history.recent(id))) == before
+      mia.send(proposing(mia, id, turns(7)))
+    }
+  })
+}
+
+test "if the second acceptance and new terms arrive together, just one of them counts" {
+  play(() => {
+    Cast { mia, ann, bo, id } = buy_out_proposed()
+    ann.send(accepting(ann, id))
+    moves = [(copy bo, accepting(bo, id)), (copy mia, proposing(mia, id, buy_out("6000")))]
+    worked = simulate(
+      only: [],
+      () => tasks.map_index(2, i => moves[i].0.post_call(moves[i].1).status() == 200),
+    )
+    expect worked[0] != worked[1]
+
+    case = case_for(ann, id)
+    if worked[0] {
+      expect case.standing.stage is :agreed and case.proposals.last()?.terms == buy_out("5000")
+    } else {
+      expect case.proposals.last()?.terms == buy_out("6000")
+      expect (case.progress.first, case.progress.second) is (:lapsed, :submitted)
+    }
+  })
+}
+
+test "of three proposals that arrive together, one is saved" {
+  play(() => {
+    Cast { mia, ann, bo, id } = both_submitted()
+    moves = [(copy mia, 7), (ann, 8), (bo, 9)].map(((person, days)) => {
+      (copy person, proposing(person, id, turns(Period(days))))
+    })
+
+    worked = simulate(
+      only: [],
+      () => tasks.map_index(3, i => moves[i].0.post_call(moves[i].1).status() == 200),
+    )
+    expect worked.count(did => did) == 1 and case_for(mia, id).proposals.size == 1
+  })
+}
+
+test "a proposal and its lapse are saved once, even if the server crashes or its disk fails" {
+  play(() => {
+    Cast { ann, bo, id, .. } = buy_out_proposed()
+    ann.send(accepting(ann, id))
+    (same_call, proposal) = (bo.with_header("idempotency-key", "k1"), proposing(bo, id, turns(7)))
+    _ = simulate(() => same_call.post_call(proposal))
+    same_call.send(proposal)
+    expect case_for(ann, id).proposals.size == 2 and case_for(ann, id).progress.first is :lapsed
   })
 }
 
@@ -131,8 +204,8 @@ test "an ended case keeps its proposals and takes no more, and a copy of it has 
     Cast { mia, ann, bo, id } = buy_out_proposed()
     ending = each("settled", "declined", "closed")
     match ending {
-      "settled" => for side in [copy ann, copy bo] { side.send(Server.answers.accept(id)) }
-      "declined" => bo.send(Server.answers.decline(id, ""))
+      "settled" => for side in [copy ann, copy bo] { side.send(accepting(side, id)) }
+      "declined" => bo.send(declining(bo, id, ""))
       else => mia.send(Server.decisions.close(seen_by(mia, id)))
     }
 
@@ -155,6 +228,6 @@ test "each person makes up to ten proposals in a case, and can then still answer
       and e.message == "You've made all 10 of your proposals in this case."
     ann.send(proposing(ann, id, turns(12)))
     mia.send(proposing(mia, id, turns(2)))  // Only the current terms can't be repeated.
-    bo.send(each(Server.answers.accept(id), Server.answers.decline(id, "")))
+    bo.send(each(accepting(bo, id), declining(bo, id, "")))
   })
 }

@@ -69,7 +69,7 @@ def play(log):
         lines = [dict(issue_id=issue["id"], points=n) for issue, n in zip(case["issues"], POINTS[side])]
         person.call("points/submit", seen=case["standing"], lines=lines)
     for person in sides.values():
-        person.call("answers/accept", id=id)
+        person.call("answers/accept", seen=person.call("cases/one", id=id)["offer"])
 
     # The second side starts ahead by 80 to 60, and gives up two issues at 5 to 4, and 2/9 of a third.
     case = mia.call("cases/one", id=id)

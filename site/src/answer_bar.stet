@@ -1,4 +1,5 @@
 // Where a side accepts or declines the settlement.
+import calls { Seen }
 import icons { Icon }
 import widgets/dialog
 import ../../share/sides { Side }
@@ -11,9 +12,10 @@ pub view AnswerBar(case: CaseView, side: Side) {
   var is_declining = false
 
   fn accept() {
+    seen = Seen.of(case.offer)  // Terms that arrive while the question is open aren't accepted.
     detail = "Your answer is final. It's an agreement once you and {@other} have both accepted."
     if await dialog.confirm("Accept this settlement?", detail: detail, accept: "Accept it") {
-      await Server.answers.accept(case.standing.id)
+      await Server.answers.accept(seen)
     }
   }
 
@@ -32,8 +34,10 @@ pub view AnswerBar(case: CaseView, side: Side) {
 }
 
 view DeclineDialog(case: CaseView, other: Str, on.close) {
+  live decision = calls.deciding_on(case.offer)
+
   <dialog.Dialog aria-label="Decline this settlement?" on.close={on.close()}>
-    <form on.submit={await Server.answers.decline(case.standing.id, form)}>
+    <form on.submit={await Server.answers.decline(@decision.seen, form)}>
       <hgroup>
         <h2>"Decline this settlement?"</h2>
         <p>"That ends this case with no agreement on any issue, and can't be undone."</p>

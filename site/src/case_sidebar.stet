@@ -41,7 +41,7 @@ table status_of(progress: Progress) -> Str? {
   :submitted   => "Submitted"
   :accepted    => "Accepted"
   :declined(_) => "Declined"
-  :lapsed => "Acceptance lapsed"
+  :lapsed      => "Acceptance lapsed"
 }
 
 view History(entries: List<Entry>) {
@@ -64,5 +64,5 @@ table phrase(deed: Deed) -> Str {
   :accepted         => "accepted"
   :declined         => "declined"
   :closed           => "closed the case"
-  :proposed_terms => "proposed terms"
+  :proposed_terms   => "proposed terms"
 }
