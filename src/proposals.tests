@@ -178,6 +178,13 @@ test "spaces around what's typed are dropped from each kind of terms" {
   expect trimmed(:words(" Ann bakes.\nBo sells. ")) == :words("Ann bakes.\nBo sells.")
 }
 
+test "whatever trimming would leave empty is refused as blank" {
+  for code in 0..=0xffff {
+    text = "{Char.of(code) else continue}"
+    expect text.is_blank() or not unicode.trim(text).is_empty()
+  }
+}
+
 test "there are no terms before both have submitted, or from a stranger" {
   play(() => {
     Cast { mia, ann, bo, id } = ann_submitted()

@@ -141,6 +141,78 @@ fn answers_once(before: State, after: State) -> Bool {
   })
 }
 
+// ## Terms
+
+fn only_adds_proposals(before: State, after: State) -> Bool {
+  after.cases.all_changes(before.cases, (_, was, now) => {
+    later = now else return true
+    earlier = was else return later.proposals.is_empty()
+    count = earlier.proposals.size
+    count <= later.proposals.size <= count + 1 and later.proposals[..count] == earlier.proposals
+  })
+}
+
+// Tests each proposal that's been added, with its case as it was and as it is.
+inline fn all_new_proposals(
+  before: State,
+  after: State,
+  holds: fn(ProposedTerms, Case, Case) -> Bool,
+) -> Bool {
+  after.cases.all_changes(before.cases, (_, was, now) => {
+    (some(earlier), some(later)) = (was, now) else return true
+    later.proposals.size <= earlier.proposals.size
+      or holds(later.proposals[later.proposals.size - 1], earlier, later)
+  })
+}
+
+fn proposes_only_on_offer(before: State, after: State, caller: Email?, now: Moment) -> Bool {
+  all_new_proposals(before, after, (made, earlier, _) => {
+    caller == earlier.person(made.role).email
+      and made.at == now
+      and earlier.settlement?.division is not none
+      and not has_ended(earlier)
+  })
+}
+
+// So whoever stands as having accepted did so with the case's latest terms already in it.
+fn keeps_terms_under_acceptances(before: State, after: State) -> Bool {
+  after.cases.all_changes(before.cases, (_, was, now) => {
+    case = now else return true
+    was?.proposals == case.proposals
+      or (case.progress.first is not :accepted and case.progress.second is not :accepted)
+  })
+}
+
+// `answers_once` lets nothing but a proposal undo an acceptance.
+fn binds_own_acceptance(before: State, after: State) -> Bool {
+  all_new_proposals(before, after, (made, earlier, _) => {
+    :side(side) = made.role else return true
+    earlier.progress.of(side) is not :accepted
+  })
+}
+
+// This doesn't call `Terms.parts`, or a mistake there would change the rule along with the code.
+fn divides_by_shares(before: State, after: State) -> Bool {
+  all_new_proposals(before, after, (made, _, later) => {
+    whole: Int = match made.terms {
+      :buy_out(buy_out) => buy_out.value.amount.hundredths
+      :split(split) => split.sum.amount.hundredths
+      :turns(turns) => turns.days
+      :words(_) => return made.parts is none
+    }
+
+    (some(parts), some(settled)) = (made.parts, later.settlement) else return false
+    division = settled.division else return false
+    holder = settled.awards.get(division.position)?.holder else return false
+
+    // If they add up, the holder's part is just as far from its share as the other's is.
+    given = parts.of(holder.other())
+    0 < given < whole
+      and parts.of(holder) == whole - given
+      and 2 * (given * division.parts - whole * division.given).abs() <= division.parts
+  })
+}
+
 // ## Endings
 
 // If a closed case could be reopened or submitted to, that would reveal a lone side's points.
@@ -177,5 +249,11 @@ fn adds_few_steps(before: State, after: State, user_id: Str, now: Moment) -> Boo
     event.user_id == user_id
       and event.at == now
       and after.events.count_by(it => it.doer_and_day, (event.user_id, time.date(now))) <= 200
+  })
+}
+
+fn adds_few_proposals(before: State, after: State) -> Bool {
+  all_new_proposals(before, after, (made, _, later) => {
+    later.proposals.count(other => other.role == made.role) <= 10
   })
 }

@@ -15,7 +15,7 @@ import server/store
 import ../share/settlement { Settlement, settle }
 import ../share/sides { Pair, Side }
 import ./actions { Action }
-import ./mediation { Ballot, Case, Event, Person, Role }
+import ./mediation { Ballot, Case, Event, Person, ProposedTerms, Role }
 
 pub data CaseIndexes { reader: store.Index<Text>, drafter: store.Index<Text> }
 
@@ -140,6 +140,32 @@ pub State is saved_state.Stored {
     )
     proved require kept_answers
 
+    kept_proposals =
+      tx.keeps_rule("proposals are only added, one at a time", only_adds_proposals(before, after))
+    proved require kept_proposals
+
+    kept_proposers = tx.keeps_rule(
+      "terms are the caller's own, and are for a divided issue that's on offer",
+      proposes_only_on_offer(before, after, caller, tx.now),
+    )
+    proved require kept_proposers
+
+    kept_terms = tx.keeps_rule(
+      "the terms never change under an acceptance",
+      keeps_terms_under_acceptances(before, after),
+    )
+    proved require kept_terms
+
+    kept_acceptances =
+      tx.keeps_rule("no side undoes its own acceptance", binds_own_acceptance(before, after))
+    proved require kept_acceptances
+
+    kept_parts = tx.keeps_rule(
+      "the parts add up to the whole, and each is near its share and more than nothing",
+      divides_by_shares(before, after),
+    )
+    proved require kept_parts
+
     kept_ending = tx.keeps_rule(
       "a case that has ended never changes, and nor do its points",
       keeps_ended_cases(before, after),
@@ -163,6 +189,12 @@ pub State is saved_state.Stored {
       adds_few_steps(before, after, tx.user_id, tx.now),
     )
     proved require kept_step_limit
+
+    kept_proposal_limit = tx.keeps_rule(
+      "a new proposal is one of at most 10 that its maker has in the case",
+      adds_few_proposals(before, after),
+    )
+    proved require kept_proposal_limit
 
     // No mutation trips the guards below.
     if not tx.skips_proof {

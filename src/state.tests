@@ -1,6 +1,7 @@
 // These tests break each rule on purpose. The mutations never do, so nothing else would notice if
 // one were weakened.
 import ../share/settlement { Award, Division, Points, bids_of }
+import ../share/terms { Terms, buy_out, split, turns }
 import ./mediation { Details, Issue, Note, Progress, Wording, bakery, person, titled }
 
 // Returns the rule that `user_id` would break by this edit, if `case` were saved as "1".
@@ -213,6 +214,74 @@ test "an answer is to a settlement that's on offer, and is final unless new term
   ) == rule
 }
 
+// Ann has 10/11 of the van, and Bo has 1/11.
+fn turns_by(role: Role) -> ProposedTerms {
+  ProposedTerms { terms: turns(11), parts: Pair { first: 10, second: 1 }, role, at: Moment.epoch() }
+}
+
+fn with_terms(case: Case, proposals: List<ProposedTerms>) -> Case { Case { ..case, proposals } }
+
+test "proposals are only added, one at a time" {
+  rule = "proposals are only added, one at a time"
+  (open, mias, anns) =
+    (reached(:submitted, :submitted), turns_by(:mediator), turns_by(:side(:first)))
+  was = with_terms(open, [anns])
+  expect rule_against("Mia", was, with_terms(open, [anns, mias])) is none
+  rewritten: List<List<ProposedTerms>> = [[], [mias], [mias, mias], [anns, mias, mias]]
+  for now in rewritten {
+    expect rule_against("Mia", was, with_terms(open, now)) == rule
+  }
+
+  expect broken_rule(was, "Mia", db => db.cases.put("2", with_terms(draft(), [mias]))) == rule
+}
+
+test "terms are the caller's own, and are for a divided issue that's on offer" {
+  rule = "terms are the caller's own, and are for a divided issue that's on offer"
+  (open, bos) = (reached(:submitted, :submitted), turns_by(:side(:second)))
+  expect rule_against("Bo", open, with_terms(open, [bos])) is none
+  expect rule_against(each("Mia", "Ann", "Eve"), open, with_terms(open, [bos])) == rule
+  misdated = ProposedTerms { ..bos, at: Moment.epoch() + 1h }
+  expect rule_against("Bo", open, with_terms(open, [misdated])) == rule
+
+  undivided = Case { ..open, settlement: settle(bids_of([70, 30], [30, 70])) }
+  for case in [sent(), undivided, closed(open), reached(:declined(""), :submitted)] {
+    expect rule_against("Bo", case, with_terms(case, [bos])) == rule
+  }
+}
+
+test "the terms never change under an acceptance" {
+  rule = "the terms never change under an acceptance"
+  (accepted, bos) = (reached(:accepted, :submitted), turns_by(:side(:second)))
+  expect rule_against("Bo", accepted, with_terms(reached(:lapsed, :submitted), [bos])) is none
+  for case in [copy accepted, reached(:accepted, :accepted), reached(:lapsed, :accepted)] {
+    expect rule_against("Bo", accepted, with_terms(case, [bos])) == rule
+  }
+}
+
+test "no side undoes its own acceptance" {
+  lapsed = with_terms(reached(:lapsed, :submitted), [turns_by(:side(:first))])
+  expect rule_against("Ann", reached(:accepted, :submitted), lapsed)
+    == "no side undoes its own acceptance"
+}
+
+fn rule_against_parts(terms: Terms, first: Int, second: Int) -> Text? {
+  open = reached(:submitted, :submitted)
+  made = ProposedTerms { ..turns_by(:mediator), terms, parts: Pair { first, second } }
+  rule_against("Mia", open, with_terms(open, [made]))
+}
+
+test "the parts add up to the whole, and each is near its share and more than nothing" {
+  rule = "the parts add up to the whole, and each is near its share and more than nothing"
+  hundred = each(turns(100), split("1"), buy_out("1"))
+  expect rule_against_parts(hundred, 91, 9) is none
+  for (first, second) in [(90, 9), (91, 10), (90, 10), (92, 8), (9, 91)] {
+    expect rule_against_parts(hundred, first, second) == rule
+  }
+
+  expect rule_against_parts(turns(5), 5, 0) == rule
+  expect rule_against_parts(:words("Share it."), 10, 1) == rule
+}
+
 const ending_rule = "a case that has ended never changes, and nor do its points"
 
 fn closed(case: Case) -> Case { Case { ..case, is_closed: true } }
@@ -260,4 +329,13 @@ test "a new step is one of at most 200 that the caller has taken today" {
   misfiled =
     each(Event { ..mias_step(), user_id: "Ann" }, Event { ..mias_step(), at: Moment.epoch() + 24h })
   expect broken_rule(sent(), "Mia", db => db.events.put(("1", "2"), misfiled)) == rule
+}
+
+test "a new proposal is one of at most 10 that its maker has in the case" {
+  (open, mias) = (reached(:submitted, :submitted), turns_by(:mediator))
+  made_before = each(9, 10)
+  earlier = List.filled(10, turns_by(:side(:first))) + List.filled(made_before, mias)
+  broken = rule_against("Mia", with_terms(open, earlier), with_terms(open, earlier + [mias]))
+  rule = "a new proposal is one of at most 10 that its maker has in the case"
+  expect if made_before == 9 { broken is none } else { broken == rule }
 }
