@@ -30,7 +30,7 @@ main { overflow-wrap: anywhere }
 .bar > * { background: var(--side) }
 
 /* Text that someone typed keeps its line breaks. */
-.typed { white-space: pre-line }
+.typed, dialog.confirm p { white-space: pre-line }
 
 .form-page { width: 100%; max-width: 40rem; margin-inline: auto }
 

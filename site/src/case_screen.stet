@@ -11,6 +11,8 @@ import ./mediator_tools { MediatorTools }
 import ./points_form { PointsForm, TakeBackButton }
 import ./proposal { Proposal, ProposalTabs }
 import ./situation { Situation }
+import ./terms_card { TermsCard }
+import ./terms_text { shared_title }
 
 view CaseScreen(id: Text) at "/cases/{id}" in MainLayout {
   live case = await Server.cases.one(id)
@@ -42,10 +44,14 @@ view CaseScreen(id: Text) at "/cases/{id}" in MainLayout {
 view CaseBody(case: CaseView) {
   if case.settlement is some(settlement) {
     issues = case.issues.map(issue => issue.wording)
-    <ProposalTabs proposal={Proposal { settlement, issues, names: case.names }}/>
+    has_terms = not case.proposals.is_empty()
+    <ProposalTabs proposal={Proposal { settlement, issues, names: case.names, has_terms }}/>
+
+    // This is outside the tabs, so that the terms show whichever is open.
+    if shared_title(case) is some(title) { <TermsCard case={case} title={title}/> }
     if case.allowed.has(:answer)
         and case.role is :side(side)
-        and case.progress.of(side) is :submitted {
+        and case.progress.of(side) is :submitted | :lapsed {
       <AnswerBar case={case} side={side}/>
     }
   } else if case.allowed.has(:write) {

@@ -69,12 +69,17 @@ view SharedIssue(proposal: Proposal, position: Size) {
         </p>
       }
     </div>
-    <p class="typed">
-      if @issue.if_shared.is_blank() {
-        "The list doesn't say how to share this. It could be by taking turns, or with money."
-      } else {
-        <strong>"How: "</strong> {@issue.if_shared}
-      }
-    </p>
+    if not proposal.has_terms {
+      <p class="typed">
+        if @issue.if_shared.is_blank() {
+          "The list doesn't say how to share this. It could be by taking turns, or with money."
+        } else {
+          <strong>"How: "</strong> {@issue.if_shared}
+        }
+      </p>
+    } else if not @issue.if_shared.is_blank() {
+      // The terms take its place, and might contradict it in a printed agreement.
+      <p class="typed muted screen-only">"The list suggested: {@issue.if_shared}"</p>
+    }
   </div>
 }

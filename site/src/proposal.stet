@@ -8,7 +8,7 @@ import ./points_table { PointsTable }
 import ./workings { Workings }
 
 // A settlement, with the words that it needs to be understood.
-pub data Proposal { settlement: Settlement, issues: List<Wording>, names: Pair<Text> }
+pub data Proposal { settlement: Settlement, issues: List<Wording>, names: Pair<Text>, has_terms: Bool = false }
 
 table Tab  | label: Str {
   outcome  | "Who gets what"
@@ -30,7 +30,7 @@ pub view ProposalTabs(proposal: Proposal) {
     view label(item) { {item.label} }
   </tabs.Tabs>
 
-  // A printout has the terms, whichever tab is open.
+  // A printout has who gets what, whichever tab is open.
   if @tab is not :outcome {
     <div class="stack print-only"><Outcome proposal={proposal}/></div>
   }

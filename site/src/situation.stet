@@ -66,7 +66,7 @@ fn describe(case: CaseView) -> (Text, Text) {
 }
 
 fn describe_weighing(case: CaseView) -> (Text, Text) {
-  waiting: Text = "Waiting for {names_at(case, :weighing)}"
+  waiting: Text = "Waiting for {names_at(case, [:weighing])}"
   :side(side) = case.role
     else return (
       waiting,
@@ -84,7 +84,7 @@ fn describe_weighing(case: CaseView) -> (Text, Text) {
 }
 
 fn describe_proposal(case: CaseView) -> (Text, Text) {
-  accepted = names_at(case, :accepted)
+  accepted = names_at(case, [:accepted])
   news: Text = if accepted.is_empty() {
     "The points are locked."
   } else {
@@ -92,11 +92,17 @@ fn describe_proposal(case: CaseView) -> (Text, Text) {
   }
 
   detail: Text = "{news} Nothing is agreed until both sides accept."
-  if case.role is :side(side) and case.progress.of(side) is :submitted {
-    ("Here's the proposed settlement", detail)
-  } else {
-    ("Waiting for {names_at(case, :submitted)} to answer", detail)
+  if case.role is :side(side) {
+    if case.progress.of(side) is :submitted { return ("Here's the proposed settlement", detail) }
+    if case.progress.of(side) is :lapsed {
+      return (
+        "Your acceptance has lapsed",
+        "New terms were proposed after you accepted, so read them and answer again. {detail}",
+      )
+    }
   }
+
+  ("Waiting for {names_at(case, [:submitted, :lapsed])} to answer", detail)
 }
 
 fn describe_decline(case: CaseView) -> (Text, Text) {
@@ -110,9 +116,9 @@ fn describe_decline(case: CaseView) -> (Text, Text) {
   ("{name} declined this settlement", detail)
 }
 
-fn names_at(case: CaseView, progress: Progress) -> Text {
+fn names_at(case: CaseView, reached: [Progress]) -> Text {
   Side.all
-    .filter(side => case.progress.of(side) == progress)
+    .filter(side => reached.has(case.progress.of(side)))
     .map(side => case.names.of(side))
     .join(" and ")
 }

@@ -74,7 +74,7 @@ fn shift(proposal: Proposal, awards: [Award], position: Size) -> Step {
 }
 
 fn divide(proposal: Proposal, position: Size) -> Step {
-  Proposal { settlement: proposed, issues, names } = proposal
+  Proposal { settlement: proposed, issues, names, has_terms: _ } = proposal
   award = proposed.awards[position]
   taker = award.holder.other()
   portion = percent(proposed, position, taker)

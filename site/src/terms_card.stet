@@ -1,0 +1,48 @@
+// The terms for the shared issue, and the proposals that came before them.
+import locale
+import ../../src/cases { CaseView }
+import ../../src/mediation { ProposedTerms, Stage }
+import ./terms_text { no_terms, note_of, sentence }
+
+// `title` is the shared issue's.
+pub view TermsCard(case: CaseView, title: Str) {
+  <div class="card stack terms-card">
+    <h3>{heading(case.standing.stage, case.proposals.is_empty())}</h3>
+    <CurrentTerms case={case} title={title}/>
+    if case.proposals.size > 1 {
+      <details class="screen-only">
+        <summary>"Earlier proposals"</summary>
+        <ol class="earlier">
+          for i, made in case.proposals[..case.proposals.size - 1].reversed() key i {
+            <li><TermsText made={made} case={case} title={title}/></li>
+          }
+        </ol>
+      </details>
+    }
+  </div>
+}
+
+table heading(stage: Stage, has_none: Bool) -> Str {
+  _         | true => "Terms"
+  :agreed   | _    => "Agreed terms"
+  :proposed | _    => "Proposed terms"
+  _         | _    => "Terms that weren't agreed"
+}
+
+pub view CurrentTerms(case: CaseView, title: Str) {
+  <div class="current-terms">
+    if case.proposals.last() is some(made) {
+      <TermsText made={made} case={case} title={title}/>
+    } else {
+      <p>{no_terms(title)}</p>
+    }
+  </div>
+}
+
+view TermsText(made: ProposedTerms, case: CaseView, title: Str) {
+  live maker = if made.role is :side(side) { case.names.of(side) } else { case.mediator.name }
+
+  <p class="typed sentence">{sentence(made.terms, made.parts, title, case.names)}</p>
+  if note_of(made.terms) is some(note) { <p class="typed">{note}</p> }
+  <small class="muted">"Proposed by {@maker} on {locale.date_time(made.at)}"</small>
+}
