@@ -55,6 +55,7 @@ pub data CaseView {
   proposals: List<ProposedTerms>,
   earlier_id: Text?,
   allowed: List<Action>,
+  proposal_refusal: Text?,
 }
 
 export query one(user: User, db: State, id: Text) -> CaseView {
@@ -75,6 +76,7 @@ export query one(user: User, db: State, id: Text) -> CaseView {
     proposals,
     earlier_id: db.earlier_seat(user, seat)?.case_id,
     allowed: seat.allowed(),
+    proposal_refusal: actions.case_refusal(:propose, seat.role, seat.case),
   }
 }
 

@@ -40,7 +40,8 @@ fn commitment(case: CaseView) -> Text {
   title = shared_title(case) else return "Your answer is final."
   finality = "Your answer is final, unless someone else proposes new terms first."
   made = case.proposals.last() else return "{no_terms(title)}\n\n{finality}"
-  var terms: Text = "You accept these terms too: {sentence(made.terms, made.parts, title, case.names)}"
+  var terms: Text =
+    "You accept these terms too: {sentence(made.terms, made.parts, title, case.names)}"
   if note_of(made.terms) is some(note) { terms.add("\n{note}") }
   "{terms}\n\n{finality}"
 }

@@ -8,7 +8,12 @@ import ./points_table { PointsTable }
 import ./workings { Workings }
 
 // A settlement, with the words that it needs to be understood.
-pub data Proposal { settlement: Settlement, issues: List<Wording>, names: Pair<Text>, has_terms: Bool = false }
+pub data Proposal {
+  settlement: Settlement,
+  issues: List<Wording>,
+  names: Pair<Text>,
+  has_terms: Bool = false,
+}
 
 table Tab  | label: Str {
   outcome  | "Who gets what"

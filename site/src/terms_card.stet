@@ -1,11 +1,15 @@
 // The terms for the shared issue, and the proposals that came before them.
+import icons { Icon }
 import locale
 import ../../src/cases { CaseView }
 import ../../src/mediation { ProposedTerms, Stage }
+import ./terms_form { TermsForm }
 import ./terms_text { no_terms, note_of, sentence }
 
 // `title` is the shared issue's.
 pub view TermsCard(case: CaseView, title: Str) {
+  var is_proposing = false
+
   <div class="card stack terms-card">
     <h3>{heading(case.standing.stage, case.proposals.is_empty())}</h3>
     <CurrentTerms case={case} title={title}/>
@@ -19,7 +23,17 @@ pub view TermsCard(case: CaseView, title: Str) {
         </ol>
       </details>
     }
+    if case.allowed.has(:propose) {
+      <div class="screen-only">
+        <button on.click={@is_proposing = true}><Icon name={icons.pencil}/>"Propose terms"</button>
+      </div>
+    } else if case.standing.stage is :proposed and case.proposal_refusal is some(reason) {
+      <small class="muted screen-only refusal">{reason}</small>
+    }
   </div>
+  if @is_proposing {
+    <TermsForm case={case} title={title} on.close={@is_proposing = false}/>
+  }
 }
 
 table heading(stage: Stage, has_none: Bool) -> Str {
@@ -42,7 +56,10 @@ pub view CurrentTerms(case: CaseView, title: Str) {
 view TermsText(made: ProposedTerms, case: CaseView, title: Str) {
   live maker = if made.role is :side(side) { case.names.of(side) } else { case.mediator.name }
 
+  // Otherwise words could pass for a sentence whose figures the app had worked out.
+  live manner = if made.terms is :words(_) { ", in their own words," } else { "" }
+
   <p class="typed sentence">{sentence(made.terms, made.parts, title, case.names)}</p>
   if note_of(made.terms) is some(note) { <p class="typed">{note}</p> }
-  <small class="muted">"Proposed by {@maker} on {locale.date_time(made.at)}"</small>
+  <small class="muted">"Proposed by {@maker}{@manner} on {locale.date_time(made.at)}"</small>
 }

@@ -15,10 +15,8 @@ pub fn sentence(terms: Terms, parts: Pair<Int>?, title: Str, names: Pair<Text>) 
       (value, seller) = (buy_out.value, buy_out.keeper.other())
       "{names.of(buy_out.keeper)} keeps “{title}”, valued at {in_full(value)}, and pays {names.of(seller)} {part_of(value, part.of(seller))}."
     }
-    (:split(split), some(part)) =>
-      "{names.first} gets {part_of(split.sum, part.first)} and {names.second} gets {part_of(split.sum, part.second)} of the {in_full(split.sum)} for “{title}”."
-    (:turns(turns), some(part)) =>
-      "In every {turns.days} days, {names.first} has “{title}” for {part.first.with_noun("day", "days")} and {names.second} for {part.second.with_noun("day", "days")}."
+    (:split(split), some(part)) => "{names.first} gets {part_of(split.sum, part.first)} and {names.second} gets {part_of(split.sum, part.second)} of the {in_full(split.sum)} for “{title}”."
+    (:turns(turns), some(part)) => "In every {turns.days} days, {names.first} has “{title}” for {part.first.with_noun("day", "days")} and {names.second} for {part.second.with_noun("day", "days")}."
     (_, none) => panic("a sum or a period has parts")
   }
 }
