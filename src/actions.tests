@@ -2,6 +2,7 @@
 // everything would keep every proved rule, so this is what shows that each fair move works.
 import server/scenarios { TestClient }
 import ../share/settlement { Points }
+import ../share/terms { Terms }
 import ./answers { accepting, declining }
 import ./cases { case_for, seen_by }
 import ./decisions { Cast, list_sent }
@@ -9,6 +10,7 @@ import ./issues
 import ./main { play }
 import ./mediation { Progress }
 import ./points { lines_for }
+import ./proposals { proposing }
 
 with scenarios
 
@@ -23,6 +25,7 @@ type Move =
   | take_back
   | accept
   | decline
+  | propose
 
 // The sides are people 0 and 1.
 const mediator = 2
@@ -32,9 +35,20 @@ type Model {
   is_closed: Bool = false,
   progress: List<Progress> = [:weighing, :weighing],
   points: List<List<Points>> = List.filled(3, [0, 0, 0, 0]),
+  proposals: List<(Int, Terms)> = [],  // with who made each
 }
 
 fn Model.is_settled(self) -> Bool { not @progress.has(:weighing) }
+
+fn Model.may_propose(self, person: Int) -> Bool {
+  @is_settled()
+    and settlement.settle_on_paper(@points[0], @points[1]).division is not none
+    and @progress.get(person) != :accepted
+    and @proposals.count(made => made.0 == person) < 10
+}
+
+// These differ from the current terms.
+fn Model.next_terms(self) -> Terms { :words("Plan {@proposals.size}") }
 
 fn Model.allows(self, person: Int, move: Move) -> Bool {
   if @progress.all(reached => reached is :accepted) { return false }
@@ -42,6 +56,7 @@ fn Model.allows(self, person: Int, move: Move) -> Bool {
     return person == mediator and move is :start_again
   }
 
+  if move is :propose { return @may_propose(person) }
   if person == mediator {
     return match move {
       :rotate_list | :send => @is_revising
@@ -53,7 +68,7 @@ fn Model.allows(self, person: Int, move: Move) -> Bool {
   match move {
     :save | :submit => not @is_revising and @progress[person] is :weighing
     :take_back => not @is_revising and not @is_settled()
-    :accept | :decline => @is_settled() and @progress[person] is :submitted
+    :accept | :decline => @is_settled() and @progress[person] is :submitted | :lapsed
     else => false
   }
 }
@@ -77,11 +92,17 @@ fn Model.apply(edit self, person: Int, move: Move, amount: Points) {
     :take_back => @progress[person] = :weighing
     :accept => @progress[person] = :accepted
     :decline => @progress[person] = :declined("No.")
+    :propose => {
+      @proposals.push((person, @next_terms()))
+      for edit reached in @progress {
+        if reached is :accepted { reached = :lapsed }
+      }
+    }
   }
 }
 
 // Returns the reply's status.
-fn attempt(person: TestClient, id: Str, move: Move, amount: Points) -> Int {
+fn Model.attempt(self, person: TestClient, id: Str, move: Move, amount: Points) -> Int {
   reply = match move {
     :rotate_list =>
       person.post_call(Server.issues.move(id, case_for(person, id).issues[0].id, none))
@@ -94,6 +115,7 @@ fn attempt(person: TestClient, id: Str, move: Move, amount: Points) -> Int {
     :take_back => person.post_call(Server.points.take_back(id))
     :accept => person.post_call(accepting(person, id))
     :decline => person.post_call(declining(person, id, "No."))
+    :propose => person.post_call(proposing(person, id, @next_terms()))
   }
 
   reply.status()
@@ -109,7 +131,7 @@ test "each move is allowed, refused and shown as the model says" (steps: Steps) 
     people = [ann, bo, mia]
     var model = Model {}
     for side in 0..submitted_first {
-      expect attempt(people[side], id, :submit, Points(70 - 30 * side)) == 200
+      expect model.attempt(people[side], id, :submit, Points(70 - 30 * side)) == 200
       model.apply(side, :submit, Points(70 - 30 * side))
     }
 
@@ -120,19 +142,22 @@ test "each move is allowed, refused and shown as the model says" (steps: Steps) 
           if model.allows(person, move) {
             allowed.push((person, move))
           } else {
-            expect attempt(client, id, move, amount) is 400 | 403
+            expect model.attempt(client, id, move, amount) is 400 | 403
           }
         }
       }
 
       if allowed.is_empty() { break }
       (mover, move) = allowed[Int(pick) % allowed.size]
-      expect attempt(people[mover], id, move, amount) == 200
+      expect model.attempt(people[mover], id, move, amount) == 200
       model.apply(mover, move, amount)
       for person, client in people {
         shown = case_for(client, id)
         expect [shown.progress.first, shown.progress.second] == model.progress
         expect shown.my_points == model.points[person]
+        roles: List<Role> = [:side(:first), :side(:second), :mediator]
+        expect shown.proposals.map(made => (made.role, made.terms))
+          == model.proposals.map(made => (roles[made.0], made.1))
         if model.is_settled() {
           expect shown.settlement == settlement.settle_on_paper(model.points[0], model.points[1])
         } else {

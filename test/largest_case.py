@@ -1,6 +1,6 @@
 #!/usr/bin/env python3
 # Starts the built server with no data and no mail relay, and takes the largest case that it allows
-# from joining to agreement.
+# from joining to agreement, with as many proposals as it can have.
 import json, os, re, subprocess, tempfile, time, urllib.request, uuid
 from fractions import Fraction
 from pathlib import Path
@@ -51,6 +51,14 @@ def send_largest_list(mia):
     return id
 
 
+def propose_largest_terms(people, id):
+    for number in range(30):
+        person = people[number % 3]
+        value = dict(currency="🪙" * 5, amount="999999999.99")
+        terms = dict(buy_out=dict(keeper="first", value=value, note=str(number).ljust(600, "🥖")))
+        person.call("proposals/add", seen=person.call("cases/one", id=id)["offer"], typed=terms)
+
+
 def score(settlement, side):
     shares = [Fraction(award["holder"] == side) for award in settlement["awards"]]
     if division := settlement.get("division"):
@@ -68,6 +76,7 @@ def play(log):
         case = person.call("cases/one", id=id)
         lines = [dict(issue_id=issue["id"], points=n) for issue, n in zip(case["issues"], POINTS[side])]
         person.call("points/submit", seen=case["standing"], lines=lines)
+    propose_largest_terms([mia, *sides.values()], id)
     for person in sides.values():
         person.call("answers/accept", seen=person.call("cases/one", id=id)["offer"])
 
@@ -75,6 +84,8 @@ def play(log):
     case = mia.call("cases/one", id=id)
     assert case["standing"]["stage"] == "agreed"
     assert all(score(case["settlement"], side) == 68 + Fraction(8, 9) for side in POINTS)
+    assert len(case["proposals"]) == 30
+    assert case["proposals"][-1]["parts"] == dict(first=222_222_222_22, second=777_777_777_77)
 
 
 with tempfile.TemporaryDirectory() as folder:
