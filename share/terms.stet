@@ -64,6 +64,15 @@ pub fn Terms.whole(self) -> Hundredths? {
 
 // Each side's part under these terms. Words have none, and nor does an issue that isn't divided.
 pub fn Terms.parts(self, settlement: Settlement) -> Pair<Int>? {
+  claim (result is none) == (settlement.division is none or self is :words(_))
+  claim if (result, @whole(), settlement.division) is (some(parts), some(whole), some(division)) {
+    holder = settlement.awards[division.position].holder
+    given = parts.of(holder.other())
+    0 <= given <= whole
+      and parts.of(holder) == whole - given
+      and -division.parts <= 2 * (given * division.parts - whole * division.given) <= division.parts
+  }
+
   position = try settlement.division?.position
   divide(try @whole(), Pair {
     first: settlement.share(position, :first),

@@ -7,10 +7,19 @@ import ./mediation { Deed, Note, Progress }
 import ./state { State }
 
 export mutation accept(user: User, edit db: State, edit tx: Tx, seen: Seen<Offer>) {
+  // The case is left with just the proposals that the side's screen showed.
+  claim if succeeds {
+    db.has_proposal_count(seen.value.id, seen.value.proposal_count)
+  }
+
   answer(edit db, edit tx, user, seen, :accepted)
 }
 
 export mutation decline(user: User, edit db: State, edit tx: Tx, seen: Seen<Offer>, reason: Note) {
+  claim if succeeds {
+    db.has_proposal_count(seen.value.id, seen.value.proposal_count)
+  }
+
   answer(edit db, edit tx, user, seen, :declined(reason))
 }
 

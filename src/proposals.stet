@@ -11,6 +11,11 @@ import ./state { State }
 
 // allow(mass-assignment): The proposer writes all of the terms.
 export mutation add(user: User, edit db: State, edit tx: Tx, seen: Seen<Offer>, typed: Terms) {
+  // It comes straight after the proposals that the proposer's screen showed.
+  claim if succeeds {
+    db.has_proposal_count(seen.value.id, seen.value.proposal_count + 1)
+  }
+
   seat = cases.replying(db, :propose, user, seen)
   var case = seat.case
   terms = trimmed(typed)

@@ -262,7 +262,11 @@ pub fn State.add_event(edit self, seat: Seat, id: Str, take event: Event) {
   @events.insert((seat.case_id, id), event)
 }
 
-// ## For the proofs in secrecy.stet, which can't name the tables
+// ## For the claims in other modules, which can't name the tables
+
+pub spec fn State.has_proposal_count(self, id: Text, count: Int) -> Bool {
+  @cases.row(id)?.proposals.size == count
+}
 
 // The two States may hold any points, or none, for this side of this case. All else is the same.
 pub spec fn State.differs_only_in_ballot(self, other: State, id: Text, side: Side) -> Bool {
