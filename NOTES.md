@@ -61,8 +61,8 @@ Terms:
 - A proposal replaces the one before, and doesn't count as accepting. Its form warns that an acceptance will lapse. That side is then told so on the page, and can accept, decline or propose as if it had never answered.
 - The confirmation of an acceptance repeats the terms. An answer or a proposal from a screen that doesn't show the latest proposal is refused, even if the terms have come back to what it shows, and the new terms are shown.
 - Terms are optional. With none, the page, the confirmation and the printout say that no terms are set. Once there are some, they can be replaced but not withdrawn.
-- Each person can make ten proposals in a case. One that's identical to the current terms is refused. Spaces around what's typed are dropped, so they don't make it different.
-- Everyone in the case can read each proposal, with who made it and when. The printed agreement has only the agreed terms, which take the place of what the list said about sharing the issue.
+- Each person can make ten proposals in a case. One that's identical to the current terms is refused. The form starts from the current terms. Spaces around what's typed are dropped, so they don't make it different.
+- Everyone in the case can read each proposal, with who made it and when, and whether it's in their own words. The printed agreement has only the agreed terms, which take the place of what the list said about sharing the issue.
 - An ended case keeps its proposals, and a copy of it starts with none.
 
 Known limits, which the owner has accepted:

@@ -1,6 +1,6 @@
 # Settle the Whole List
 
-Two business partners or housemates have several disagreements, and a mediator writes them down. Each side privately spreads 100 points over the list. The app then proposes a settlement that gives both the same number of their own points, by Brams and Taylor's adjusted winner method. It shows its working, and there's an agreement once both accept. NOTES.md has the rules, and the questions that the brief left open.
+Two business partners or housemates have several disagreements, and a mediator writes them down. Each side privately spreads 100 points over the list. The app then proposes a settlement that gives both the same number of their own points, by Brams and Taylor's adjusted winner method. It shows its working. If it divides an issue, any of the three can propose terms for that: a buy-out, a split of money, turns, or their own words. There's an agreement once both sides accept the settlement and the latest terms. NOTES.md has the rules and the known limits.
 
     stet run --watch    # serves it at http://127.0.0.1:8081, and prints the mail that it would send
     stet test           # runs the tests. Both commands need Node 22.15 or later
@@ -19,37 +19,46 @@ The method, for any points (share/settlement.stet, share/method.stet and share/f
 
 The saved data, for every mutation (src/state.stet, src/rules.stet and src/invariants.stet). The rules are checked on every change too, and no change may skip its proof:
 - Only the mediator writes or sends the list, or closes the case, and nobody else can take over a draft. Once it's sent, the case can't be deleted and its people can't change.
-- Nobody saves points, submits or answers for someone else. The mediator can only undo a submission by taking the list back.
+- Nobody saves points, submits, proposes or answers for someone else. The mediator can only undo a submission by taking the list back.
 - A side that has submitted has exactly 100 points on the list's issues, and neither the list nor the case's details change under them.
 - The second submission saves the settlement that the method gives for the two sides' points, so it's equal, and each gets at least 50. After that, neither it nor the points ever change.
-- An answer is final. A case counts as agreed exactly when both sides have accepted (src/mediation.stet).
+- An answer is final, except that a new proposal makes an acceptance lapse. A case counts as agreed exactly when both sides have accepted (src/mediation.stet).
 - A case that's closed, declined or agreed never changes again, so nobody can reopen it or submit in it.
 - A new case is a draft, and leaves its mediator with at most 50. Nobody adds more than 200 steps a day to the histories.
+
+Terms (share/terms.stet, src/rules.stet, src/answers.stet and src/proposals.stet):
+- A proposal is only made by the mediator or a side that hasn't accepted, while a settlement that divides an issue is on offer. So no side can undo its own acceptance, given that the three addresses differ, which is only tested.
+- Proposals are only ever added, and each of the three makes at most ten in a case.
+- The terms never change under an acceptance, and proposing never counts as one. So in an agreed case, both sides accepted after its last proposal.
+- Accepting, declining and proposing only succeed if the caller gives the number of proposals that the case has. That the page gives the number for the terms that it showed is only tested.
+- The two parts that are saved add up to exactly the whole, each is within half a hundredth or half a day of its exact share, and neither is nothing.
+- The function that rounds gives an exact half to the smaller share, or to the first of equal ones. That the saved parts get this from it is only tested.
 
 Secrecy (src/secrecy.stet, src/access.stet, src/points.stet, src/case_mail.stet and src/main.stet):
 - Asking for a case or its history works for its mediator, for its sides once it's been sent, and for nobody else. Nor is it in anyone else's list. The steps that are read for a history are all that case's own.
 - Saving points, or submitting first, puts them in none of the app's tables but the ballots.
 - A side's ballot makes no difference to what anyone else gets from the three queries about cases, or from saving their own points. That includes refusals, and holds whatever has happened to the case. So only a settlement can show them.
 - Only showing a case, saving points and submitting can read a ballot. Submitting gets nothing until both have submitted, and never refuses once it has looked.
-- The letters about a new stage depend only on that stage, who brought it about, and the case's id, people and details, so they can't have points in them.
+- The letters about a case depend only on the kind of step, who took it, the stage that it led to, and the case's id, people and details. So they can't have points or terms in them.
 
 Where the proofs stop:
 - Apart from the method's, they're about calls that return, and they trust Stet's store and sign-in. They say nothing of how long a reply takes.
 - A start checks the rows that another release saved for the 100 points, and that each settlement has the points that were submitted. It doesn't check the other rules, so an old settlement stands if the method changes.
+- The claim about which terms were shown is on each of the two exports that answer, so a new one would need its own.
 - The secrecy proofs name each query, so a new one has to be added to them. An export could also get at points by calling one of the three that read ballots. None does, and only the tests would notice.
 
 ## What's only tested
 - That each fair move succeeds, and saves what was asked for. Generated cases are played against a model (src/actions.tests).
 - That the other mutations' replies give nothing away, such as whether a side has saved anything. A case is played twice with different points, which are saved, submitted, taken back, kept through a revised list, or left in a case that's closed or started again (src/access.tests). That leaves out setting a forgotten password. Keeping strangers out of the mutations is tested on each route.
 - Sending the mail. The tests compare the recipient, the subject and the whole text of each kind of mail about a case.
-- That a case has three different people, that a stale screen is refused, and the other limits. So is that a query needs room for only one whole case at a time.
+- That a case has three different people, that a screen with a stale list is refused, that the current terms can't be proposed again, how an amount is read, and the other limits. So is that a query needs room for only one whole case at a time.
 - Adding up the points that a side holds, which the method's claims share with its code. The method is compared with a separate version, done as on paper.
-- All that the screens show, including their rounding and that the points on a side's screen are the ones that are saved, and what happens in races, lost replies and crashes.
+- All that the screens show, including their rounding, the sentence for each kind of terms, the printout, and that the points on a side's screen are the ones that are saved, and what happens in races, lost replies and crashes.
 
 Whoever runs the server can read its files, and so the points.
 
 ## Finding your way
-- share/ has the method, which runs on the server for a case and in the browser for the example.
+- share/ has the method, which runs on the server for a case and in the browser for the example. It also has the terms, whose parts the form works out just as the server does.
 - src/ is the server. Start at mediation.stet, for what a case is. actions.stet and access.stet say who may do what and when.
 - site/ is the page, which starts in site/src/app.stet.
 - `stet test --scripts` also runs test/, which tries the built server. That needs Python 3 and Chromium.
@@ -63,6 +72,6 @@ Stet's pages are experimental, and `stet doc KNOWN.pages` lists their known bugs
 For a hosting service, run `stet release --verify --target x86_64-linux-gnu` and then `stet deploy docker`, which adds a Dockerfile and out/backup. Ship everything in out/, and give it these settings. `stet doc DEPLOY BACKUPS` has the rest.
 - HOST=0.0.0.0 serves other machines, and PORT is 8080 by default. HOSTS lists the names that people call it by, separated by commas, such as notes.example.com or a router's nas.lan or nas.fritz.box. The server refuses any other, apart from an address or a local name such as localhost.
 - STET_BEHIND_PROXY=https says that a proxy in front of it handles TLS. With no proxy, as on a local network, set it to `none`. Passwords and cookies then travel unencrypted.
-- The cases are kept in memory, at up to about 170 KB each. Keep them under half of STET_MEMORY, or of the machine's memory, since a new release may copy them all as it first starts.
+- The cases are kept in memory, at up to about 240 KB each. Keep them under half of STET_MEMORY, or of the machine's memory, since a new release may copy them all as it first starts.
 - DATA is the folder that it saves in, which has to be on a disk that lasts. After the first start, set DATA_THERE=1, so that it won't start empty if that disk is missing. Back it up with `out/backup --from FOLDER --to NEW_FOLDER`, and never with cp.
 - SMTP is the mail relay's HOST:PORT, and SMTP_LOGIN is user:password@HOST if it needs a login. MAIL_FROM is the sender's address, and SITE_URL is where a mail's links lead. Without these the server starts, but nobody can join. To try a build on your own machine, SMTP=log prints the mail instead.
