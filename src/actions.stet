@@ -40,7 +40,7 @@ pub fn case_refusal(action: Action, role: Role, case: Case) -> Text? {
   }
 
   if role is :side(side) and case.progress.of(side) is :accepted {
-    return "You've already accepted, so you can't propose other terms."
+    return "A side that has accepted can't propose other terms."
   }
 
   if case.proposals.count(made => made.role == role) >= max_proposals_each {

@@ -75,9 +75,9 @@ test "new terms make an acceptance lapse, and it then takes both acceptances to 
   play(() => {
     Cast { mia, ann, bo, id } = buy_out_proposed()
     ann.send(accepting(ann, id))
-    for undoing in [proposing(ann, id, turns(7)), declining(ann, id, "")] {
-      expect ann.send(undoing) fails e and e.message.starts_with("You've already accepted")
-    }
+    expect ann.send(proposing(ann, id, turns(7))) fails e
+      and e.message == "A side that has accepted can't propose other terms."
+    expect ann.send(declining(ann, id, "")) fails e and e.message.contains("an answer is final")
 
     for same in [buy_out("5000"), buy_out("5000.00", note: " Paid by 1 March\n")] {
       expect bo.send(proposing(bo, id, same)) fails e
