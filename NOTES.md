@@ -18,6 +18,9 @@ The points:
 - No mail has any points in it, or any of a proposal's figures or words.
 - The list, its title and its background never change under points that have been submitted.
 - Once both have submitted, the points, the list and the settlement never change.
+- Points that are carried over to a copy only go to the person who had them, and are as private as any others.
+- Carried points are never submitted for anyone. A settlement only comes from points that both sides submitted in that very case.
+- Nothing that's done in a copy changes the case that it came from.
 
 The settlement:
 - It's worked out from the points that the two sides submitted.
@@ -53,6 +56,13 @@ The terms for the shared issue:
 - A mediator can have up to 50 drafts at once, including copies of ended cases. Sending or deleting one makes room.
 - A mediator can send lists 20 times in 24 hours, since each sending mails two addresses.
 - A person can take 200 steps a day, by UTC, in all their cases together. A step is whatever a history shows, such as submitting or proposing terms. Saving unfinished points isn't one.
+
+Carrying points over:
+- When a copy is first sent, each side starts with the points that they had in the case that it was copied from, whether those were submitted, saved, or carried there and never opened. They count as saved and unfinished. That isn't a step, and sends no mail.
+- Points go by a person's address, so they follow someone who is renamed or changes sides. Someone who wasn't a side in that case starts with zeros.
+- An issue keeps its points if it's reworded or moved. One that's removed loses them, even if its title is added again, and a new one starts at 0. Nothing is scaled.
+- Until a side first changes a number or submits, a line above their form says that the points are from the earlier case. Typing a number over itself isn't a change. There's no line if all their points for the issues on the list are 0.
+- A copy that was made before points were carried over starts with zeros, even if it's sent afterward.
 
 Terms:
 - They're a buy-out, in which a named side keeps the issue and pays the other for the other's share of a stated value; a split of a sum of money; turns in a repeating period of 2 to 366 days; or words, of up to 600 characters and not blank. The first three may have a note of up to 600 characters.
