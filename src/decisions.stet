@@ -55,6 +55,7 @@ export mutation start_again(user: User, edit db: State, edit tx: Tx, id: Text) -
     issues: ended.issues,
     proposals: [],
     earlier_id,
+    source_id: id,
   })
 
   new_id

@@ -32,6 +32,7 @@ fn has_same_list(earlier: Case, later: Case) -> Bool {
     list_status,
     is_closed,
     earlier_id,
+    source_id,
     progress: _,
     settlement: _,
     proposals: _,
@@ -44,6 +45,7 @@ fn has_same_list(earlier: Case, later: Case) -> Bool {
     and later.list_status == list_status
     and later.is_closed == is_closed
     and later.earlier_id == earlier_id
+    and later.source_id == source_id
 }
 
 fn keeps_sent_cases(before: State, after: State) -> Bool {
@@ -86,6 +88,17 @@ fn keeps_list_under_points(before: State, after: State) -> Bool {
     case = now else return true
     (was?.issues == case.issues and was?.details == case.details)
       or (case.progress.first is :weighing and case.progress.second is :weighing)
+  })
+}
+
+// ## Copies
+
+fn copies_only_ended_cases(before: State, after: State, caller: Email?) -> Bool {
+  after.cases.all_changes(before.cases, (_, was, now) => {
+    later = now else return true
+    if was is some(earlier) { return later.source_id == earlier.source_id }
+    source = before.cases.get(later.source_id else return true) else return false
+    caller == source.mediator.email and has_ended(source)
   })
 }
 

@@ -115,6 +115,12 @@ pub State is saved_state.Stored {
     )
     proved require kept_submissions
 
+    kept_sources = tx.keeps_rule(
+      "a copy is of its mediator's own ended case, and always of the same one",
+      copies_only_ended_cases(before, after, caller),
+    )
+    proved require kept_sources
+
     kept_timing = tx.keeps_rule(
       "there's a settlement as soon as both have submitted",
       settles_at_once(before, after),

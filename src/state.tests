@@ -158,6 +158,24 @@ test "the list never changes under submitted points" {
   ) == "the list never changes under submitted points"
 }
 
+fn copied() -> Case { Case { ..draft(), source_id: "1" } }
+
+test "a copy is of its mediator's own ended case, and always of the same one" {
+  rule = "a copy is of its mediator's own ended case, and always of the same one"
+  ended = each(closed(sent()), reached(:submitted, :declined("")))
+  expect broken_rule(ended, "Mia", db => db.cases.put("2", copied())) is none
+  expect broken_rule(sent(), "Mia", db => db.cases.put("2", copied())) == rule
+  for (user, case) in [
+    ("Mia", Case { ..copied(), source_id: "0" }),
+    ("Eve", Case { ..copied(), mediator: person("Eve") }),
+  ] {
+    expect broken_rule(ended, user, db => db.cases.put("2", case)) == rule
+  }
+
+  expect rule_against("Mia", draft(), copied()) == rule
+  expect rule_against("Mia", copied(), draft()) == rule
+}
+
 test "there's a settlement as soon as both have submitted" {
   rule = "there's a settlement as soon as both have submitted"
   (waiting, proposed) = (reached(:submitted, :weighing), reached(:submitted, :submitted))
