@@ -88,11 +88,15 @@ pub fn State.lists_sent_since(self, user: User, start: Moment) -> Int {
 }
 
 // ## Points
-// These two functions are the only ways to look inside a ballot, as main.stet claims.
+// `own_ballot` and `revealed_ballots` are the only ways to look inside a ballot, as main.stet claims.
+
+fn State.stored_points(self, case_id: Str, side: Side) -> Private<Ballot>? {
+  @ballots.get((case_id, side.name)) else @carried.get((case_id, side.name))
+}
 
 pub fn State.own_ballot(self, seat: Seat) -> Ballot {
   :side(side) = seat.role else return Ballot {}
-  stored = @ballots.get((seat.case_id, side.name)) else return Ballot {}
+  stored = @stored_points(seat.case_id, side) else return Ballot {}
   stored.read(private_rows.read_as(seat.user_id)) else panic("a side is always the same person")
 }
 

@@ -102,8 +102,7 @@ test "if both accept as the mediator closes, it's agreed only if both were told 
   })
 }
 
-test "after a decline, the mediator starts again with the list but none of the points"
-    with test_tabs {
+test "after a decline, the mediator starts again with the list and its points" with test_tabs {
   play(() => {
     Cast { mia, ann, bo, id } = both_submitted()
     expect mia.send(Server.decisions.start_again(id)) fails e and e.message.contains("locked")
@@ -115,7 +114,7 @@ test "after a decline, the mediator starts again with the list but none of the p
     desk.click("Send the list")
     desk.click("Send it")
     tab = ann.open_tab(desk.address())
-    expect tab.count(css(".issue")) == 4 and tab.is_visible("100 points left")
+    expect tab.count(css(".issue")) == 4 and tab.is_visible("All 100 points spread")
     tab.click("the earlier case")
     expect tab.is_visible("Bo declined this settlement")
   })

@@ -21,6 +21,12 @@ export mutation send(user: User, edit db: State, edit tx: Tx, seen: Seen<Standin
     fail calls.invalid("You can send lists {max_sendings_a_day} times a day. Try again tomorrow.")
   }
 
+  // Until now, the mediator could still change who the sides are.
+  if seat.case.list_status is :draft {
+    db.carry_points(seat, :first)
+    db.carry_points(seat, :second)
+  }
+
   history.advance(edit db, edit tx, seat, :sent_list, Case { ..seat.case, list_status: :sent })
 }
 

@@ -19,7 +19,11 @@ export mutation save(user: User, edit db: State, id: Text, lines: List<Line>) {
   }
 
   seat = db.seat_to(:weigh, user, id)
-  db.save_ballot(seat, filled_in(db.own_ballot(seat), seat, lines))
+  var ballot = filled_in(db.own_ballot(seat), seat, lines)
+
+  // Otherwise the points for removed issues would pile up from one copy to the next.
+  ballot.points.retain((issue_id, _) => seat.case.issues.any(issue => issue.id == issue_id))
+  db.save_ballot(seat, ballot)
 }
 
 // The page sends all of the points that it shows, since another device may have saved different

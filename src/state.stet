@@ -50,6 +50,10 @@ pub type State {
   cases: store.Table<Text, Case, store.InMemory, CaseIndexes> = store.Table(),
   ballots: store.Table<(Text, Text), Private<Ballot>> = store.Table(),  // by case id and side
 
+  // What a side of a copy starts with, by the same key. It stands in for their ballot until they
+  // save one, and is kept apart so that nothing but a side's own ballot can count as submitted.
+  carried: store.Table<(Text, Text), Private<Ballot>> = store.Table(),
+
   // The key is the case's id and then the event's, so a case's events are together and in order.
   events: store.Table<(Text, Text), Event, store.InMemory, EventIndexes> = store.Table(),
 }
@@ -70,7 +74,7 @@ pub State is saved_state.Stored {
   // A change that breaks a rule saves nothing. Each `proved require` shows that no mutation does.
   fn rules(before: State, after: State, edit tx: Tx) {
     // A new table won't compile until it's listed here, as a reminder to give it rules.
-    State { people: _, cases: _, ballots: _, events: _ } = after
+    State { people: _, cases: _, ballots: _, carried: _, events: _ } = after
     caller = before.people.get(tx.user_id)?.email
 
     kept_addresses = tx.keeps_rule(
@@ -254,6 +258,15 @@ pub fn State.save_ballot(edit self, seat: Seat, take ballot: Ballot) {
   @ballots.put((seat.case_id, seat.side().name), Private(seat.user_id, ballot))
 }
 
+// Gives a side of a copy the points that the same person had in the ended case. The mediator may
+// have changed the sides, so that goes by their address. It's copied without being opened.
+pub fn State.carry_points(edit self, seat: Seat, side: Side) {
+  source_id = seat.case.source_id else return
+  source = @cases.get(source_id) else panic("a case that has ended stays")
+  some(:side(old_side)) = source.role_of(seat.case.details.sides.of(side).email) else return
+  @carried.put((seat.case_id, side.name), @stored_points(source_id, old_side) else return)
+}
+
 // A mediator who sent and took back as many lists as they may would have 160 steps to spare.
 const max_steps_a_day = 200
 
@@ -276,8 +289,8 @@ pub spec fn State.has_proposal_count(self, id: Text, count: Int) -> Bool {
 
 // The two States may hold any points, or none, for this side of this case. All else is the same.
 pub spec fn State.differs_only_in_ballot(self, other: State, id: Text, side: Side) -> Bool {
-  State { people, cases, ballots, events } = self  // A new table has to be listed here.
-  identical((people, cases, events), (other.people, other.cases, other.events))
+  State { people, cases, ballots, carried, events } = self  // A new table has to be listed here.
+  identical((people, cases, carried, events), (other.people, other.cases, other.carried, other.events))
     and every key: (Text, Text) {
       key == (id, side.name) or identical(ballots.row(key), other.ballots.row(key))
     }

@@ -4,15 +4,20 @@ import ../share/settlement { Award, Division, Points, bids_of }
 import ../share/terms { Terms, buy_out, split, turns }
 import ./mediation { Details, Issue, Note, Progress, Wording, bakery, person, titled }
 
+// Saves `case` as "1".
+fn with_case(case: Case) -> State {
+  var db = State {}
+  for name in ["Mia", "Ann", "Bo", "Eve"] { db.people.insert(name, person(name)) }
+  db.cases.insert("1", case)
+  db.ballots.insert(("1", "first"), ballot("Ann", 70))
+  db.ballots.insert(("1", "second"), ballot("Bo", 40))
+  db.events.insert(("1", "1"), mias_step())
+  db
+}
+
 // Returns the rule that `user_id` would break by this edit, if `case` were saved as "1".
 fn broken_rule(case: Case, user_id: Str, make_edit: fn(edit State)) -> Text? {
-  var before = State {}
-  for name in ["Mia", "Ann", "Bo", "Eve"] { before.people.insert(name, person(name)) }
-  before.cases.insert("1", case)
-  before.ballots.insert(("1", "first"), ballot("Ann", 70))
-  before.ballots.insert(("1", "second"), ballot("Bo", 40))
-  before.events.insert(("1", "1"), mias_step())
-
+  before = with_case(case)
   var after = copy before, tx = saved_state.fake_tx(user_id, Moment.epoch())
   make_edit(edit after)
   saved_state.run_rules(before, after, edit tx)
@@ -50,6 +55,14 @@ pub fn with_long_cases(count: Size) -> State {
   var db = State {}
   db.people.insert("Ann", person("Ann"))
   for id in 0..count { db.cases.insert("{id}", Case { ..sent(), issues }) }
+  db
+}
+
+// Case "1" was declined, and "2" is a draft copy of it, as they were saved before points were
+// carried over.
+pub fn with_older_copy() -> State {
+  var db = with_case(reached(:submitted, :declined("")))
+  db.cases.insert("2", Case { ..draft(), earlier_id: "1" })
   db
 }
 

@@ -1,0 +1,211 @@
+// Carrying points over to a copy of an ended case.
+import calls { Edit, Seen }
+import test_tabs { BrowserTab, css }
+import server/backend { fake_user }
+import server/saved_state
+import server/scenarios { TestClient, kill, start }
+import ../share/settlement { Points }
+import ./account { joined }
+import ./answers { declining }
+import ./cases { case_for, drafted, seen_by }
+import ./decisions { Cast, list_sent }
+import ./issues
+import ./main { play }
+import ./mediation { bakery, titled }
+import ./points { ann_submitted, anns_points, bos_points, both_submitted, lines_for, submission }
+import ./state { with_older_copy }
+
+with scenarios
+
+fn declined_bakery() -> Cast {
+  cast = both_submitted()
+  cast.bo.send(declining(cast.bo, cast.id, ""))
+  cast
+}
+
+fn send_list(mia: TestClient, id: Str) { mia.send(Server.decisions.send(seen_by(mia, id))) }
+
+fn close(mia: TestClient, id: Str) { mia.send(Server.decisions.close(seen_by(mia, id))) }
+
+// Starts again from an ended case, sends the list as it is, and returns the copy's id.
+fn sent_again(mia: TestClient, ended_id: Str) -> Text {
+  id = mia.send(Server.decisions.start_again(ended_id))
+  send_list(mia, id)
+  id
+}
+
+// Returns the numbers in the form's boxes, as in "50, 10, 30, 10".
+fn boxes(tab: BrowserTab) -> Text {
+  tab.texts(css(".issue h3")).map(title => tab.value("Points for {title}")).join(", ")
+}
+
+fn submit_form(tab: BrowserTab) {
+  tab.click("Submit my points")
+  tab.click("Submit them")
+}
+
+test "a copy opens with each side's points, which they still have to submit" with test_tabs {
+  play(() => {
+    Cast { mia, ann, bo, id: declined_id } = declined_bakery()
+    id = sent_again(mia, declined_id)
+    (anns, bos, desk) =
+      (ann.open_tab("/cases/{id}"), bo.open_tab("/cases/{id}"), mia.open_tab("/cases/{id}"))
+    expect boxes(anns) == "50, 10, 30, 10" and boxes(bos) == "16, 9, 20, 55"
+    expect desk.is_visible("Waiting for Ann and Bo") and desk.count(css(".my-points")) == 0
+    expect desk.texts(css(".history p")) == ["Mia sent the list"]
+
+    // A submission has only the points that are sent with it.
+    expect ann.send(submission(ann, id, [])) fails e and e.message.contains("add up to 0")
+
+    submit_form(anns)
+    expect case_for(ann, id).progress.first is :submitted and case_for(ann, id).settlement is none
+    submit_form(bos)
+    expect bos.texts(css(".side-first li strong")) == ["The name", "The oven (68%)"]
+    expect bos.is_visible("exactly 17/25") and bos.texts(css(".total strong")) == ["70.4", "70.4"]
+  })
+}
+
+test "carried points follow their issues, and aren't scaled" with test_tabs {
+  play(() => {
+    Cast { mia, ann, bo, id: declined_id } = declined_bakery()
+    id = mia.send(Server.decisions.start_again(declined_id))
+    [name, van, oven, lease] = copy case_for(mia, id).issues else panic("not four issues")
+    mia.send(Server.issues.remove(id, Seen.of(van)))
+    _ = mia.send(Server.issues.reword(id, oven.id, Edit.of(oven.wording, titled("The big oven"))))
+    mia.send(Server.issues.move(id, lease.id, name.id))
+    mia.send(Server.issues.add(id, titled("The website")))
+    send_list(mia, id)
+
+    for (side, carried, left) in [(copy ann, "10, 50, 30, 0", 10), (bo, "55, 16, 20, 0", 9)] {
+      tab = side.open_tab("/cases/{id}")
+      expect boxes(tab) == carried and tab.is_visible("{left} points left")
+      tab.click("Submit my points")
+      expect tab.is_visible("Spread exactly 100 points, and then submit.")
+      expect side.send(submission(side, id, case_for(side, id).my_points)) fails e
+        and e.message.contains("add up to {100 - left}")
+      tab.type("Points for The website", "{left}")
+      submit_form(tab)
+    }
+
+    tab = ann.open_tab("/cases/{id}")
+    expect tab.texts(css(".side-first li strong")) == ["The name", "The big oven (68%)"]
+    expect tab.is_visible("exactly 17/25") and tab.texts(css(".total strong")) == ["70.4", "70.4"]
+  })
+}
+
+test "points that were only saved are carried too" with test_tabs {
+  play(() => {
+    Cast { mia, ann, bo, id: closed_id } = list_sent()
+    ann.send(Server.points.save(closed_id, lines_for(ann, closed_id, [40, 0, 25])))
+    close(mia, closed_id)
+    id = sent_again(mia, closed_id)
+    (anns, bos) = (ann.open_tab("/cases/{id}"), bo.open_tab("/cases/{id}"))
+    expect boxes(anns) == "40, 0, 25, 0" and anns.is_visible("35 points left")
+    expect boxes(bos) == "0, 0, 0, 0"
+  })
+}
+
+test "a change to carried points stays, even to 0, and leaves the ended case alone" with test_tabs {
+  play(() => {
+    Cast { mia, ann, bo, id: declined_id } = declined_bakery()
+    declined = case_for(ann, declined_id)
+    id = sent_again(mia, declined_id)
+    tab = ann.open_tab("/cases/{id}")
+    tab.type("Points for The name", "0")
+    expect boxes(tab) == "0, 10, 30, 10"
+
+    kill()
+    start([])
+    tab.reload()
+    expect boxes(tab) == "0, 10, 30, 10"
+
+    mia.send(Server.decisions.revise(seen_by(mia, id)))
+    expect case_for(bo, id).my_points == bos_points
+    send_list(mia, id)
+    tab.reload()
+    expect boxes(tab) == "0, 10, 30, 10"
+    expect boxes(bo.open_tab("/cases/{id}")) == "16, 9, 20, 55"
+
+    for title in ["The van", "The oven", "The lease"] { tab.type("Points for {title}", "0") }
+    tab.reload()
+    expect boxes(tab) == "0, 0, 0, 0"
+    expect case_for(ann, declined_id) == declined and declined.my_points == anns_points
+
+    // The points that she cleared don't come back in a third try.
+    close(mia, id)
+    expect boxes(ann.open_tab("/cases/{sent_again(mia, id)}")) == "0, 0, 0, 0"
+  })
+}
+
+test "a copy of a copy has the points as they then stood, opened or not" with test_tabs {
+  play(() => {
+    Cast { mia, ann, bo, id: declined_id } = declined_bakery()
+    second_id = sent_again(mia, declined_id)
+    ann.send(Server.points.save(second_id, lines_for(ann, second_id, [0, 10, 30, 60])))
+    close(mia, second_id)
+    id = sent_again(mia, second_id)
+    (anns, bos) = (ann.open_tab("/cases/{id}"), bo.open_tab("/cases/{id}"))
+    expect boxes(anns) == "0, 10, 30, 60" and boxes(bos) == "16, 9, 20, 55"
+
+    // Another copy of the first case has that case's points.
+    expect case_for(ann, sent_again(mia, declined_id)).my_points == anns_points
+  })
+}
+
+test "a case that ended earlier is copied with its points, but an earlier copy has none" {
+  (mia, ann) = (fake_user("Mia"), fake_user("Ann"))
+  var db = with_older_copy(), tx = saved_state.fake_tx("Mia", Moment.epoch())
+  new_id = decisions.start_again(mia, edit db, edit tx, "1")
+  for id in [copy new_id, "2"] {
+    decisions.send(mia, edit db, edit tx, Seen.of(cases.one(mia, db, id).standing))
+  }
+
+  expect cases.one(ann, db, new_id).my_points == [70, 30]
+  expect cases.one(ann, db, "2").my_points == [0, 0]
+}
+
+test "points for a removed issue aren't saved again, to be passed on to each later copy" {
+  (mia, ann) = (fake_user("Mia"), fake_user("Ann"))
+  var db = with_older_copy(), tx = saved_state.fake_tx("Mia", Moment.epoch())
+  id = decisions.start_again(mia, edit db, edit tx, "1")
+  issues.remove(mia, edit db, id, Seen.of(cases.one(mia, db, id).issues[0]))
+  issues.add(mia, edit db, edit tx, id, titled("van"))
+  decisions.send(mia, edit db, edit tx, Seen.of(cases.one(mia, db, id).standing))
+  expect cases.one(ann, db, id).my_points == [30, 0]
+  points.save(ann, edit db, id, [points.Line { issue_id: "oven", points: 5 }])
+  expect db.own_ballot(db.seat(ann, id)).points.keys() == ["oven"]
+}
+
+test "a case that's written from scratch has no points, however like an ended one it is"
+    with test_tabs {
+  play(() => {
+    Cast { mia, ann, bo, .. } = declined_bakery()
+    id = drafted(mia)
+    send_list(mia, id)
+    for side in [ann, bo] { expect boxes(side.open_tab("/cases/{id}")) == "0, 0, 0, 0" }
+  })
+}
+
+test "points go with the person, whoever the mediator makes the sides" {
+  play(() => {
+    Cast { mia, ann, bo, id: declined_id } = declined_bakery()
+    id = mia.send(Server.decisions.start_again(declined_id))
+
+    // Bo changes sides and is renamed. Eve takes his place, and Ann's name.
+    var details = bakery("Bo", "Eve")
+    details.sides.first.name = "Robert"
+    details.sides.second.name = "Ann"
+    _ = mia.send(Server.cases.describe(id, Edit.of(bakery(), details)))
+    send_list(mia, id)
+    expect case_for(bo, id).my_points == bos_points
+    expect case_for(joined("Eve"), id).my_points == [0, 0, 0, 0]
+
+    // Ann had no points in that case, so she has none in a copy of it.
+    close(mia, id)
+    third_id = mia.send(Server.decisions.start_again(id))
+    _ = mia.send(Server.cases.describe(third_id, Edit.of(details, bakery())))
+    send_list(mia, third_id)
+    expect case_for(ann, third_id).my_points == [0, 0, 0, 0]
+    expect case_for(bo, third_id).my_points == bos_points
+  })
+}
