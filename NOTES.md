@@ -61,7 +61,7 @@ Carrying points over:
 - When a copy is first sent, each side starts with the points that they had in the case that it was copied from, whether those were submitted, saved, or carried there and never opened. They count as saved and unfinished. That isn't a step, and sends no mail.
 - Points go by a person's address, so they follow someone who is renamed or changes sides. Someone who wasn't a side in that case starts with zeros.
 - An issue keeps its points if it's reworded or moved. One that's removed loses them, even if its title is added again, and a new one starts at 0. Nothing is scaled.
-- Until a side first changes a number or submits, a line above their form says that the points are from the earlier case. Typing a number over itself isn't a change. There's no line if all their points for the issues on the list are 0.
+- Until a side first changes a number or submits, a line above their form says that the points are from the earlier case. It doesn't come back if they change the number back, or take their points back. There's no line if all their points for the issues on the list are 0.
 - A copy that was made before points were carried over starts with zeros, even if it's sent afterward.
 
 Terms:

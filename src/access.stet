@@ -100,6 +100,10 @@ pub fn State.own_ballot(self, seat: Seat) -> Ballot {
   stored.read(private_rows.read_as(seat.user_id)) else panic("a side is always the same person")
 }
 
+pub fn State.has_own_ballot(self, seat: Seat) -> Bool {
+  seat.role is :side(side) and @ballots.has((seat.case_id, side.name))
+}
+
 pub fn State.revealed_ballots(self, case_id: Str) -> Pair<Ballot>? {
   claim if result is not none {
     @cases.get(case_id) is some(saved)

@@ -3,7 +3,7 @@ import calls { Edit, Seen }
 import test_tabs { BrowserTab, css }
 import server/backend { fake_user }
 import server/saved_state
-import server/scenarios { TestClient, kill, start }
+import server/scenarios { TestClient, kill, start, wait }
 import ../share/settlement { Points }
 import ./account { joined }
 import ./answers { declining }
@@ -39,6 +39,10 @@ fn boxes(tab: BrowserTab) -> Text {
   tab.texts(css(".issue h3")).map(title => tab.value("Points for {title}")).join(", ")
 }
 
+fn has_line(tab: BrowserTab) -> Bool {
+  tab.is_visible("These are your points from the earlier case. Check them before you submit.")
+}
+
 fn submit_form(tab: BrowserTab) {
   tab.click("Submit my points")
   tab.click("Submit them")
@@ -51,6 +55,7 @@ test "a copy opens with each side's points, which they still have to submit" wit
     (anns, bos, desk) =
       (ann.open_tab("/cases/{id}"), bo.open_tab("/cases/{id}"), mia.open_tab("/cases/{id}"))
     expect boxes(anns) == "50, 10, 30, 10" and boxes(bos) == "16, 9, 20, 55"
+    expect has_line(anns) and has_line(bos) and not has_line(desk)
     expect desk.is_visible("Waiting for Ann and Bo") and desk.count(css(".my-points")) == 0
     expect desk.texts(css(".history p")) == ["Mia sent the list"]
 
@@ -78,7 +83,7 @@ test "carried points follow their issues, and aren't scaled" with test_tabs {
 
     for (side, carried, left) in [(copy ann, "10, 50, 30, 0", 10), (bo, "55, 16, 20, 0", 9)] {
       tab = side.open_tab("/cases/{id}")
-      expect boxes(tab) == carried and tab.is_visible("{left} points left")
+      expect boxes(tab) == carried and tab.is_visible("{left} points left") and has_line(tab)
       tab.click("Submit my points")
       expect tab.is_visible("Spread exactly 100 points, and then submit.")
       expect side.send(submission(side, id, case_for(side, id).my_points)) fails e
@@ -100,8 +105,8 @@ test "points that were only saved are carried too" with test_tabs {
     close(mia, closed_id)
     id = sent_again(mia, closed_id)
     (anns, bos) = (ann.open_tab("/cases/{id}"), bo.open_tab("/cases/{id}"))
-    expect boxes(anns) == "40, 0, 25, 0" and anns.is_visible("35 points left")
-    expect boxes(bos) == "0, 0, 0, 0"
+    expect boxes(anns) == "40, 0, 25, 0" and anns.is_visible("35 points left") and has_line(anns)
+    expect boxes(bos) == "0, 0, 0, 0" and not has_line(bos)
   })
 }
 
@@ -112,19 +117,20 @@ test "a change to carried points stays, even to 0, and leaves the ended case alo
     id = sent_again(mia, declined_id)
     tab = ann.open_tab("/cases/{id}")
     tab.type("Points for The name", "0")
-    expect boxes(tab) == "0, 10, 30, 10"
+    expect boxes(tab) == "0, 10, 30, 10" and not has_line(tab)
 
     kill()
     start([])
     tab.reload()
-    expect boxes(tab) == "0, 10, 30, 10"
+    expect boxes(tab) == "0, 10, 30, 10" and not has_line(tab)
 
     mia.send(Server.decisions.revise(seen_by(mia, id)))
     expect case_for(bo, id).my_points == bos_points
     send_list(mia, id)
     tab.reload()
-    expect boxes(tab) == "0, 10, 30, 10"
-    expect boxes(bo.open_tab("/cases/{id}")) == "16, 9, 20, 55"
+    expect boxes(tab) == "0, 10, 30, 10" and not has_line(tab)
+    bos = bo.open_tab("/cases/{id}")
+    expect boxes(bos) == "16, 9, 20, 55" and has_line(bos)
 
     for title in ["The van", "The oven", "The lease"] { tab.type("Points for {title}", "0") }
     tab.reload()
@@ -133,7 +139,8 @@ test "a change to carried points stays, even to 0, and leaves the ended case alo
 
     // The points that she cleared don't come back in a third try.
     close(mia, id)
-    expect boxes(ann.open_tab("/cases/{sent_again(mia, id)}")) == "0, 0, 0, 0"
+    tab.visit("/cases/{sent_again(mia, id)}")
+    expect boxes(tab) == "0, 0, 0, 0" and not has_line(tab)
   })
 }
 
@@ -146,6 +153,7 @@ test "a copy of a copy has the points as they then stood, opened or not" with te
     id = sent_again(mia, second_id)
     (anns, bos) = (ann.open_tab("/cases/{id}"), bo.open_tab("/cases/{id}"))
     expect boxes(anns) == "0, 10, 30, 60" and boxes(bos) == "16, 9, 20, 55"
+    expect has_line(anns) and has_line(bos)
 
     // Another copy of the first case has that case's points.
     expect case_for(ann, sent_again(mia, declined_id)).my_points == anns_points
@@ -160,8 +168,9 @@ test "a case that ended earlier is copied with its points, but an earlier copy h
     decisions.send(mia, edit db, edit tx, Seen.of(cases.one(mia, db, id).standing))
   }
 
-  expect cases.one(ann, db, new_id).my_points == [70, 30]
-  expect cases.one(ann, db, "2").my_points == [0, 0]
+  (newer, older) = (cases.one(ann, db, new_id), cases.one(ann, db, "2"))
+  expect newer.my_points == [70, 30] and newer.are_points_carried
+  expect older.my_points == [0, 0] and not older.are_points_carried
 }
 
 test "points for a removed issue aren't saved again, to be passed on to each later copy" {
@@ -182,7 +191,10 @@ test "a case that's written from scratch has no points, however like an ended on
     Cast { mia, ann, bo, .. } = declined_bakery()
     id = drafted(mia)
     send_list(mia, id)
-    for side in [ann, bo] { expect boxes(side.open_tab("/cases/{id}")) == "0, 0, 0, 0" }
+    for side in [ann, bo] {
+      tab = side.open_tab("/cases/{id}")
+      expect boxes(tab) == "0, 0, 0, 0" and not has_line(tab)
+    }
   })
 }
 
@@ -207,5 +219,45 @@ test "points go with the person, whoever the mediator makes the sides" {
     send_list(mia, third_id)
     expect case_for(ann, third_id).my_points == [0, 0, 0, 0]
     expect case_for(bo, third_id).my_points == bos_points
+  })
+}
+
+test "the line goes at the first change or submission, and doesn't come back" with test_tabs {
+  play(() => {
+    Cast { mia, ann, id: declined_id, .. } = declined_bakery()
+    id = sent_again(mia, declined_id)
+    ann.send(Server.points.save(id, lines_for(ann, id, anns_points)))  // This changes no number.
+    tab = ann.open_tab("/cases/{id}")
+    expect has_line(tab)
+
+    if each("change", "submit") == "change" {
+      tab.set_network(:late_request(5s))
+      for amount in ["49", "50"] {
+        tab.type("How much The name matters", amount)
+        expect not has_line(tab)
+      }
+
+      tab.set_network(:ok)
+      wait(45s)
+    } else {
+      submit_form(tab)
+      tab.click("Take my points back")
+    }
+
+    tab.reload()
+    expect boxes(tab) == "50, 10, 30, 10" and not has_line(tab)
+  })
+}
+
+test "there's no line for someone whose only points were for an issue that's gone" with test_tabs {
+  play(() => {
+    Cast { mia, ann, id: closed_id, .. } = list_sent()
+    ann.send(submission(ann, closed_id, [100]))
+    close(mia, closed_id)
+    id = mia.send(Server.decisions.start_again(closed_id))
+    mia.send(Server.issues.remove(id, Seen.of(case_for(mia, id).issues[0])))
+    send_list(mia, id)
+    tab = ann.open_tab("/cases/{id}")
+    expect boxes(tab) == "0, 0, 0" and not has_line(tab)
   })
 }

@@ -51,6 +51,7 @@ pub data CaseView {
   issues: List<Issue>,
   progress: Pair<Progress>,
   my_points: List<Points>,  // These are in the list's order, and all 0 for the mediator.
+  are_points_carried: Bool,  // They're from an earlier case, and haven't been changed or submitted.
   settlement: Settlement?,
   proposals: List<ProposedTerms>,
   earlier_id: Text?,
@@ -62,6 +63,7 @@ export query one(user: User, db: State, id: Text) -> CaseView {
   seat = db.seat(user, id)
   Case { mediator, details, issues, progress, settlement, proposals, .. } = seat.case
   ballot = db.own_ballot(seat)
+  my_points = issues.map(issue => ballot.points_for(issue))
   CaseView {
     standing: Standing(seat),
     offer: Offer(seat),
@@ -71,7 +73,8 @@ export query one(user: User, db: State, id: Text) -> CaseView {
     names: details.names(),
     issues,
     progress,
-    my_points: issues.map(issue => ballot.points_for(issue)),
+    my_points,
+    are_points_carried: my_points.sum() > 0 and not db.has_own_ballot(seat),
     settlement,
     proposals,
     earlier_id: db.earlier_seat(user, seat)?.case_id,

@@ -28,6 +28,7 @@ claim never uses private_rows.read_as except [
 
 // So another query or mutation can only get at saved points by calling one of these three.
 claim never uses state.State.own_ballot except [cases.one, points.save]
+claim never uses state.State.has_own_ballot except [cases.one]
 claim never uses state.State.revealed_ballots except [points.submit]
 
 fn main() {

@@ -19,7 +19,11 @@ export mutation save(user: User, edit db: State, id: Text, lines: List<Line>) {
   }
 
   seat = db.seat_to(:weigh, user, id)
-  var ballot = filled_in(db.own_ballot(seat), seat, lines)
+  saved = db.own_ballot(seat)
+  var ballot = filled_in(saved, seat, lines)
+
+  // Carried points stay marked as such until a number changes, and clearing a 0 doesn't count.
+  if seat.case.issues.all(issue => ballot.points_for(issue) == saved.points_for(issue)) { return }
 
   // Otherwise the points for removed issues would pile up from one copy to the next.
   ballot.points.retain((issue_id, _) => seat.case.issues.any(issue => issue.id == issue_id))

@@ -1,5 +1,8 @@
 form { max-width: none; gap: 0 }
 
+.carried { min-height: 3.25rem }
+.carried p { max-width: none }
+
 .weighed { display: grid; gap: 0.5rem 1.5rem; align-items: center; padding-block: 1rem }
 
 @media (min-width: 44rem) {

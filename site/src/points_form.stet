@@ -17,6 +17,10 @@ pub view PointsForm(case: CaseView, side: Side) {
   var unfinished: List<Line> = []
   live saving = Server.points.save.pending.flat_map(call => call.args.lines)
   live shown = with_changes(case, @saving + @unfinished)
+  live is_changed = (@saving + @unfinished).any(line => with_changes(case, [line]) != case.my_points)
+
+  // The line's space is kept, or a second click on a box's arrow would land on the next issue's.
+  var opened_with_line = case.are_points_carried
 
   fn save(lines: List<Line>) {
     Server.points.save(case.standing.id, lines)
@@ -36,6 +40,16 @@ pub view PointsForm(case: CaseView, side: Side) {
     ) {
       await Server.points.submit(@decision.seen, lines)
     }
+  }
+
+  if @opened_with_line {
+    <div class="carried">
+      if case.are_points_carried and not @is_changed {
+        <p class="alert">
+          "These are your points from the earlier case. Check them before you submit."
+        </p>
+      }
+    </div>
   }
 
   // Housemates may share a computer, so the points are kept off the device.
