@@ -88,7 +88,8 @@ pub fn State.lists_sent_since(self, user: User, start: Moment) -> Int {
 }
 
 // ## Points
-// `own_ballot` and `revealed_ballots` are the only ways to look inside a ballot, as main.stet claims.
+// `own_ballot` and `revealed_ballots` are the only ways to look inside a ballot, as main.stet
+// claims.
 
 fn State.stored_points(self, case_id: Str, side: Side) -> Private<Ballot>? {
   @ballots.get((case_id, side.name)) else @carried.get((case_id, side.name))

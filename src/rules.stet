@@ -102,6 +102,36 @@ fn copies_only_ended_cases(before: State, after: State, caller: Email?) -> Bool 
   })
 }
 
+// This also limits the table to two rows for each list that's sent.
+fn carries_only_at_first_sending(before: State, after: State) -> Bool {
+  after.carried.all_changes(before.carried, ((case_id, side_name), _, _) => {
+    before.cases.get(case_id)?.list_status == :draft
+      and after.cases.get(case_id)?.list_status == :sent
+      and (side_name == Side.first.name or side_name == Side.second.name)
+  })
+}
+
+fn carries_own_points(before: State, after: State) -> Bool {
+  after.cases.all_changes(before.cases, (id, was, now) => {
+    (some(earlier), some(later)) = (was, now) else return true
+    if earlier.list_status is not :draft or later.list_status is :draft { return true }
+    Side.all.all(side => {
+      after.carried.get((id, side.name))
+        == points_in(before, later.source_id, later.details.sides.of(side).email)
+    })
+  })
+}
+
+// This doesn't call `stored_points`, or a mistake there would change the rule along with the code.
+fn points_in(db: State, case_id: Text?, address: Email) -> Private<Ballot>? {
+  id = try case_id
+  sides = (try db.cases.get(id)).details.sides
+  if address != sides.first.email and address != sides.second.email { return none }
+  side: Side = if address == sides.first.email { :first } else { :second }
+  if db.ballots.has((id, side.name)) { return db.ballots.get((id, side.name)) }
+  db.carried.get((id, side.name))
+}
+
 // ## Settlements
 
 fn settles_at_once(before: State, after: State) -> Bool {

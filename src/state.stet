@@ -125,6 +125,18 @@ pub State is saved_state.Stored {
     )
     proved require kept_sources
 
+    kept_carrying = tx.keeps_rule(
+      "carried points only change when a list is first sent",
+      carries_only_at_first_sending(before, after),
+    )
+    proved require kept_carrying
+
+    kept_owners = tx.keeps_rule(
+      "a side starts with just the points that the same person had in the copied case",
+      carries_own_points(before, after),
+    )
+    proved require kept_owners
+
     kept_timing = tx.keeps_rule(
       "there's a settlement as soon as both have submitted",
       settles_at_once(before, after),
@@ -290,7 +302,10 @@ pub spec fn State.has_proposal_count(self, id: Text, count: Int) -> Bool {
 // The two States may hold any points, or none, for this side of this case. All else is the same.
 pub spec fn State.differs_only_in_ballot(self, other: State, id: Text, side: Side) -> Bool {
   State { people, cases, ballots, carried, events } = self  // A new table has to be listed here.
-  identical((people, cases, carried, events), (other.people, other.cases, other.carried, other.events))
+  identical(
+    (people, cases, carried, events),
+    (other.people, other.cases, other.carried, other.events),
+  )
     and every key: (Text, Text) {
       key == (id, side.name) or identical(ballots.row(key), other.ballots.row(key))
     }

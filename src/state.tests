@@ -17,7 +17,10 @@ fn with_case(case: Case) -> State {
 
 // Returns the rule that `user_id` would break by this edit, if `case` were saved as "1".
 fn broken_rule(case: Case, user_id: Str, make_edit: fn(edit State)) -> Text? {
-  before = with_case(case)
+  rule_broken_in(with_case(case), user_id, make_edit)
+}
+
+fn rule_broken_in(before: State, user_id: Str, make_edit: fn(edit State)) -> Text? {
   var after = copy before, tx = saved_state.fake_tx(user_id, Moment.epoch())
   make_edit(edit after)
   saved_state.run_rules(before, after, edit tx)
@@ -187,6 +190,60 @@ test "a copy is of its mediator's own ended case, and always of the same one" {
 
   expect rule_against("Mia", draft(), copied()) == rule
   expect rule_against("Mia", copied(), draft()) == rule
+}
+
+test "carried points only change when a list is first sent" {
+  rule = "carried points only change when a list is first sent"
+  var before = with_case(each(draft(), sent(), closed(sent())))
+  before.carried.insert(("1", "first"), ballot("Ann", 70))
+  user = each("Mia", "Ann")
+  expect rule_broken_in(before, user, db => db.carried.remove(("1", "first"))) == rule
+  for key in [("1", "first"), ("1", "second"), ("2", "first")] {
+    expect rule_broken_in(before, user, db => db.carried.put(key, ballot("Ann", 5))) == rule
+  }
+
+  expect broken_rule(draft(), "Mia", db => {
+    db.cases.put("1", sent())
+    db.carried.put(("1", "third"), ballot("Ann", 70))
+  }) == rule
+}
+
+// Returns the rule that Mia would break by sending `case` with these points carried to its sides.
+// In the closed case "1", Ann and Bo have both saved over points that were carried there.
+fn rule_against_carrying(case: Case, first: Private<Ballot>?, second: Private<Ballot>?) -> Text? {
+  var before = with_case(closed(sent()))
+  before.carried.insert(("1", "first"), ballot("Ann", 1))
+  before.carried.insert(("1", "second"), ballot("Bo", 2))
+  before.cases.insert("2", case)
+  rule_broken_in(before, "Mia", db => {
+    db.cases.put("2", Case { ..case, list_status: :sent })
+    if first is some(stored) { db.carried.put(("2", "first"), stored) }
+    if second is some(stored) { db.carried.put(("2", "second"), stored) }
+  })
+}
+
+test "a side starts with just the points that the same person had in the copied case" {
+  rule = "a side starts with just the points that the same person had in the copied case"
+  (anns, bos) = (ballot("Ann", 70), ballot("Bo", 40))
+  expect rule_against_carrying(copied(), anns, bos) is none
+  expect rule_against_carrying(copied(), anns, none) == rule
+  for wrong in [ballot("Ann", 69), ballot("Ann", 1), ballot("Mia", 70)] {
+    expect rule_against_carrying(copied(), wrong, bos) == rule
+  }
+
+  recast = Case { ..copied(), details: bakery("Bo", "Eve") }
+  expect rule_against_carrying(recast, bos, none) is none
+  expect rule_against_carrying(recast, anns, none) == rule
+  expect rule_against_carrying(recast, bos, bos) == rule
+  expect rule_against_carrying(draft(), anns, bos) == rule
+}
+
+test "carried points don't count as submitted" {
+  var before = with_case(sent())
+  before.ballots.remove(("1", "first"))
+  before.carried.insert(("1", "first"), ballot("Ann", 70))
+  expect rule_broken_in(before, "Ann", db => db.cases.put("1", reached(:submitted, :weighing)))
+    == "a side that has submitted has spread exactly 100 points"
 }
 
 test "there's a settlement as soon as both have submitted" {
