@@ -8,7 +8,7 @@ import ./cases { case_for, drafted, seen_by }
 import ./decisions { Cast, list_sent }
 import ./issues
 import ./main { play }
-import ./mediation { bakery, titled }
+import ./mediation { Name, bakery, titled }
 import ./points { anns_points, bos_points, lines_for, submission }
 import ./proposals { proposing }
 
@@ -53,6 +53,7 @@ fn set_up_people(name: Str) -> Customer {
   mia.send(Server.decisions.send(seen_by(mia, abandoned)))
   mia.send(Server.decisions.close(seen_by(mia, abandoned)))
   _ = mia.send(Server.decisions.start_again(abandoned))
+  mia.send(Server.decisions.send(seen_by(mia, mia.send(Server.decisions.start_again(id)))))
 
   signed_out = joined("old-{name}")
   expect signed_out.post("/_calls/sign_out", "").status() == 204
@@ -122,13 +123,31 @@ test "points that are left in a closed case stay hidden when it's started again 
     Cast { mia, ann, bo, id } = ann_submitted_either(edit worlds)
     mia.send(Server.decisions.close(seen_by(mia, id)))
 
-    // Mia puts Bo in Ann's place, where he'd see any points that were copied with the list.
+    // Mia puts Bo in Ann's place, where he'd see her points if they went by place.
     new_id = mia.send(Server.decisions.start_again(id))
     _ = mia.send(Server.cases.describe(new_id, Edit.of(bakery(), bakery("Bo", "Ann"))))
     mia.send(Server.decisions.send(seen_by(mia, new_id)))
     bo.send(submission(bo, new_id, bos_points))
     ann.send(submission(ann, new_id, [25, 25, 25, 25]))
     pry(bo, id)
+  })
+}
+
+test "nobody else can tell whether points were carried over, even from the owner's place" {
+  set_time_limit(5m)
+  (first, second) = each(("Ann", "Bo"), ("Bo", "Ann"), ("Eve", "Bo"))
+  two_worlds.run(play, worlds => {
+    Cast { mia, ann, bo, id } = list_sent()
+    outsiders = [copy bo, copy mia, joined("Eve")]
+    saving = Server.points.save(id, lines_for(ann, id, anns_points))
+    _ = worlds.secretly(owner: ann, outsiders: outsiders, () => ann.post_call(saving))
+    mia.send(Server.decisions.close(seen_by(mia, id)))
+
+    new_id = mia.send(Server.decisions.start_again(id))
+    details = bakery(Name(first), Name(second))
+    _ = mia.send(Server.cases.describe(new_id, Edit.of(bakery(), details)))
+    mia.send(Server.decisions.send(seen_by(mia, new_id)))
+    pry(bo, new_id)
   })
 }
 

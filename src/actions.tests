@@ -1,14 +1,16 @@
 // Plays generated cases on both the server and a model of NOTES.md. A server that refused
 // everything would keep every proved rule, so this is what shows that each fair move works.
+import calls { Edit }
 import server/scenarios { TestClient }
 import ../share/settlement { Points }
+import ../share/sides { Pair }
 import ../share/terms { Terms }
 import ./answers { accepting, declining }
-import ./cases { case_for, seen_by }
+import ./cases { CaseView, case_for, seen_by }
 import ./decisions { Cast, list_sent }
 import ./issues
 import ./main { play }
-import ./mediation { Progress }
+import ./mediation { Details, Progress }
 import ./points { lines_for }
 import ./proposals { proposing }
 
@@ -35,7 +37,8 @@ type Model {
   is_closed: Bool = false,
   progress: List<Progress> = [:weighing, :weighing],
   points: List<List<Points>> = List.filled(3, [0, 0, 0, 0]),
-  proposals: List<(Int, Terms)> = [],  // with who made each
+  has_line: List<Bool> = [false, false, false],  // which says that the points were carried over
+  proposals: List<(Int, Terms)> = [],            // with who made each
 }
 
 fn Model.is_settled(self) -> Bool { not @progress.has(:weighing) }
@@ -73,6 +76,22 @@ fn Model.allows(self, person: Int, move: Move) -> Bool {
   }
 }
 
+// After starting again, the mediator sends the copy, and the play goes on there.
+fn swaps_sides(amount: Points) -> Bool { amount % 2 == 1 }
+
+// Returns the id of the mediator's newest case.
+fn send_copy(mia: TestClient, swapping: Bool) -> Text {
+  id: Text = mia.send(Server.cases.mine())[0].id
+  if swapping {
+    details = case_for(mia, id).details
+    sides = Pair { first: details.sides.second, second: details.sides.first }
+    _ = mia.send(Server.cases.describe(id, Edit.of(details, Details { ..details, sides })))
+  }
+
+  mia.send(Server.decisions.send(seen_by(mia, id)))
+  id
+}
+
 // Saving keeps the points of the issues that it leaves out, and submitting doesn't.
 fn Model.apply(edit self, person: Int, move: Move, amount: Points) {
   match move {
@@ -83,9 +102,16 @@ fn Model.apply(edit self, person: Int, move: Move, amount: Points) {
       @progress.fill(:weighing)
     }
     :close => @is_closed = true
-    :start_again => {}
-    :save => @points[person][2] = amount
+    :start_again => {
+      if swaps_sides(amount) { @points.swap(0, 1) }
+      self = Model { points: @points, has_line: @points.map(given => given != [0, 0, 0, 0]) }
+    }
+    :save => {
+      if @points[person][2] != amount { @has_line[person] = false }
+      @points[person][2] = amount
+    }
     :submit => {
+      @has_line[person] = false
       @points[person] = [amount, 100 - amount, 0, 0]
       @progress[person] = :submitted
     }
@@ -127,9 +153,9 @@ test "each move is allowed, refused and shown as the model says" (steps: Steps) 
   set_time_limit(5m)
   submitted_first = each(0..=2)  // so that many runs get as far as the answers
   play(() => {
-    Cast { mia, ann, bo, id } = list_sent()
-    people = [ann, bo, mia]
-    var model = Model {}
+    Cast { mia, ann, bo, id: first_id } = list_sent()
+    var people = [ann, bo, copy mia], id = first_id, model = Model {}
+    var ended = List<(TestClient, CaseView)>()
     for side in 0..submitted_first {
       expect model.attempt(people[side], id, :submit, Points(70 - 30 * side)) == 200
       model.apply(side, :submit, Points(70 - 30 * side))
@@ -151,10 +177,18 @@ test "each move is allowed, refused and shown as the model says" (steps: Steps) 
       (mover, move) = allowed[Int(pick) % allowed.size]
       expect model.attempt(people[mover], id, move, amount) == 200
       model.apply(mover, move, amount)
+      if move is :start_again {
+        for client in people { ended.push((client, case_for(client, id))) }
+        id = send_copy(mia, swaps_sides(amount))
+        if swaps_sides(amount) { people.swap(0, 1) }
+      }
+
+      for (client, shown) in ended { expect case_for(client, shown.standing.id) == shown }
       for person, client in people {
         shown = case_for(client, id)
         expect [shown.progress.first, shown.progress.second] == model.progress
         expect shown.my_points == model.points[person]
+        expect shown.are_points_carried == model.has_line[person]
         roles: List<Role> = [:side(:first), :side(:second), :mediator]
         expect shown.proposals.map(made => (made.role, made.terms))
           == model.proposals.map(made => (roles[made.0], made.1))

@@ -1,18 +1,20 @@
 // Carrying points over to a copy of an ended case.
 import calls { Edit, Seen }
+import tasks
 import test_tabs { BrowserTab, css }
 import server/backend { fake_user }
 import server/saved_state
-import server/scenarios { TestClient, kill, start, wait }
+import server/scenarios { TestClient, checkpoint, kill, start, wait }
 import ../share/settlement { Points }
 import ./account { joined }
 import ./answers { declining }
+import ./case_mail { expect_mail, invited }
 import ./cases { case_for, drafted, seen_by }
 import ./decisions { Cast, list_sent }
 import ./issues
 import ./main { play }
 import ./mediation { bakery, titled }
-import ./points { ann_submitted, anns_points, bos_points, both_submitted, lines_for, submission }
+import ./points { anns_points, bos_points, both_submitted, lines_for, submission }
 import ./state { with_older_copy }
 
 with scenarios
@@ -259,5 +261,63 @@ test "there's no line for someone whose only points were for an issue that's gon
     send_list(mia, id)
     tab = ann.open_tab("/cases/{id}")
     expect boxes(tab) == "0, 0, 0" and not has_line(tab)
+  })
+}
+
+test "a copy's sides get only the usual mail" {
+  play(() => {
+    Cast { mia, id: declined_id, .. } = declined_bakery()
+    wait(1m)
+    since = checkpoint()
+    id = sent_again(mia, declined_id)
+    wait(1m)
+    for name in ["ann", "bo"] { expect_mail(name, id, since, [invited]) }
+    expect_mail("mia", id, since, [])
+  })
+}
+
+test "a copy that's sent as its sides are swapped gives each person their own points" {
+  play(() => {
+    Cast { mia, ann, bo, id: declined_id } = declined_bakery()
+    id = mia.send(Server.decisions.start_again(declined_id))
+    sending = Server.decisions.send(seen_by(mia, id))
+    swapping = Server.cases.describe(id, Edit.of(bakery(), bakery("Bo", "Ann")))
+    statuses = simulate(only: [], () => tasks.map_index(2, i => {
+      (if i == 0 { mia.post_call(sending) } else { mia.post_call(swapping) }).status()
+    }))
+
+    expect statuses.count(status => status == 200) == 1
+    if statuses[0] != 200 { send_list(mia, id) }
+    expect case_for(ann, id).my_points == anns_points and case_for(bo, id).my_points == bos_points
+  })
+}
+
+test "a copy is never sent without its points, even if the server crashes or its disk fails" {
+  play(() => {
+    Cast { mia, ann, bo, id: declined_id } = declined_bakery()
+    id = mia.send(Server.decisions.start_again(declined_id))
+    (same_call, sending) =
+      (mia.with_header("idempotency-key", "k1"), Server.decisions.send(seen_by(mia, id)))
+    _ = simulate(() => same_call.post_call(sending))
+    same_call.send(sending)
+    expect case_for(ann, id).my_points == anns_points and case_for(bo, id).my_points == bos_points
+  })
+}
+
+// Two copies of one case have the same issue ids.
+test "a change that's still being saved in one copy doesn't show in another" with test_tabs {
+  play(() => {
+    Cast { mia, ann, id: declined_id, .. } = declined_bakery()
+    (one, another) = (sent_again(mia, declined_id), sent_again(mia, declined_id))
+    tab = ann.open_tab("/cases/{one}")
+    tab.set_network(each(:late_request(5s), :lost_request(1), :lost_reply(1)))
+    tab.type("How much The name matters", "7")
+    tab.set_network(:ok)
+    tab.click("Cases")
+    tab.click(css(`a[href="/cases/` + another + `"]`))
+    expect boxes(tab) == "50, 10, 30, 10" and has_line(tab)
+    wait(45s)
+    expect case_for(ann, one).my_points == [7, 10, 30, 10]
+    expect case_for(ann, another).my_points == anns_points
   })
 }

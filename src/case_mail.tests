@@ -10,9 +10,9 @@ import ./proposals { proposing }
 with scenarios
 
 // A mail's subject, and what it says above the link.
-type News = (Text, Text)
+pub type News = (Text, Text)
 
-const invited: News = (
+pub const invited: News = (
   "A list is ready for your points",
   "Mia is mediating “The bakery”, and asks you to spread 100 points over its issues.",
 )
@@ -24,7 +24,7 @@ const ready: News = (
 
 // Compares every word of every mail that this person has had, apart from the one with their code
 // for joining. So there's no room for any points.
-fn expect_mail(name: Str, id: Str, since: Checkpoint, expected: [News]) {
+pub fn expect_mail(name: Str, id: Str, since: Checkpoint, expected: [News]) {
   address = "{name}@example.com"
   mails = since.outgoing_calls("MAIL {address}")
     .map(call => (call.header("subject"), last_as_reply([call]).body))
