@@ -5,7 +5,6 @@ import test_tabs { BrowserTab, css }
 import server/backend { fake_user }
 import server/saved_state
 import server/scenarios { TestClient, checkpoint, kill, start, wait }
-import ../share/settlement { Points }
 import ./account { joined }
 import ./answers { declining }
 import ./case_mail { expect_mail, invited }

@@ -50,7 +50,7 @@ pub data CaseView {
   names: Pair<Text>,
   issues: List<Issue>,
   progress: Pair<Progress>,
-  my_points: List<Points>,  // These are in the list's order, and all 0 for the mediator.
+  my_points: List<Points>,   // These are in the list's order, and all 0 for the mediator.
   are_points_carried: Bool,  // They're from an earlier case, and haven't been changed or submitted.
   settlement: Settlement?,
   proposals: List<ProposedTerms>,

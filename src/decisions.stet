@@ -12,6 +12,9 @@ import ./state { Seat, State }
 const max_sendings_a_day = 20
 
 export mutation send(user: User, edit db: State, edit tx: Tx, seen: Seen<Standing>) {
+  // So a refusal can't tell the mediator whether a side had any points.
+  claim if fails { State.carry_points never called }
+
   seat = deciding(db, :send, user, seen)
   if seat.case.issues.size < 2 {
     fail calls.invalid("Write down at least two issues, so that there's something to trade.")
@@ -21,13 +24,10 @@ export mutation send(user: User, edit db: State, edit tx: Tx, seen: Seen<Standin
     fail calls.invalid("You can send lists {max_sendings_a_day} times a day. Try again tomorrow.")
   }
 
-  // Until now, the mediator could still change who the sides are.
-  if seat.case.list_status is :draft {
-    db.carry_points(seat, :first)
-    db.carry_points(seat, :second)
-  }
-
   history.advance(edit db, edit tx, seat, :sent_list, Case { ..seat.case, list_status: :sent })
+
+  // Until now, the mediator could still change who the sides are.
+  if seat.case.list_status is :draft { db.carry_points(seat) }
 }
 
 export mutation revise(user: User, edit db: State, edit tx: Tx, seen: Seen<Standing>) {

@@ -60,7 +60,7 @@ pub data Case {
   proposals: List<ProposedTerms> = [],  // The last has the current terms.
   is_closed: Bool = false,
   earlier_id: Text? = none,  // For a copy, this is the last case that revealed points for the list.
-  source_id: Text? = none,  // This is the case that it's a copy of. Older copies don't say.
+  source_id: Text? = none,   // This is the case that it's a copy of. Older copies don't say.
 }
   where (list_status is :sent or (progress.first is :weighing and progress.second is :weighing))
     and if settlement is none {

@@ -111,18 +111,20 @@ fn carries_only_at_first_sending(before: State, after: State) -> Bool {
   })
 }
 
+// Someone who had no points is given none, and by the rule above a draft has none already.
 fn carries_own_points(before: State, after: State) -> Bool {
   after.cases.all_changes(before.cases, (id, was, now) => {
     (some(earlier), some(later)) = (was, now) else return true
     if earlier.list_status is not :draft or later.list_status is :draft { return true }
     Side.all.all(side => {
-      after.carried.get((id, side.name))
-        == points_in(before, later.source_id, later.details.sides.of(side).email)
+      key = (id, side.name)
+      had = points_in(before, later.source_id, later.details.sides.of(side).email)
+      after.carried.get(key) == (had else before.carried.get(key))
     })
   })
 }
 
-// This doesn't call `stored_points`, or a mistake there would change the rule along with the code.
+// This doesn't call `points_of`, or a mistake there would change the rule along with the code.
 fn points_in(db: State, case_id: Text?, address: Email) -> Private<Ballot>? {
   id = try case_id
   sides = (try db.cases.get(id)).details.sides

@@ -4,6 +4,7 @@ import calls { Seen }
 import server/backend { Tx, User }
 import ../share/sides { Side }
 import ./cases { Standing }
+import ./decisions
 import ./history
 import ./points { Line }
 import ./state { State }
@@ -49,8 +50,8 @@ pub fn submitted_points_stay_in_ballot(
 }
 
 // This starts from any two States at all, so it covers points that were saved, submitted, taken
-// back, kept through a revised list, or left in a case that was closed or started again. Add each
-// new query about cases to it.
+// back, kept through a revised list, carried over, or left in a case that was closed or started
+// again. Add each new query about cases to it.
 pub fn ballot_changes_no_reply(
   one: State,
   another: State,
@@ -74,10 +75,36 @@ pub fn ballot_changes_no_reply(
   })
 
   proof_only(
-    if one.differs_only_in_ballot(another, id, side) and not one.is_side(reader, id, side) {
+    if one.differs_only_in_points(another, id, side) and not one.is_side(reader, id, side) {
       same_case and same_list and same_history and same_after_saving
     }
   )
+}
+
+// Whoever the mediator makes the sides of a copy, sending it shows one person's points to nobody
+// else, or even whether there were any. `decisions.send` claims that a refusal can't tell either.
+// allow(lost-edit): The copies are only read back.
+pub fn sending_shows_no_points(
+  one: State,
+  another: State,
+  id: Text,
+  side: Side,
+  tx: Tx,
+  mediator: User,
+  seen: Seen<Standing>,
+  reader: User,
+) -> ProofOnly<Bool> fails nothing {
+  claim result
+
+  var sent = copy one, other_sent = copy another, one_tx = copy tx, other_tx = copy tx
+  decisions.send(mediator, edit sent, edit one_tx, seen) catch _ { return proof_only(true) }
+  decisions.send(mediator, edit other_sent, edit other_tx, seen) catch _ { return proof_only(true) }
+
+  spec is_hidden =
+    one.differs_only_in_points(another, id, side) and not one.is_side(reader, id, side)
+  prove if is_hidden { sent.has_same_points_for(other_sent, reader, seen.value.id) }
+  same_case = replies_alike(sent, other_sent, db => cases.one(reader, db, seen.value.id))
+  proof_only(if is_hidden { same_case })
 }
 
 inline fn replies_alike<T, E>(

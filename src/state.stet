@@ -270,13 +270,21 @@ pub fn State.save_ballot(edit self, seat: Seat, take ballot: Ballot) {
   @ballots.put((seat.case_id, seat.side().name), Private(seat.user_id, ballot))
 }
 
-// Gives a side of a copy the points that the same person had in the ended case. The mediator may
-// have changed the sides, so that goes by their address. It's copied without being opened.
-pub fn State.carry_points(edit self, seat: Seat, side: Side) {
+// Gives each side of a copy the points that they had in the ended case, without opening them.
+pub fn State.carry_points(edit self, seat: Seat) {
   source_id = seat.case.source_id else return
-  source = @cases.get(source_id) else panic("a case that has ended stays")
-  some(:side(old_side)) = source.role_of(seat.case.details.sides.of(side).email) else return
-  @carried.put((seat.case_id, side.name), @stored_points(source_id, old_side) else return)
+  sides = seat.case.details.sides
+  (first, second) = (@points_of(sides.first, source_id), @points_of(sides.second, source_id))
+  if first is some(stored) { @carried.put((seat.case_id, Side.first.name), stored) }
+  if second is some(stored) { @carried.put((seat.case_id, Side.second.name), stored) }
+}
+
+// The mediator may have renamed, swapped or replaced a copy's sides, so this goes by the address.
+fn State.points_of(self, person: Person, ended_id: Str) -> Private<Ballot>? {
+  sides = (@cases.get(ended_id) else panic("a case that has ended stays")).details.sides
+  if person.email == sides.first.email { return @stored_points(ended_id, :first) }
+  if person.email == sides.second.email { return @stored_points(ended_id, :second) }
+  none
 }
 
 // A mediator who sent and took back as many lists as they may would have 160 steps to spare.
@@ -309,6 +317,27 @@ pub spec fn State.differs_only_in_ballot(self, other: State, id: Text, side: Sid
     and every key: (Text, Text) {
       key == (id, side.name) or identical(ballots.row(key), other.ballots.row(key))
     }
+}
+
+// The same, but the points that were carried over for this side may differ too.
+pub spec fn State.differs_only_in_points(self, other: State, id: Text, side: Side) -> Bool {
+  State { people, cases, ballots, carried, events } = self  // A new table has to be listed here.
+  identical((people, cases, events), (other.people, other.cases, other.events))
+    and every key: (Text, Text) {
+      key == (id, side.name)
+        or (identical(ballots.row(key), other.ballots.row(key))
+          and identical(carried.row(key), other.carried.row(key)))
+    }
+}
+
+// The two States have the same people and cases, and the same points for this user in this case.
+pub spec fn State.has_same_points_for(self, other: State, user: User, id: Text) -> Bool {
+  identical((@people, @cases), (other.people, other.cases)) and every side: Side {
+    key = (id, side.name)
+    not @is_side(user, id, side)
+      or (identical(@ballots.row(key), other.ballots.row(key))
+        and identical(@carried.row(key), other.carried.row(key)))
+  }
 }
 
 pub spec fn State.is_side(self, user: User, id: Text, side: Side) -> Bool {

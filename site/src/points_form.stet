@@ -17,7 +17,8 @@ pub view PointsForm(case: CaseView, side: Side) {
   var unfinished: List<Line> = []
   live saving = Server.points.save.pending.flat_map(call => call.args.lines)
   live shown = with_changes(case, @saving + @unfinished)
-  live is_changed = (@saving + @unfinished).any(line => with_changes(case, [line]) != case.my_points)
+  live is_changed =
+    (@saving + @unfinished).any(line => with_changes(case, [line]) != case.my_points)
 
   // The line's space is kept, or a second click on a box's arrow would land on the next issue's.
   var opened_with_line = case.are_points_carried
