@@ -1,6 +1,7 @@
 #!/usr/bin/env python3
 # Starts the built server with no data and no mail relay, and takes the largest case that it allows
-# from joining to agreement, with as many proposals as it can have.
+# from joining to agreement, with as many proposals as it can have. That's on a second try, with the
+# points that were carried over from the first.
 import json, os, re, subprocess, tempfile, time, urllib.request, uuid
 from fractions import Fraction
 from pathlib import Path
@@ -51,6 +52,20 @@ def send_largest_list(mia):
     return id
 
 
+def submit_points(sides, id):
+    for side, person in sides.items():
+        case = person.call("cases/one", id=id)
+        lines = [dict(issue_id=issue["id"], points=n) for issue, n in zip(case["issues"], POINTS[side])]
+        person.call("points/submit", seen=case["standing"], lines=lines)
+
+
+def start_again(mia, id):
+    mia.call("decisions/close", seen=mia.call("cases/one", id=id)["standing"])
+    new_id = mia.call("decisions/start_again", id=id)
+    mia.call("decisions/send", seen=mia.call("cases/one", id=new_id)["standing"])
+    return new_id
+
+
 def propose_largest_terms(people, id):
     for number in range(30):
         person = people[number % 3]
@@ -72,10 +87,12 @@ def play(log):
     mia = Person("mia", log)
     id = send_largest_list(mia)
     sides = {side: Person(side, log) for side in POINTS}
+    submit_points(sides, id)
+    id = start_again(mia, id)
     for side, person in sides.items():
         case = person.call("cases/one", id=id)
-        lines = [dict(issue_id=issue["id"], points=n) for issue, n in zip(case["issues"], POINTS[side])]
-        person.call("points/submit", seen=case["standing"], lines=lines)
+        assert case["my_points"] == POINTS[side] and case["are_points_carried"]
+    submit_points(sides, id)
     propose_largest_terms([mia, *sides.values()], id)
     for person in sides.values():
         person.call("answers/accept", seen=person.call("cases/one", id=id)["offer"])
