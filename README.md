@@ -1,6 +1,6 @@
 # Settle the Whole List
 
-Two business partners or housemates have several disagreements, and a mediator writes them down. Each side privately spreads 100 points over the list. The app then proposes a settlement that gives both the same number of their own points, by Brams and Taylor's adjusted winner method. It shows its working. If it divides an issue, any of the three can propose terms for that: a buy-out, a split of money, turns, or their own words. There's an agreement once both sides accept the settlement and the latest terms. NOTES.md has the rules and the known limits.
+Two business partners or housemates have several disagreements, and a mediator writes them down. Each side privately spreads 100 points over the list. The app then proposes a settlement that gives both the same number of their own points, by Brams and Taylor's adjusted winner method. It shows its working. If it divides an issue, any of the three can propose terms for that: a buy-out, a split of money, turns, or their own words. There's an agreement once both sides accept the settlement and the latest terms. If a case is declined or closed, the mediator can start again with its list, and each side's points are carried over. NOTES.md has the rules and the known limits.
 
     stet run --watch    # serves it at http://127.0.0.1:8081, and prints the mail that it would send
     stet test           # runs the tests. Both commands need Node 22.15 or later
@@ -34,11 +34,18 @@ Terms (share/terms.stet, src/rules.stet, src/answers.stet and src/proposals.stet
 - The two parts that are saved add up to exactly the whole, each is within half a hundredth or half a day of its exact share, and neither is nothing.
 - The function that rounds gives an exact half to the smaller share, or to the first of equal ones. That the saved parts get this from it is only tested.
 
+Carrying points over (src/rules.stet, src/invariants.stet and src/decisions.stet):
+- A case can only be marked as a copy when it's made, and then only of its mediator's own ended case. That "Start again" does mark it is only tested.
+- When a copy is first sent, each side is given exactly the points that the person with that address had in the ended case. Someone who had none is given none. Carried points aren't added, changed or removed at any other time.
+- Carried points don't count as submitted. A submission and a settlement need a ballot that the side itself saved in that very case.
+- Nothing that's done in a copy changes the ended case or its points, including any that were carried there.
+
 Secrecy (src/secrecy.stet, src/access.stet, src/points.stet, src/case_mail.stet and src/main.stet):
 - Asking for a case or its history works for its mediator, for its sides once it's been sent, and for nobody else. Nor is it in anyone else's list. The steps that are read for a history are all that case's own.
 - Saving points, or submitting first, puts them in none of the app's tables but the ballots.
-- A side's ballot makes no difference to what anyone else gets from the three queries about cases, or from saving their own points. That includes refusals, and holds whatever has happened to the case. So only a settlement can show them.
-- Only showing a case, saving points and submitting can read a ballot. Submitting gets nothing until both have submitted, and never refuses once it has looked.
+- A side's points, whether saved or carried over, make no difference to what anyone else gets from the three queries about cases, or from saving their own points. That includes refusals, and holds whatever has happened to the case. So only a settlement can show them.
+- Whoever the mediator makes a copy's sides, what anyone is shown of it once it's sent doesn't depend on another person's points, or on whether they had any. Sending never refuses once it has begun to carry them.
+- Only showing a case, saving points and submitting can read a ballot. Sending a copy passes them on unopened. Submitting gets nothing until both have submitted, and never refuses once it has looked.
 - The letters about a case depend only on the kind of step, who took it, the stage that it led to, and the case's id, people and details. So they can't have points or terms in them.
 
 Where the proofs stop:
@@ -48,8 +55,9 @@ Where the proofs stop:
 - The secrecy proofs name each query, so a new one has to be added to them. An export could also get at points by calling one of the three that read ballots. None does, and only the tests would notice.
 
 ## What's only tested
-- That each fair move succeeds, and saves what was asked for. Generated cases are played against a model (src/actions.tests).
-- That the other mutations' replies give nothing away, such as whether a side has saved anything. A case is played twice with different points, which are saved, submitted, taken back, kept through a revised list, or left in a case that's closed or started again (src/access.tests). That leaves out setting a forgotten password. Keeping strangers out of the mutations is tested on each route.
+- That each fair move succeeds, and saves what was asked for. Generated cases, and copies of them, are played against a model (src/actions.tests).
+- That a side's form opens with its carried points, each at the right issue, when the line above it shows, and that carrying adds no step or mail (src/carrying.tests).
+- That the other mutations' replies give nothing away, such as whether a side has saved anything. A case is played twice with different points, which are saved, submitted, taken back, kept through a revised list, left in a closed case, or carried over to a copy (src/access.tests). That leaves out setting a forgotten password. Keeping strangers out of the mutations is tested on each route.
 - Sending the mail. The tests compare the recipient, the subject and the whole text of each kind of mail about a case.
 - That a case has three different people, that a screen with a stale list is refused, that the current terms can't be proposed again, how an amount is read, and the other limits. So is that a query needs room for only one whole case at a time.
 - Adding up the points that a side holds, which the method's claims share with its code. The method is compared with a separate version, done as on paper.
