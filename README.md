@@ -17,10 +17,10 @@ The method, for any points (share/settlement.stet, share/method.stet and share/f
 - If both spread 100 points, neither gets fewer than 50.
 - No swap of part of one issue for part of another would leave both better off.
 
-The saved data, for every mutation (src/state.stet, src/rules.stet and src/invariants.stet). The rules are checked on every change too, and no change may skip its proof:
+A case, whatever anyone asks the server to do (src/state.stet, src/rules.stet and src/invariants.stet). These rules are also checked on every change, and no change may skip its proof:
 - Only the mediator writes or sends the list, or closes the case, and nobody else can take over a draft. Once it's sent, the case can't be deleted and its people can't change.
 - Nobody saves points, submits, proposes or answers for someone else. The mediator can only undo a submission by taking the list back.
-- A side that has submitted has exactly 100 points on the list's issues, and neither the list nor the case's details change under them.
+- A side that has submitted has exactly 100 points on the list's issues, and neither the list nor the case's details change while those stay submitted.
 - The second submission saves the settlement that the method gives for the two sides' points, so it's equal, and each gets at least 50. After that, neither it nor the points ever change.
 - An answer is final, except that a new proposal makes an acceptance lapse. A case counts as agreed exactly when both sides have accepted (src/mediation.stet).
 - A case that's closed, declined or agreed never changes again, so nobody can reopen it or submit in it.
@@ -29,30 +29,31 @@ The saved data, for every mutation (src/state.stet, src/rules.stet and src/invar
 Terms (share/terms.stet, src/rules.stet, src/answers.stet and src/proposals.stet):
 - A proposal is only made by the mediator or a side that hasn't accepted, while a settlement that divides an issue is on offer. So no side can undo its own acceptance, given that the three addresses differ, which is only tested.
 - Proposals are only ever added, and each of the three makes at most ten in a case.
-- The terms never change under an acceptance, and proposing never counts as one. So in an agreed case, both sides accepted after its last proposal.
-- Accepting, declining and proposing only succeed if the caller gives the number of proposals that the case has. That the page gives the number for the terms that it showed is only tested.
+- The terms never change while an acceptance stands, and proposing never counts as accepting. So in an agreed case, both sides accepted after its last proposal.
+- Nobody accepts, declines or proposes from a screen that's behind the latest terms. What's proved is that the server refuses a call that gives the wrong count of proposals. That the page gives the count for the terms that it showed is only tested.
 - The two parts that are saved add up to exactly the whole, each is within half a hundredth or half a day of its exact share, and neither is nothing.
-- The function that rounds gives an exact half to the smaller share, or to the first of equal ones. That the saved parts get this from it is only tested.
+- At exactly half, the smaller share rounds up, or the first of equal ones. That's proved of the function that rounds, and only tested of the parts that are saved.
 
 Carrying points over (src/rules.stet, src/invariants.stet and src/decisions.stet):
-- A case can only be marked as a copy when it's made, and then only of its mediator's own ended case. That "Start again" does mark it is only tested.
-- When a copy is first sent, each side is given exactly the points that the person with that address had in the ended case. Someone who had none is given none. Carried points aren't added, changed or removed at any other time.
-- Carried points don't count as submitted. A submission and a settlement need a ballot that the side itself saved in that very case.
+- A copy is always of its mediator's own ended case, and no case becomes a copy later.
+- When a copy is first sent, each side is given exactly the points that the person with that address had in the ended case. Someone who had none is given none, and points are carried at no other time. That "Start again" makes such a copy, and that the points show at the right issues, is only tested.
+- Carried points don't count as submitted. A submission and a settlement need points that the side itself saved in that very case.
 - Nothing that's done in a copy changes the ended case or its points, including any that were carried there.
 
 Secrecy (src/secrecy.stet, src/access.stet, src/points.stet, src/case_mail.stet and src/main.stet):
-- Asking for a case or its history works for its mediator, for its sides once it's been sent, and for nobody else. Nor is it in anyone else's list. The steps that are read for a history are all that case's own.
-- Saving points, or submitting first, puts them in none of the app's tables but the ballots.
-- A side's points, whether saved or carried over, make no difference to what anyone else gets from the three queries about cases, or from saving their own points. That includes refusals, and holds whatever has happened to the case. So only a settlement can show them.
-- Whoever the mediator makes a copy's sides, what anyone is shown of it once it's sent doesn't depend on another person's points, or on whether they had any. Sending never refuses once it has begun to carry them.
-- Only showing a case, saving points and submitting can read a ballot. Sending a copy passes them on unopened. Submitting gets nothing until both have submitted, and never refuses once it has looked.
-- The letters about a case depend only on the kind of step, who took it, the stage that it led to, and the case's id, people and details. So they can't have points or terms in them.
+- A case and its history open for its mediator, for its sides once it's been sent, and for nobody else. Nor is it in anyone else's list. A history is read from that case's own steps. That nothing else from one case shows up in another is only tested.
+- Nobody else sees a side's points until there's a settlement, which takes both submissions. That's proved for opening a case, its history or one's list of cases, and for saving one's own points. None of those replies, not even a refusal, depends on anyone else's saved or carried points. The replies to other actions are only tested.
+- Unfinished points, and those of the first side to submit, are saved only in that side's private record, its ballot.
+- A ballot is only opened to show a case, to save points or to submit. Submitting opens none until both sides have submitted, and is never refused after that, so nobody can look and then back out.
+- Whoever the mediator makes a copy's sides, opening it shows nobody another person's points, or whether they had any. Sending it is never refused once it has begun to carry them. That its history and mail give nothing away is only tested.
+- Mail about a case has no points or terms in it. That's proved of each letter as it's worded, which depends only on the kind of step, who took it, the stage that it led to, and the case's id, people and details. That nothing is added on its way out is only tested.
 
 Where the proofs stop:
-- Apart from the method's, they're about calls that return, and they trust Stet's store and sign-in. They say nothing of how long a reply takes.
-- A start checks the rows that another release saved for the 100 points, and that each settlement has the points that were submitted. It doesn't check the other rules, so an old settlement stands if the method changes.
-- The claim about which terms were shown is on each of the two exports that answer, so a new one would need its own.
-- The secrecy proofs name each query, so a new one has to be added to them. An export could also get at points by calling one of the three that read ballots. None does, and only the tests would notice.
+- The rules about a case say what can't happen. That an action does what was asked, such as saving the very points, terms or answer that were sent, is only tested. So is all that the screens show.
+- The limits of 50 drafts and 200 steps trust the indexes that count them. That each draft and step is put in its index is only tested.
+- Apart from the method's, the proofs are about calls that return, and they trust Stet's store and sign-in. They say nothing of how long a reply takes.
+- When the server starts on data from another release, it checks that each submission has 100 points, and that each settlement has the points that were submitted. It doesn't check the other rules, so an old settlement stands if the method changes.
+- The proofs of secrecy, and of refusing a screen that's behind, name the calls that they cover, so a new call has to be added to them. A new one could also get at points by calling one of the three that open ballots. None does, and only the tests would notice.
 
 ## What's only tested
 - That each fair move succeeds, and saves what was asked for. Generated cases, and copies of them, are played against a model (src/actions.tests).
