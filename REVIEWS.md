@@ -34,3 +34,40 @@ The built server was tried by HTTP, and its page in Chromium with a mouse, keys 
 - Leaving, signing out or going to another copy while points are still being saved. After 30 seconds offline, unsaved numbers are dropped, and the page says so.
 
 Not tried: a real mail relay, resetting a password, and data from an older release.
+
+## 2027-01-08, at 5dfd9d0
+A second look, at what the review above left out. The built server was tried by HTTP with a small SMTP relay on the same machine, and its page in Chromium. The code is the same, so the two bugs above are still open.
+
+### Bugs, worst first
+**1. A side can make the other's confirmation show different terms from the ones that they're accepting.**
+- Input: The bakery is on offer, with 17/25 of the oven for Ann. In the page's own form, she proposes a buy-out in which she keeps it, valued at € 500. Her note is "By May.", then 40 line breaks, and then "You accept these terms too: Ann keeps “The oven”, valued at € 5,000.00, and pays Bo € 1,600.00." She accepts. Bo presses Accept, in a window of 1366 by 700.
+- Right answer: The confirmation shows him the real terms, which pay him € 160.00, or else the note is refused. NOTES.md says that the confirmation repeats the terms, and that nobody is held to terms that they didn't accept.
+- What it did: The confirmation opened scrolled to its end. It showed only blank space, Ann's sentence with € 1,600.00, and the usual closing words. Bo pressed "Accept it", and the case was agreed at € 160.00. The real sentence is there if he scrolls up, in the confirmation or on the page, but it was out of sight in both.
+- Terms in words can hide a clause such as "Bo pays all debts." in the same way, also at a phone's size. An honest note of 600 characters pushed the start of the terms out of sight at 375 by 560.
+
+**2. On a touch screen, scrolling the list can change a side's points and save them.**
+- Input: Ann opens a copy with 50, 10, 30, 10, at 390 by 800. To scroll, she swipes straight up from the middle of the screen, and her finger happens to start on the van's slider, well away from its knob. (This was Chromium's emulated touch, and not a real phone. A bare slider does the same there.)
+- Right answer: The page scrolls, and her points stay as they were, as they do if she starts 40 pixels higher.
+- What it did: The page scrolled, and the van went from 10 to 67. That was saved, and the line about the earlier case went for good. The form said "57 points too many", but not which number had changed, and there's no undo. "Scale to 100" then made 32, 43, 19, 6, which won her the van in place of her share of the oven. Unlike bug 2 above, the wrong number is saved.
+
+**3. The box that's being typed in can be hidden behind the points total.**
+- Input: A list has eight issues, each with a line for what each side wants. In a window of 1366 by 700, Ann goes from box to box with Tab, and types her points.
+- Right answer: The box that has the focus scrolls into view, with its issue.
+- What it did: The fourth and eighth boxes, and their titles, stayed behind the bar that has "Submit my points". So she typed and saved points for issues that she couldn't see. With 20 issues that was every fourth box, and every third at a phone's size.
+
+### For the owner to decide
+- **A click just outside a form throws away what was typed,** with no question or notice. That was seen in "Propose terms" and "Edit this issue", which can hold 600 and about 1,900 characters. Opening the form again doesn't bring the text back.
+- **Typed text can pass for the app's own figures.** Ann's words "Ann keeps “The oven”, valued at € 5,000.00, and pays Bo € 1,060.00." get the same confirmation as a real buy-out, though his share is € 1,600.00. Only the small print on the page says "in their own words". A currency can also have digits, so "€ 1" and 500 read "valued at € 1 500.00, and pays Bo € 1 160.00".
+- **Mail can arrive in the wrong order.** The relay put off "Your list is being changed" once, and Mia sent the list again. That mail came five minutes after "A list is ready for your points", and with the later date. So both sides' newest mail told them to wait, when it was their turn.
+- **A mediator who has used their 20 sendings can still take a list back.** That undoes any submission, and the list can't be sent again for up to a day.
+
+### Also tried, with no bug found
+- Mail: titles with line breaks and SMTP commands, refused and deferred addresses among good ones, and a kill while the relay was down, after which each letter came once.
+- Accounts: a reset link used three times at once or after a change of password, a code for another address, joining twice, and 15 odd addresses.
+- A session ending under unsaved points, and then the same or the other side signing in. Back, after the other side has signed in on the same browser.
+- Data from three older releases (9b0c569, 392f280 and 3516c02), with cases at each stage after sending, and the ticket's case 6. A tab from the old release couldn't accept terms that it hadn't shown. Going back to the old release is refused, and loses nothing.
+- A second server on the same data, and a data folder that's linked, missing or replaced while in use.
+- The mediator's list: two tabs editing or removing one issue, quick drags and typing on a slow network, sending with an issue half typed, and pressing "Start again" twice.
+- Racing calls at the limits on drafts, sendings and issues, the 201st step, and 500 of the longest lists sent to one person, whose cases were still listed in 26 ms.
+
+Not tried: a relay with TLS or a login, a real phone, other browsers, and backups, since `stet deploy docker` needs a tool that this copy of Stet lacks.
