@@ -1,7 +1,8 @@
 // What a side types is shown as theirs, and can't push the terms out of sight.
+import random
 import test_tabs { BrowserTab, css }
 import server/scenarios
-import ../share/terms { Remark, buy_out }
+import ../share/terms { Remark, Split, Terms, Turns, Words, buy_out, euros }
 import ./decisions { Cast }
 import ./main { play }
 import ./points { both_submitted }
@@ -84,6 +85,82 @@ test "words that read like a buy-out are introduced as their author's, and a rea
     tab.click("Accept")
     for place in [".terms-card", "dialog"] {
       expect tab.has_text(css(place), at_500) and not tab.has_text(css(place), "own words")
+    }
+  })
+}
+
+// These make a text tall or wide, turn it backwards, or stack accents over the lines above.
+const paddings: List<Text> = [
+  "\n",
+  "\n.",
+  "\r\n",
+  "\u{2028}",
+  "\u{a0}",
+  "word ",
+  "W",
+  "\u{fdfd}",
+  "\u{202e}",
+  "\u{30d}",
+]
+
+// Begins with "Start" and ends with "€ 77.00", neither of which the app would write.
+fn padded_text(edit dice: random.Rng) -> Text {
+  var padding: Text = ""
+  for _ in 0..3 {
+    padding.add(paddings[dice.below(paddings.size)].repeat(dice.below(39)))
+  }
+
+  "Start {padding} € 77.00"
+}
+
+// Returns terms of this kind that have `typed` in them, and how they begin on the screen.
+fn terms_with(kind: Int, typed: Str) -> (Terms, Text) {
+  note = Remark(typed)
+  match kind {
+    0 => (buy_out("500", note: note), at_500)
+    1 => (:split(Split { sum: euros("500"), note }), "Ann gets € 340.00 and Bo gets € 160.00")
+    2 => (:turns(Turns { days: 7, note }), "In every 7 days, Ann has “The oven” for 5 days")
+    else => (:words(Words(typed)), "Start")
+  }
+}
+
+// All that was typed is in a quotation that names its author, and none of it is anywhere else.
+fn expect_quoted(tab: BrowserTab, place: Str, author: Str) {
+  (label, quote) = (css("{place} figcaption"), css("{place} blockquote"))
+  expect tab.has_text(label, "{author}'s own words") and is_above(tab, label, quote)
+  for mark in ["Start", "€ 77.00"] {
+    expect tab.has_text(quote, mark) and tab.texts(css(place))[0].split_text(mark).list().size == 2
+  }
+
+  expect not tab.overflows_horizontally(css(place))
+}
+
+test "whatever is typed is quoted as its author's, and each dialog opens at the start of the terms" {
+  set_time_limit(5m)
+  (width, height) = each((1366, 700), (375, 560))
+  play(() => {
+    Cast { mia, ann, bo, id } = both_submitted()
+    tab = bo.open_tab("/cases/{id}")
+    tab.resize(width, height)
+    var dice = random.new(width)
+    for round in 0..12 {
+      (author, name) = [(copy mia, "Mia"), (copy ann, "Ann"), (copy bo, "Bo")][round % 3]
+      (terms, start) = terms_with(round % 4, padded_text(edit dice))
+      author.send(proposing(author, id, terms))
+      tab.reload()
+      for opener in ["Accept", "Decline", "Propose terms"] {
+        tab.click(opener)
+        expect if terms is :words(_) {
+          shows_top(tab, paragraph(start), 30.0)
+        } else {
+          shows_whole(tab, paragraph(start))
+        }
+
+        expect_quoted(tab, "dialog .current-terms", name)
+        tab.press("escape")
+      }
+
+      expect_quoted(tab, ".terms-card .current-terms", name)
     }
   })
 }
