@@ -37,6 +37,7 @@ The terms for the shared issue:
 - No side can undo its own acceptance, and an agreement never changes.
 - Terms never change the settlement, its shares or its points.
 - A proposal is never changed or erased.
+- Nothing that a side types can hide the terms being accepted, or pass for figures that the app worked out.
 
 ## Other rules that a user would notice
 - A list has 2 to 20 issues when it's sent, and no two have the same title.
@@ -69,10 +70,10 @@ Terms:
 - Money has a currency of one to five characters, and an amount from 0.01 to 999999999.99. That's typed as digits with an optional point and two decimals at most, so "5." and ".5" will do. It's shown as € 1,600.00 in every language.
 - Each part is the side's exact share, rounded to the nearest hundredth or whole day. At exactly half, the side with the smaller share rounds up, or the first side if the shares are equal. The form shows both parts before it's sent.
 - A proposal replaces the one before, and doesn't count as accepting. Its form warns that an acceptance will lapse. That side is then told so on the page, and can accept, decline or propose as if it had never answered.
-- The confirmation of an acceptance repeats the terms. An answer or a proposal from a screen that doesn't show the latest proposal is refused, even if the terms have come back to what it shows, and the new terms are shown.
+- The confirmation of an acceptance repeats the terms. It opens at their start, and "Accept it" comes after all of them. The forms that decline and propose open at their start too. An answer or a proposal from a screen that doesn't show the latest proposal is refused, even if the terms have come back to what it shows, and the new terms are shown.
 - Terms are optional. With none, the page, the confirmation and the printout say that no terms are set. Once there are some, they can be replaced but not withdrawn.
 - Each person can make ten proposals in a case. One that's identical to the current terms is refused. The form starts from the current terms. Spaces around what's typed are dropped, so they don't make it different.
-- Everyone in the case can read each proposal, with who made it and when, and whether it's in their own words. The printed agreement has only the agreed terms, which take the place of what the list said about sharing the issue.
+- Everyone in the case can read each proposal, with who made it and when, and wherever a note or terms in words are shown, they're set apart, and introduced as their author's own words. The printed agreement has only the agreed terms, which take the place of what the list said about sharing the issue.
 - An ended case keeps its proposals, and a copy of it starts with none.
 
 Known limits, which the owner has accepted:

@@ -30,7 +30,10 @@ main { overflow-wrap: anywhere }
 .bar > * { background: var(--side) }
 
 /* Text that someone typed keeps its line breaks. */
-.typed, dialog.confirm p { white-space: pre-line }
+.typed { white-space: pre-line }
+
+/* This heading only has the focus so that its dialog opens at the top. */
+dialog h2:focus { outline: none }
 
 .form-page { width: 100%; max-width: 40rem; margin-inline: auto }
 

@@ -52,6 +52,10 @@ test "the confirmation opens at the real terms, and the whole note comes before 
       expect tab.texts(quote) == [note.words().list().join(" ")]
       expect is_above(tab, paragraph(at_500), label) and is_above(tab, label, quote)
       expect is_above(tab, quote, "Accept it")
+
+      // The note's last line still has its label in view.
+      tab.focus("Accept it")
+      expect shows_whole(tab, label)
       tab.close()
     }
   })
@@ -77,7 +81,7 @@ test "words that read like a buy-out are introduced as their author's, and a rea
     tab = bo.open_tab("/cases/{id}")
     tab.click("Accept")
     for place in [".terms-card", "dialog"] {
-      expect tab.has_text(css(place), "These terms are Ann's own words: {words}")
+      expect tab.texts(css(place))[0].contains("These terms are Ann's own words: {words}")
     }
 
     ann.send(proposing(ann, id, buy_out("500", note: "")))
@@ -127,12 +131,12 @@ fn terms_with(kind: Int, typed: Str) -> (Terms, Text) {
 // All that was typed is in a quotation that names its author, and none of it is anywhere else.
 fn expect_quoted(tab: BrowserTab, place: Str, author: Str) {
   (label, quote) = (css("{place} figcaption"), css("{place} blockquote"))
-  expect tab.has_text(label, "{author}'s own words") and is_above(tab, label, quote)
+  expect tab.has_text(label, "{author}'s own words")
   for mark in ["Start", "€ 77.00"] {
     expect tab.has_text(quote, mark) and tab.texts(css(place))[0].split_text(mark).list().size == 2
   }
 
-  expect not tab.overflows_horizontally(css(place))
+  expect not tab.overflows_horizontally(css("{place}, {place} blockquote"))
 }
 
 test "whatever is typed is quoted as its author's, and each dialog opens at the start of the terms" {
@@ -156,6 +160,7 @@ test "whatever is typed is quoted as its author's, and each dialog opens at the 
           shows_whole(tab, paragraph(start))
         }
 
+        expect is_above(tab, css("dialog figcaption"), css("dialog blockquote"))
         expect_quoted(tab, "dialog .current-terms", name)
         tab.press("escape")
       }

@@ -247,7 +247,7 @@ test "each person makes up to ten proposals in a case, and can then still answer
 
 const at_5000 = "Ann keeps “The oven”, valued at € 5,000.00, and pays Bo € 1,600.00."
 const at_6000 = "Ann keeps “The oven”, valued at € 6,000.00, and pays Bo € 1,920.00."
-const with_note = "Note: Paid by 1 March"
+const with_note = "Paid by 1 March"
 const none_set = "No terms are set for “The oven”."
 
 fn terms_on(tab: BrowserTab) -> List<Text> {

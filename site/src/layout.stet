@@ -71,6 +71,10 @@ view NavLink(section: Str, children: view(), ...a) {
   </a>
 }
 
+// A dialog opens scrolled to whatever has the focus, which would otherwise be its first control. So
+// one that has someone else's text above its controls begins with this.
+pub view DialogHeading(children: view()) { <h2 tabindex="-1" autofocus>children()</h2> }
+
 // An input and its label. If what's typed is refused, Stet puts the reason after the label, inside
 // the div.
 pub view Field(label: Str, ...input) {<div><label>{label} <input .../></label></div>}

@@ -4,7 +4,7 @@ import locale
 import ../../src/cases { CaseView }
 import ../../src/mediation { ProposedTerms, Stage }
 import ./terms_form { TermsForm }
-import ./terms_text { no_terms, note_of, sentence }
+import ./terms_text { no_terms, own_words, sentence }
 
 // `title` is the shared issue's.
 pub view TermsCard(case: CaseView, title: Str) {
@@ -55,11 +55,24 @@ pub view CurrentTerms(case: CaseView, title: Str) {
 
 view TermsText(made: ProposedTerms, case: CaseView, title: Str) {
   live maker = if made.role is :side(side) { case.names.of(side) } else { case.mediator.name }
-
-  // Otherwise words could pass for a sentence whose figures the app had worked out.
   live manner = if made.terms is :words(_) { ", in their own words," } else { "" }
 
-  <p class="typed sentence">{sentence(made.terms, made.parts, title, case.names)}</p>
-  if note_of(made.terms) is some(note) { <p class="typed">{note}</p> }
+  if sentence(made.terms, made.parts, title, case.names) is some(text) {
+    <p class="sentence">{text}</p>
+  }
+
+  // Otherwise what was typed could pass for a sentence whose figures the app had worked out.
+  if own_words(made.terms) is some(text) {
+    <figure>
+      <figcaption>
+        if made.terms is :words(_) {
+          "These terms are {@maker}'s own words:"
+        } else {
+          "Note, in {@maker}'s own words:"
+        }
+      </figcaption>
+      <blockquote><p class="typed">{text}</p></blockquote>
+    </figure>
+  }
   <small class="muted">"Proposed by {@maker}{@manner} on {locale.date_time(made.at)}"</small>
 }

@@ -6,7 +6,7 @@ import ../../share/sides { Side }
 import ../../share/terms { Money, Terms }
 import ../../src/cases { CaseView }
 import ../../src/proposals
-import ./layout { Field, LongField }
+import ./layout { DialogHeading, Field, LongField }
 import ./terms_card { CurrentTerms }
 import ./terms_text { part_of }
 
@@ -27,7 +27,7 @@ pub view TermsForm(case: CaseView, title: Str, on.close) {
         on.close()
       }
     >
-      <h2>"Propose terms for “{title}”"</h2>
+      <DialogHeading>"Propose terms for “{title}”"</DialogHeading>
       if not case.proposals.is_empty() {
         <div>
           <small class="muted">"They'll replace these:"</small>

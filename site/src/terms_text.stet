@@ -8,9 +8,10 @@ pub fn shared_title(case: CaseView) -> Text? {
   case.issues[try case.settlement?.division?.position].wording.title
 }
 
-pub fn sentence(terms: Terms, parts: Pair<Int>?, title: Str, names: Pair<Text>) -> Text {
+// This is the app's own account of the terms, so there's none for words.
+pub fn sentence(terms: Terms, parts: Pair<Int>?, title: Str, names: Pair<Text>) -> Text? {
   match (terms, parts) {
-    (:words(words), _) => words
+    (:words(_), _) => none
     (:buy_out(buy_out), some(part)) => {
       (value, seller) = (buy_out.value, buy_out.keeper.other())
       "{names.of(buy_out.keeper)} keeps “{title}”, valued at {in_full(value)}, and pays {names.of(seller)} {part_of(value, part.of(seller))}."
@@ -23,15 +24,16 @@ pub fn sentence(terms: Terms, parts: Pair<Int>?, title: Str, names: Pair<Text>) 
 
 pub fn no_terms(title: Str) -> Text { "No terms are set for “{title}”." }
 
-pub fn note_of(terms: Terms) -> Text? {
-  note: Text = match terms {
+// The note, or the terms themselves if they're in words.
+pub fn own_words(terms: Terms) -> Text? {
+  typed: Text = match terms {
     :buy_out(buy_out) => buy_out.note
     :split(split) => split.note
     :turns(turns) => turns.note
-    :words(_) => ""
+    :words(words) => words
   }
 
-  if note.is_blank() { none } else { "Note: {note}" }
+  if typed.is_blank() { none } else { typed }
 }
 
 fn in_full(money: Money) -> Text { part_of(money, money.amount.hundredths) }
