@@ -1,0 +1,120 @@
+// What each side wants goes by their name, when a draft's sides are edited.
+import calls { Edit }
+import test_tabs { BrowserTab, css }
+import server/scenarios { TestClient }
+import ../share/sides { Pair }
+import ./account { joined }
+import ./answers { accepting, declining }
+import ./cases { case_for, seen_by }
+import ./issues
+import ./main { play }
+import ./mediation { Details, Note, Title, Wording, bakery, titled }
+import ./points { anns_points, bos_points, submission }
+import ./decisions
+
+with scenarios
+
+const keep = "Keep trading under it"
+const retire = "Retire it for good"
+const end = "End it in May"
+const renew = "Renew for five years"
+
+fn disputed(title: Title, first: Note, second: Note) -> Wording {
+  Wording { ..titled(title), wants: Pair { first, second } }
+}
+
+fn drafted_with_wants(mia: TestClient) -> Text {
+  id = mia.send(Server.cases.create(bakery()))
+  for wording in [
+    disputed("The name", keep, retire),
+    titled("The van"),
+    titled("The oven"),
+    disputed("The lease", end, renew),
+  ] {
+    mia.send(Server.issues.add(id, wording))
+  }
+
+  id
+}
+
+fn wants_on(tab: BrowserTab) -> List<Text> { tab.texts(css(".terms dt, .terms dd")) }
+
+test "sides that are swapped in a copy are each awarded what they wanted" with test_tabs {
+  play(() => {
+    (mia, ann, bo) = (joined("Mia"), joined("Ann"), joined("Bo"))
+    declined_id = drafted_with_wants(mia)
+    mia.send(Server.decisions.send(seen_by(mia, declined_id)))
+    ann.send(submission(ann, declined_id, anns_points))
+    bo.send(submission(bo, declined_id, bos_points))
+    bo.send(declining(bo, declined_id, ""))
+    declined = case_for(ann, declined_id)
+
+    id = mia.send(Server.decisions.start_again(declined_id))
+    _ = mia.send(Server.cases.describe(id, Edit.of(bakery(), bakery("Bo", "Ann"))))
+    mia.send(Server.decisions.send(seen_by(mia, id)))
+    tab = ann.open_tab("/cases/{id}")
+    expect tab.texts(css(".issue h3")).map(title => tab.value("Points for {title}"))
+      == ["50", "10", "30", "10"]
+    expect wants_on(tab)
+      == ["Bo wants", retire, "Ann wants", keep, "Bo wants", renew, "Ann wants", end]
+
+    ann.send(submission(ann, id, anns_points))
+    bo.send(submission(bo, id, bos_points))
+    for side in [copy ann, bo] { side.send(accepting(side, id)) }
+    tab.reload()
+    expect tab.is_visible("Bo and Ann have agreed")
+    expect tab.texts(css(".portion h3")) == ["Going Bo's way", "Going Ann's way"]
+    expect tab.texts(css(".portion.side-second li"))[0] == "The name 50 {keep}"
+    expect tab.texts(css(".portion.side-first li"))[2] == "The lease 55 {renew}"
+    expect tab.texts(css(".total strong")) == ["70.4", "70.4"]
+    expect case_for(ann, declined_id) == declined
+  })
+}
+
+// Returns what the first side and the second want for the name, after this edit of a new draft.
+fn wants_after(mia: TestClient, edited: Details) -> List<Text> {
+  id = drafted_with_wants(mia)
+  _ = mia.send(Server.cases.describe(id, Edit.of(bakery(), edited)))
+  wants = case_for(mia, id).issues[0].wording.wants
+  [wants.first, wants.second]
+}
+
+test "wants change places if either name does, and stay after any other edit" {
+  play(() => {
+    mia = joined("Mia")
+    expect wants_after(mia, bakery("Bo", "Eve")) == [retire, keep]
+    expect wants_after(mia, bakery("Eve", "ANN")) == [retire, keep]
+
+    var renamed = bakery(), readdressed = bakery("Bo", "Ann")
+    renamed.sides.first.name = "Anna"
+    readdressed.sides.first.name = "Ann"
+    readdressed.sides.second.name = "Bo"
+    for edited in [renamed, readdressed, bakery("Cy", "Di"), bakery()] {
+      expect wants_after(mia, edited) == [keep, retire]
+    }
+  })
+}
+
+fn swap_sides(tab: BrowserTab) {
+  tab.click("Edit details")
+  for (side, name) in [("First", "Bo"), ("Second", "Ann")] {
+    tab.type("{side} side's name", name)
+    tab.type("{side} side's email", "{name}@example.com")
+  }
+
+  tab.click("Save")
+}
+
+test "wants that are typed and not yet added stay with their names" with test_tabs {
+  play(() => {
+    mia = joined("Mia")
+    id = drafted_with_wants(mia)
+    tab = mia.open_tab("/cases/{id}")
+    tab.type("Issue", "The cat")
+    tab.type("What Ann wants", "Upstairs")
+    swap_sides(tab)
+    expect tab.value("What Ann wants") == "Upstairs" and tab.value("What Bo wants") == ""
+    tab.click("Add to the list")
+    expect wants_on(tab)[8..] == ["Ann wants", "Upstairs"]
+  })
+}
