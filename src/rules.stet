@@ -59,6 +59,24 @@ fn keeps_sent_cases(before: State, after: State) -> Bool {
   })
 }
 
+// Names that were the same already can't say whose want is whose.
+fn keeps_wants_by_name(before: State, after: State) -> Bool {
+  after.cases.all_changes(before.cases, (_, was, now) => {
+    (some(earlier), some(later)) = (was, now) else return true
+    (had, has) = (earlier.details.sides, later.details.sides)
+    if later.details == earlier.details or is_namesake(had.first, had.second) { return true }
+    later.issues.size == earlier.issues.size and Side.all.all(from => Side.all.all(to => {
+      not is_namesake(had.of(from), has.of(to)) or every i, issue in earlier.issues {
+        later.issues[i].wording.wants.of(to) == issue.wording.wants.of(from)
+      }
+    }))
+  })
+}
+
+fn is_namesake(one: Person, another: Person) -> Bool {
+  unicode.name_key(one.name) == unicode.name_key(another.name)
+}
+
 // ## Points
 
 fn edits_only_own_open_ballot(before: State, after: State, caller: Email?) -> Bool {

@@ -7,6 +7,7 @@ part rules
 import calls
 import email { Email }
 import time
+import unicode
 import server/backend { User }
 import server/members
 import server/private_rows { Private }
@@ -100,6 +101,12 @@ pub State is saved_state.Stored {
       keeps_sent_cases(before, after),
     )
     proved require kept_people
+
+    kept_wants = tx.keeps_rule(
+      "editing the details never changes what someone who keeps their name wants",
+      keeps_wants_by_name(before, after),
+    )
+    proved require kept_wants
 
     kept_ballots = tx.keeps_rule(
       "only a side changes its points, and not once they're submitted",

@@ -2,7 +2,7 @@
 // one were weakened.
 import ../share/settlement { Award, Division, Points, bids_of }
 import ../share/terms { Terms, buy_out, split, turns }
-import ./mediation { Details, Issue, Note, Progress, Wording, bakery, person, titled }
+import ./mediation { Details, Issue, Name, Note, Progress, Wording, bakery, person, titled }
 
 // Saves `case` as "1".
 fn with_case(case: Case) -> State {
@@ -113,6 +113,26 @@ test "a case that's been sent stays, with the same people in it" {
   expect rule_against("Mia", revising, Case { ..revising, details: bakery(second: "Eve") }) == rule
   expect rule_against("Mia", sent(), draft()) == rule
   expect broken_rule(sent(), "Mia", db => db.cases.remove("1")) == rule
+}
+
+// A draft between these two, who want these things for its one issue.
+fn wanting(names: (Name, Name), wants: (Note, Note)) -> Case {
+  wording = Wording { ..titled("van"), wants: Pair { first: wants.0, second: wants.1 } }
+  Case { ..draft(), details: bakery(names.0, names.1), issues: [Issue { id: "van", wording }] }
+}
+
+test "editing the details never changes what someone who keeps their name wants" {
+  rule = "editing the details never changes what someone who keeps their name wants"
+  was = wanting(("Ann", "Bo"), ("Sell", "Keep"))
+  for names in [("Bo", "Ann"), ("BO", "Eve"), ("Eve", "Ann")] {
+    expect rule_against("Mia", was, wanting(names, ("Keep", "Sell"))) is none
+    expect rule_against("Mia", was, wanting(names, ("Sell", "Keep"))) == rule
+  }
+
+  for names in [("Ann", "Eve"), ("Anna", "Bo")] {
+    expect rule_against("Mia", was, wanting(names, ("Sell", "Keep"))) is none
+    expect rule_against("Mia", was, wanting(names, ("Keep", "Sell"))) == rule
+  }
 }
 
 // A case whose sides have got this far, with the settlement that's due if both have submitted.
