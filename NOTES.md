@@ -11,6 +11,7 @@ Who may see and do what:
 - Nobody spreads points, submits, proposes terms, accepts or declines for someone else.
 - Once the list has been sent, nobody can change who is in the case, or delete it.
 - A case that's been closed, declined or agreed never changes again. So if only one side had submitted, its points are never shown.
+- Editing a case's details never changes what someone who keeps their name is shown as wanting.
 
 The points:
 - Each side submits exactly 100 points.
@@ -43,6 +44,7 @@ The terms for the shared issue:
 - A list has 2 to 20 issues when it's sent, and no two have the same title.
 - Points are whole numbers, and an issue may get none. One that gets none from either side never shifts.
 - A case has three different email addresses, so the mediator can't be a side, and everyone in it is shown all three. The two sides need different names.
+- Wants go by name. If an edit of a draft puts either side's name on the other side, every issue's two wants change places, including any that are typed and not yet saved. Any other edit leaves them.
 - Issues that both value alike, or that neither values, are awarded last. Each goes, in the list's order, to the side that's behind just then, or to the first side if they're level.
 - "Most alike" goes by the ratio of the two sides' points, so 30 to 25 is more alike than 4 to 2. Of two that are as alike, the earlier in the list shifts first.
 - Shares are exact fractions. Screens round them to a tenth, and give the fraction too.

@@ -20,3 +20,10 @@ pub fn Pair.of<T>(self, side: Side) -> read T {
 pub fn Pair.set<T>(edit self, side: Side, take value: T) {
   if side is :first { @first = value } else { @second = value }
 }
+
+pub fn Pair.swapped<T: Copy>(self) -> Pair<T> { Pair { first: @second, second: @first } }
+
+// Whether an edit has put either side's name on the other side, given the names' keys.
+pub fn have_changed_sides(was: Pair<Text>, now: Pair<Text>) -> Bool {
+  was.first == now.second or was.second == now.first
+}

@@ -3,7 +3,7 @@ import calls { Edit, Seen }
 import unicode
 import server/backend { Tx, User }
 import ../share/settlement { Points, Settlement }
-import ../share/sides { Pair, Side }
+import ../share/sides { Pair, Side, have_changed_sides }
 import ./actions { Action }
 import ./mediation { Case, Details, Issue, Person, Progress, ProposedTerms, Role, Stage }
 import ./state { Seat, State }
@@ -48,6 +48,7 @@ pub data CaseView {
   mediator: Person,
   details: Details,
   names: Pair<Text>,
+  name_keys: Pair<Text>,  // These spare the page from downloading Unicode's tables.
   issues: List<Issue>,
   progress: Pair<Progress>,
   my_points: List<Points>,   // These are in the list's order, and all 0 for the mediator.
@@ -71,6 +72,7 @@ export query one(user: User, db: State, id: Text) -> CaseView {
     mediator,
     details,
     names: details.names(),
+    name_keys: details.name_keys(),
     issues,
     progress,
     my_points,
@@ -118,7 +120,15 @@ export mutation describe(user: User, edit db: State, id: Text, change: Edit<Deta
   }
 
   check_sides(seat.case.mediator, details.sides)
-  db.save_case(seat, Case { ..seat.case, details, revision: seat.case.revision + 1 })
+
+  // Wants are saved by side, but belong to a name.
+  issues = if have_changed_sides(seat.case.details.name_keys(), details.name_keys()) {
+    seat.case.issues.map(issue => issue.with_wants_swapped())
+  } else {
+    seat.case.issues
+  }
+
+  db.save_case(seat, Case { ..seat.case, details, issues, revision: seat.case.revision + 1 })
   details
 }
 

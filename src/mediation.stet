@@ -2,6 +2,7 @@
 // `Json` go to the page whole, so nothing private belongs in them.
 import email { Email }
 import json { Json }
+import unicode
 import ../share/settlement { Points, Settlement }
 import ../share/sides { Pair, Side }
 import ../share/terms { Terms }
@@ -27,6 +28,11 @@ pub fn Details.names(self) -> Pair<Text> {
   Pair { first: @sides.first.name, second: @sides.second.name }
 }
 
+// Two names are the same if their keys are.
+pub fn Details.name_keys(self) -> Pair<Text> {
+  Pair { first: unicode.name_key(@sides.first.name), second: unicode.name_key(@sides.second.name) }
+}
+
 // `wants` is what it would mean for each side to win the issue, and `if_shared` is how it would be
 // divided. Either may be blank.
 pub data Wording { title: Title, wants: Pair<Note>, if_shared: Note }
@@ -34,6 +40,10 @@ pub Wording is Json
 
 pub data Issue { key id: Text, wording: Wording }
 pub Issue is Json
+
+pub fn Issue.with_wants_swapped(self) -> Issue {
+  Issue { id: @id, wording: Wording { ..@wording, wants: @wording.wants.swapped() } }
+}
 
 // A draft has never been sent. A list that's being revised has been, and was then taken back.
 pub type ListStatus = draft | sent | revising

@@ -65,11 +65,13 @@ fn keeps_wants_by_name(before: State, after: State) -> Bool {
     (some(earlier), some(later)) = (was, now) else return true
     (had, has) = (earlier.details.sides, later.details.sides)
     if later.details == earlier.details or is_namesake(had.first, had.second) { return true }
-    later.issues.size == earlier.issues.size and Side.all.all(from => Side.all.all(to => {
-      not is_namesake(had.of(from), has.of(to)) or every i, issue in earlier.issues {
-        later.issues[i].wording.wants.of(to) == issue.wording.wants.of(from)
-      }
-    }))
+    later.issues.size == earlier.issues.size and every i, issue in earlier.issues {
+      (wanted, wants) = (issue.wording.wants, later.issues[i].wording.wants)
+      (not is_namesake(had.first, has.first) or wants.first == wanted.first)
+        and (not is_namesake(had.first, has.second) or wants.second == wanted.first)
+        and (not is_namesake(had.second, has.first) or wants.first == wanted.second)
+        and (not is_namesake(had.second, has.second) or wants.second == wanted.second)
+    }
   })
 }
 

@@ -1,7 +1,7 @@
 // What each side wants goes by their name, when a draft's sides are edited.
 import calls { Edit }
 import test_tabs { BrowserTab, css }
-import server/scenarios { TestClient }
+import server/scenarios { TestClient, wait }
 import ../share/sides { Pair }
 import ./account { joined }
 import ./answers { accepting, declining }
@@ -116,5 +116,30 @@ test "wants that are typed and not yet added stay with their names" with test_ta
     expect tab.value("What Ann wants") == "Upstairs" and tab.value("What Bo wants") == ""
     tab.click("Add to the list")
     expect wants_on(tab)[8..] == ["Ann wants", "Upstairs"]
+  })
+}
+
+test "an issue that's open in another tab isn't saved with a want under the wrong name"
+    with test_tabs {
+  play(() => {
+    mia = joined("Mia")
+    id = drafted_with_wants(mia)
+    (tab, title) = (mia.open_tab("/cases/{id}"), each("The van", "The name"))
+    tab.click("Edit {title}")
+    tab.type(css("dialog .side-first textarea"), "Sell it")
+    swap_sides(mia.open_tab("/cases/{id}", browser: "phone"))
+    wait(15s)
+    tab.click("Save")
+    wants =
+      case_for(mia, id).issues.first_where(issue => issue.wording.title == title)?.wording.wants
+
+    // Ann's want for the name has moved under what was typed, so Mia is asked what to keep.
+    expect tab.is_visible(css("dialog")) == (title == "The name")
+    expect wants
+      == if title == "The van" {
+        Pair<Note> { first: "", second: "Sell it" }
+      } else {
+        Pair<Note> { first: retire, second: keep }
+      }
   })
 }

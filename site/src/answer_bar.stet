@@ -29,13 +29,22 @@ pub view AnswerBar(case: CaseView, side: Side) {
     <h2>"Can you live with this?"</h2>
     <div class="row end">
       <button on.click={@is_declining = true}>"Decline"</button>
-      <button class="primary" aria-busy={accept.running} on.click={if not accept.running { @confirming = case }}>
+      <button
+        class="primary"
+        aria-busy={accept.running}
+        on.click={if not accept.running { @confirming = case }}
+      >
         <Icon name={icons.handshake}/>"Accept"
       </button>
     </div>
   </div>
   if @confirming is some(shown) {
-    <AcceptDialog case={shown} other={@other} on.accept={accept(shown.offer)} on.close={@confirming = none}/>
+    <AcceptDialog
+      case={shown}
+      other={@other}
+      on.accept={accept(shown.offer)}
+      on.close={@confirming = none}
+    />
   }
   if @is_declining {
     <DeclineDialog case={case} other={@other} on.close={@is_declining = false}/>
@@ -50,10 +59,14 @@ view AcceptDialog(case: CaseView, other: Str, on.accept, on.close) {
       <DialogHeading>"Accept this settlement?"</DialogHeading>
       if shared_title(case) is some(title) {
         <div>
-          if not case.proposals.is_empty() { <small class="muted">"You accept these terms too:"</small> }
+          if not case.proposals.is_empty() {
+            <small class="muted">"You accept these terms too:"</small>
+          }
           <CurrentTerms case={case} title={title}/>
         </div>
-        <p class="muted">"Your answer is final, unless someone else proposes new terms first. {@agreement}"</p>
+        <p class="muted">
+          "Your answer is final, unless someone else proposes new terms first. {@agreement}"
+        </p>
       } else {
         <p class="muted">"Your answer is final. {@agreement}"</p>
       }

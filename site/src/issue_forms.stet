@@ -2,7 +2,7 @@
 import editing { Draft }
 import icons { Icon }
 import widgets/dialog
-import ../../share/sides { Pair }
+import ../../share/sides { have_changed_sides }
 import ../../src/cases { CaseView }
 import ../../src/issues
 import ../../src/mediation { Issue, Wording }
@@ -24,7 +24,7 @@ pub view NewIssueForm(case: CaseView) {
       <h2>"Add an issue"</h2>
       <p>"A title is enough, but the rest tells both sides what their points would buy."</p>
     </hgroup>
-    <WordingFields wording={edit @draft} names={case.names}/>
+    <WordingFields wording={edit @draft} case={case}/>
     <footer><button><Icon name={icons.plus}/>"Add to the list"</button></footer>
   </form>
 }
@@ -42,7 +42,11 @@ pub view IssueEditor(case: CaseView, issue: Issue, on.close) {
       }
     >
       <h2>"Edit this issue"</h2>
-      <WordingFields wording={edit @draft} names={case.names}/>
+      <WordingFields
+        wording={edit @draft}
+        case={case}
+        has_two_saved_wants={issue.wording.wants.first != issue.wording.wants.second}
+      />
       <footer>
         <button class="primary">"Save"</button>
         <button type="button" on.click={on.close()}>"Cancel"</button>
@@ -51,14 +55,34 @@ pub view IssueEditor(case: CaseView, issue: Issue, on.close) {
   </dialog.Dialog>
 }
 
-view WordingFields(edit wording: Draft<Wording>, names: Pair<Text>) {
+view WordingFields(
+  edit wording: Draft<Wording>,
+  case: CaseView,
+  has_two_saved_wants: Bool = false,
+) {
+  var last_keys = case.name_keys
+
+  // What's been typed stays with its name. If the saved wants differ, the form has just heard of
+  // their swap, and itself follows that or asks what to keep.
+  task follow_names {
+    restart on case.name_keys
+
+    if have_changed_sides(@last_keys, case.name_keys) and not has_two_saved_wants {
+      (first, second) = (@wording.wants.first.text(), @wording.wants.second.text())
+      editing.enter(edit @wording.wants.first, second)
+      editing.enter(edit @wording.wants.second, first)
+    }
+
+    @last_keys = case.name_keys
+  }
+
   <Field label="Issue" value={edit @wording.title} required autocomplete="off"/>
   <div class="two-sides">
     <div class="side-panel side-first">
-      <LongField label="What {names.first} wants" value={edit @wording.wants.first}/>
+      <LongField label="What {case.names.first} wants" value={edit @wording.wants.first}/>
     </div>
     <div class="side-panel side-second">
-      <LongField label="What {names.second} wants" value={edit @wording.wants.second}/>
+      <LongField label="What {case.names.second} wants" value={edit @wording.wants.second}/>
     </div>
   </div>
   <Field
