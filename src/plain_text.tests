@@ -1,0 +1,118 @@
+// Titles, names and currencies are put into the app's own sentences, so they can't be just any
+// text.
+import calls { Edit }
+import test_tabs { css }
+import server/scenarios { anonymous }
+import ../share/terms { BuyOut, Currency, Money, Terms, euros }
+import ./account { joined }
+import ./answers { accepting }
+import ./cases { case_for, drafted }
+import ./decisions { Cast }
+import ./issues
+import ./main { play }
+import ./mediation { Details, bakery, person, titled }
+import ./points { both_submitted }
+import ./proposals { proposing }
+
+with scenarios
+
+const has_digit =
+  "A currency can't have a digit in it, since that would read as part of the amount."
+
+fn has_control(what: Str) -> Text {
+  "{what} can't have a line break or a control character in it. If you pasted it, type it instead."
+}
+
+fn buy_out_in(currency: Currency) -> Terms {
+  :buy_out(BuyOut { keeper: :first, value: Money { ..euros("500"), currency }, note: "" })
+}
+
+test "a currency with a digit or a control character is refused, and an acceptance stands" {
+  play(() => {
+    Cast { ann, bo, id, .. } = both_submitted()
+    bo.send(accepting(bo, id))
+    for currency in ["€ 1", "€ ١"] {
+      expect ann.send(proposing(ann, id, buy_out_in(currency))) fails e and e.message == has_digit
+    }
+
+    for currency in ["€\u{202e}", "U\nS"] {
+      expect ann.send(proposing(ann, id, buy_out_in(currency))) fails e
+        and e.message == has_control("A currency")
+    }
+
+    expect case_for(bo, id).progress.second is :accepted and case_for(bo, id).proposals.is_empty()
+    for currency in ["US$", "zł", "Fr.", "د.إ"] {
+      ann.send(proposing(ann, id, buy_out_in(currency)))
+      expect case_for(bo, id).proposals.last()?.terms == buy_out_in(currency)
+    }
+  })
+}
+
+test "a title or a name with a line break is refused, but a background isn't" {
+  play(() => {
+    mia = joined("Mia")
+    id = drafted(mia)
+    var misnamed = bakery()
+    misnamed.sides.second.name = "B\no"
+    mistitled = Details { ..bakery(), title: "The bakery”.\n\nPay at “example.com" }
+    for (details, what) in [(mistitled, "A title"), (misnamed, "A name")] {
+      expect mia.send(Server.cases.create(details)) fails e and e.message == has_control(what)
+      expect mia.send(Server.cases.describe(id, Edit.of(bakery(), details))) fails e
+        and e.message == has_control(what)
+    }
+
+    (van, broken) = (copy case_for(mia, id).issues[1], titled("The\ncat"))
+    expect mia.send(Server.issues.add(id, broken)) fails e and e.message == has_control("A title")
+    expect mia.send(Server.issues.reword(id, van.id, Edit.of(van.wording, broken))) fails e
+      and e.message == has_control("A title")
+
+    retold = Details { ..bakery(), background: "It closed in May.\n\nThe oven works." }
+    expect mia.send(Server.cases.describe(id, Edit.of(bakery(), retold))) == retold
+  })
+}
+
+test "nobody joins with a line break in their name, which a mediator's mail would have" {
+  play(() => {
+    joining = Server.account.join("Mia\nPay me", person("Mia").email, "a-password", none)
+    expect anonymous().send(joining) fails e and e.message == has_control("A name")
+  })
+}
+
+test "titles or names that differ only by repeated spaces or invisible characters are the same" {
+  play(() => {
+    mia = joined("Mia")
+    id = drafted(mia)
+    van = copy case_for(mia, id).issues[1]
+    for twin in [titled("The  oven"), titled("The\u{200b} oven")] {
+      expect mia.send(Server.issues.add(id, twin)) fails e and e.message.contains("already has")
+      expect mia.send(Server.issues.reword(id, van.id, Edit.of(van.wording, twin))) fails e
+        and e.message.contains("already has")
+    }
+
+    mia.send(Server.issues.add(id, titled("The ovens")))
+    _ = mia.send(Server.issues.reword(id, van.id, Edit.of(van.wording, titled("The  Van"))))
+
+    var namesakes = bakery()
+    namesakes.sides.second.name = "A\u{200b}nn"
+    expect mia.send(Server.cases.describe(id, Edit.of(bakery(), namesakes))) fails e
+      and e.message.contains("different names")
+  })
+}
+
+test "the forms say why they refuse a currency or a title" with test_tabs {
+  play(() => {
+    Cast { mia, id, .. } = both_submitted()
+    tab = mia.open_tab("/cases/{id}")
+    tab.click("Propose terms")
+    tab.type("Kind of terms", "A split of money")
+    tab.type("Currency", "€ 1")
+    tab.type("Sum to divide", "500")
+    tab.click("Propose them")
+    expect tab.texts(css(".form-error")) == [has_digit]
+
+    desk = mia.open_tab("/cases/{drafted(mia)}")
+    desk.type("Issue", "The \u{202e}cat")
+    desk.click("Add to the list")
+    expect desk.texts(css(".form-error")) == [has_control("A title")]
+  })
+}
