@@ -52,6 +52,14 @@ pub Turns is Json
 pub type Terms = buy_out(BuyOut) | split(Split) | turns(Turns) | words(Words)
 pub Terms is Json
 
+pub fn Terms.currency(self) -> Currency? {
+  match self {
+    :buy_out(buy_out) => buy_out.value.currency
+    :split(split) => split.sum.currency
+    :turns(_) | :words(_) => none
+  }
+}
+
 // What there is to divide, in hundredths or in days.
 pub fn Terms.whole(self) -> Hundredths? {
   match self {

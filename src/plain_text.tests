@@ -2,6 +2,8 @@
 // text.
 import calls { Edit }
 import test_tabs { css }
+import server/backend { fake_user }
+import server/saved_state
 import server/scenarios { anonymous }
 import ../share/terms { BuyOut, Currency, Money, Terms, euros }
 import ./account { joined }
@@ -10,9 +12,10 @@ import ./cases { case_for, drafted }
 import ./decisions { Cast }
 import ./issues
 import ./main { play }
-import ./mediation { Details, bakery, person, titled }
+import ./mediation { Details, Title, bakery, person, titled }
 import ./points { both_submitted }
 import ./proposals { proposing }
+import ./state { with_older_copy }
 
 with scenarios
 
@@ -115,4 +118,39 @@ test "the forms say why they refuse a currency or a title" with test_tabs {
     desk.click("Add to the list")
     expect desk.texts(css(".form-error")) == [has_control("A title")]
   })
+}
+
+// The first two are spaces, and the rest can't be seen.
+const disguises: List<Text> = [
+  " ",
+  "\u{a0}",
+  "\u{ad}",
+  "\u{34f}",
+  "\u{200b}",
+  "\u{200d}",
+  "\u{200f}",
+  "\u{2060}",
+  "\u{fe0f}",
+  "\u{feff}",
+  "\u{e0041}",
+]
+
+type Insertions = List<(u8, u8)> where it.size <= 12
+
+test "no list takes a title that looks like one of its own, and it takes one that doesn't" (
+  insertions: Insertions,
+) {
+  // Each of these is followed by whatever is inserted there.
+  var pieces: List<Text> = ["", "The", " ", "ca", "fe", "\u{301}"]
+  for (place, pick) in insertions {
+    (at, choice) = (Int(place) % pieces.size, Int(pick) % disguises.size)
+    is_inside_word = at is 3 | 4
+    if choice >= 2 or not is_inside_word { pieces[at].add(disguises[choice]) }
+  }
+
+  (mia, twin) = (fake_user("Mia"), pieces.join(""))
+  var db = with_older_copy(), tx = saved_state.fake_tx("Mia", Moment.epoch())
+  issues.add(mia, edit db, edit tx, "2", titled("The café"))
+  issues.add(mia, edit db, edit tx, "2", titled(Title("{twin}s")))
+  expect issues.add(mia, edit db, edit tx, "2", titled(Title(twin))) fails _
 }

@@ -79,6 +79,43 @@ fn is_namesake(one: Person, another: Person) -> Bool {
   unicode.name_key(one.name) == unicode.name_key(another.name)
 }
 
+// ## Text
+
+// An older case may have other text, which can stay in it, and in its copies.
+fn adds_only_plain_text(before: State, after: State) -> Bool {
+  after.cases.all_changes(before.cases, (_, was, now) => {
+    later = now else return true
+    if was is some(earlier) { return adds_plain_text_to(earlier, later) }
+    if later.source_id is some(id) and before.cases.get(id) is some(source) {
+      return adds_plain_text_to(source, later)
+    }
+
+    Details { title, sides, background: _ } = later.details
+    is_plain(title)
+      and is_plain(sides.first.name)
+      and is_plain(sides.second.name)
+      and later.issues.all(issue => is_plain(issue.wording.title))
+  })
+}
+
+fn adds_plain_text_to(earlier: Case, later: Case) -> Bool {
+  (had, has) = (earlier.details.names(), later.details.names())
+  (later.details.title == earlier.details.title or is_plain(later.details.title))
+    and (has.first == had.first or has.first == had.second or is_plain(has.first))
+    and (has.second == had.first or has.second == had.second or is_plain(has.second))
+    and later.issues.all(issue => {
+      is_plain(issue.wording.title)
+        or earlier.issues.any(kept => kept.wording.title == issue.wording.title)
+    })
+}
+
+fn proposes_plain_currencies(before: State, after: State) -> Bool {
+  all_new_proposals(before, after, (made, _, _) => {
+    currency = made.terms.currency() else return true
+    is_plain(currency) and not has_digit(currency)
+  })
+}
+
 // ## Points
 
 fn edits_only_own_open_ballot(before: State, after: State, caller: Email?) -> Bool {

@@ -13,10 +13,11 @@ import server/members
 import server/private_rows { Private }
 import server/saved_state { Tx }
 import server/store
+import ../share/plain_text { has_digit, is_plain }
 import ../share/settlement { Settlement, settle }
 import ../share/sides { Pair, Side }
 import ./actions { Action }
-import ./mediation { Ballot, Case, Event, Person, ProposedTerms, Role }
+import ./mediation { Ballot, Case, Details, Event, Person, ProposedTerms, Role }
 
 pub data CaseIndexes { reader: store.Index<Text>, drafter: store.Index<Text> }
 
@@ -107,6 +108,18 @@ pub State is saved_state.Stored {
       keeps_wants_by_name(before, after),
     )
     proved require kept_wants
+
+    kept_text = tx.keeps_rule(
+      "a title or a side's name that's new has no control character",
+      adds_only_plain_text(before, after),
+    )
+    proved require kept_text
+
+    kept_currencies = tx.keeps_rule(
+      "a new proposal's currency has no digit or control character",
+      proposes_plain_currencies(before, after),
+    )
+    proved require kept_currencies
 
     kept_ballots = tx.keeps_rule(
       "only a side changes its points, and not once they're submitted",

@@ -1,8 +1,8 @@
 // These tests break each rule on purpose. The mutations never do, so nothing else would notice if
 // one were weakened.
 import ../share/settlement { Award, Division, Points, bids_of }
-import ../share/terms { Terms, buy_out, split, turns }
-import ./mediation { Details, Issue, Name, Note, Progress, Wording, bakery, person, titled }
+import ../share/terms { Money, Split, Terms, buy_out, euros, split, turns }
+import ./mediation { Details, Issue, Name, Note, Progress, Title, Wording, bakery, person, titled }
 
 // Saves `case` as "1".
 fn with_case(case: Case) -> State {
@@ -133,6 +133,38 @@ test "editing the details never changes what someone who keeps their name wants"
     expect rule_against("Mia", was, wanting(names, ("Sell", "Keep"))) is none
     expect rule_against("Mia", was, wanting(names, ("Keep", "Sell"))) == rule
   }
+}
+
+// Each of these is `draft()` with this text in one place.
+fn drafts_with(text: Name) -> List<Case> {
+  var titled_so = draft(), first_named = draft(), second_named = draft(), listed = draft()
+  titled_so.details.title = Title(text)
+  first_named.details.sides.first.name = text
+  second_named.details.sides.second.name = text
+  listed.issues[1].wording.title = Title(text)
+  [titled_so, first_named, second_named, listed]
+}
+
+test "a title or a side's name that's new has no control character" {
+  rule = "a title or a side's name that's new has no control character"
+  for case in drafts_with("Cy") { expect rule_against("Mia", draft(), case) is none }
+  for case in drafts_with("C\ny") {
+    expect rule_against("Mia", draft(), case) == rule
+    expect broken_rule(draft(), "Mia", db => db.cases.put("2", case)) == rule
+
+    // A case that has such text already can go on, and can be copied.
+    expect rule_against("Mia", case, Case { ..case, list_status: :sent }) is none
+    copy_of_it = Case { ..case, source_id: "1" }
+    ended = closed(Case { ..case, list_status: :sent })
+    expect broken_rule(ended, "Mia", db => db.cases.put("2", copy_of_it)) is none
+    expect broken_rule(closed(sent()), "Mia", db => db.cases.put("2", copy_of_it)) == rule
+  }
+}
+
+test "a new proposal's currency has no digit or control character" {
+  rule = "a new proposal's currency has no digit or control character"
+  sum = Money { ..euros("1.10"), currency: each("€ 1", "€\u{202e}") }
+  expect rule_against_parts(:split(Split { sum, note: "" }), 100, 10) == rule
 }
 
 // A case whose sides have got this far, with the settlement that's due if both have submitted.
