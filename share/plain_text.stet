@@ -1,5 +1,6 @@
 // Titles, names and currencies are put into the app's own sentences, so they have to be plain. That
 // isn't a `where` on their types, since older cases may have any text, and still have to open.
+import calls
 import unicode
 
 // A control character, a line break, or a character that sets the direction of what follows it.
@@ -15,6 +16,15 @@ pub fn is_plain(text: Str) -> Bool {
   true
 }
 
+// `what` begins the refusal, as in "A title".
+pub fn check_plain(what: Str, text: Str) {
+  if not is_plain(text) {
+    fail calls.invalid(
+      "{what} can't have a line break or a control character in it. If you pasted it, type it instead."
+    )
+  }
+}
+
 // Unicode doesn't call them all decimal digits, so this takes in the likes of ², Ⅰ and Ethiopic ፩.
 pub fn has_digit(text: Str) -> Bool {
   for c in text.chars {
@@ -22,4 +32,15 @@ pub fn has_digit(text: Str) -> Bool {
   }
 
   false
+}
+
+// Two texts have the same key if they differ only in case, in how accents were typed, in repeated
+// spaces or in characters that can't be seen.
+pub fn key_of(text: Str) -> Text {
+  var visible: Text = ""
+  for c in text.chars {
+    if not unicode.is_default_ignorable(c) { visible.push_char(c) }
+  }
+
+  unicode.name_key(unicode.words(visible).join(" "))
 }

@@ -23,7 +23,8 @@ pub fn Pair.set<T>(edit self, side: Side, take value: T) {
 
 pub fn Pair.swapped<T: Copy>(self) -> Pair<T> { Pair { first: @second, second: @first } }
 
-// Whether an edit has put either side's name on the other side, given the names' keys.
+// Whether an edit has put either side's name on the other side, given the names' keys. In an older
+// case they may have had the same key, and then there's no telling.
 pub fn have_changed_sides(was: Pair<Text>, now: Pair<Text>) -> Bool {
-  was.first == now.second or was.second == now.first
+  was.first != was.second and (was.first == now.second or was.second == now.first)
 }

@@ -1,6 +1,7 @@
 // Joining, signing in, and a user's own account.
 import email { Email }
 import server/backend { Password, Session, User }
+import ../share/plain_text { check_plain }
 import ./account_mail
 import ./mediation { Person }
 import ./state { database, State }
@@ -22,6 +23,7 @@ export mutation join(
 ) by anyone {
   safe to repeat
 
+  check_plain("A name", name)
   account_mail.check_can_send()
   backend.sign_up_with_code(edit session, "{email}", password, code, database, (draft, user) => {
     draft.state.add_person(user.id, Person { name, email })

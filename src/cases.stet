@@ -1,7 +1,7 @@
 // Opening a case, and reading one's own.
 import calls { Edit, Seen }
-import unicode
 import server/backend { Tx, User }
+import ../share/plain_text { check_plain }
 import ../share/settlement { Points, Settlement }
 import ../share/sides { Pair, Side, have_changed_sides }
 import ./actions { Action }
@@ -105,7 +105,9 @@ fn summarize(seat: Seat) -> Summary {
 // allow(mass-assignment): The mediator writes all of the details.
 export mutation create(user: User, edit db: State, edit tx: Tx, details: Details) -> Text {
   mediator = db.person(user)
-  check_sides(mediator, details.sides)
+  check_plain("A title", details.title)
+  check_addresses(mediator, details.sides)
+  check_names(details)
   id = tx.new_id()
   db.add_case(id, Case { mediator, details })
   id
@@ -119,10 +121,15 @@ export mutation describe(user: User, edit db: State, id: Text, change: Edit<Deta
     fail calls.invalid("The sides can't be changed once they've been sent the list.")
   }
 
-  check_sides(seat.case.mediator, details.sides)
+  // An older case keeps whatever text isn't being changed, so that it can still be finished.
+  if details.title != seat.case.details.title { check_plain("A title", details.title) }
+  check_addresses(seat.case.mediator, details.sides)
+  if details.names() != seat.case.details.names() { check_names(details) }
 
   // Wants are saved by side, but belong to a name.
-  issues = if have_changed_sides(seat.case.details.name_keys(), details.name_keys()) {
+  (old_keys, keys) = (seat.case.details.name_keys(), details.name_keys())
+  prove keys == old_keys or keys.first != keys.second
+  issues = if have_changed_sides(old_keys, keys) {
     seat.case.issues.map(issue => issue.with_wants_swapped())
   } else {
     seat.case.issues
@@ -132,7 +139,7 @@ export mutation describe(user: User, edit db: State, id: Text, change: Edit<Deta
   details
 }
 
-fn check_sides(mediator: Person, people: Pair<Person>) {
+fn check_addresses(mediator: Person, people: Pair<Person>) {
   if Side.all.any(side => people.of(side).email == mediator.email) {
     fail calls.invalid("You're the mediator, so you can't be one of the sides too.")
   }
@@ -140,8 +147,13 @@ fn check_sides(mediator: Person, people: Pair<Person>) {
   if people.first.email == people.second.email {
     fail calls.invalid("Each side needs an email address of their own.")
   }
+}
 
-  if unicode.name_key(people.first.name) == unicode.name_key(people.second.name) {
+fn check_names(details: Details) {
+  check_plain("A name", details.sides.first.name)
+  check_plain("A name", details.sides.second.name)
+  keys = details.name_keys()
+  if keys.first == keys.second {
     fail calls.invalid("Give the sides different names, so that it's clear who gets what.")
   }
 }

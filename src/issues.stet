@@ -1,7 +1,7 @@
 // The mediator's list of what the two sides disagree about.
 import calls { Edit, Seen }
-import unicode
 import server/backend { Tx, User }
+import ../share/plain_text { check_plain, key_of }
 import ./mediation { Case, Issue, Wording }
 import ./state { Seat, State }
 
@@ -15,6 +15,7 @@ export mutation add(user: User, edit db: State, edit tx: Tx, id: Text, wording: 
     fail calls.invalid("A list can have up to {max_issues} issues. Try joining two small ones.")
   }
 
+  check_title(wording.title, seat.case.issues)
   save_list(edit db, seat, seat.case.issues + [Issue { id: tx.new_id(), wording }])
 }
 
@@ -30,6 +31,10 @@ export mutation reword(
   var list = seat.case.issues
   position = position_of(list, issue_id)
   wording = change.over(list[position].wording)
+  if wording.title != list[position].wording.title {
+    check_title(wording.title, list.filter(issue => issue.id != issue_id))
+  }
+
   list[position].wording = wording
   save_list(edit db, seat, list)
   wording
@@ -59,11 +64,15 @@ fn position_of(list: [Issue], issue_id: Str) -> Size {
     else fail calls.not_found("That issue is no longer on the list.")
 }
 
-fn save_list(edit db: State, seat: Seat, take list: List<Issue>) {
-  titles = Set.of(list.map(issue => unicode.name_key(issue.wording.title)))
-  if titles.size < list.size {
+// Only a new title is checked, so that an older list can still be edited and sent.
+fn check_title(title: Str, others: [Issue]) {
+  check_plain("A title", title)
+  key = key_of(title)
+  if others.any(issue => key_of(issue.wording.title) == key) {
     fail calls.invalid("The list already has an issue with that title.")
   }
+}
 
+fn save_list(edit db: State, seat: Seat, take list: List<Issue>) {
   db.save_case(seat, Case { ..seat.case, issues: list, revision: seat.case.revision + 1 })
 }

@@ -2,7 +2,7 @@
 // `Json` go to the page whole, so nothing private belongs in them.
 import email { Email }
 import json { Json }
-import unicode
+import ../share/plain_text { key_of }
 import ../share/settlement { Points, Settlement }
 import ../share/sides { Pair, Side }
 import ../share/terms { Terms }
@@ -30,7 +30,7 @@ pub fn Details.names(self) -> Pair<Text> {
 
 // Two names are the same if their keys are.
 pub fn Details.name_keys(self) -> Pair<Text> {
-  Pair { first: unicode.name_key(@sides.first.name), second: unicode.name_key(@sides.second.name) }
+  Pair { first: key_of(@sides.first.name), second: key_of(@sides.second.name) }
 }
 
 // `wants` is what it would mean for each side to win the issue, and `if_shared` is how it would be

@@ -1,10 +1,11 @@
 // Titles, names and currencies are put into the app's own sentences, so they can't be just any
 // text.
-import calls { Edit }
+import calls { Edit, Seen }
 import test_tabs { css }
 import server/backend { fake_user }
 import server/saved_state
 import server/scenarios { anonymous }
+import ../share/sides { Pair }
 import ../share/terms { BuyOut, Currency, Money, Terms, euros }
 import ./account { joined }
 import ./answers { accepting }
@@ -12,10 +13,10 @@ import ./cases { case_for, drafted }
 import ./decisions { Cast }
 import ./issues
 import ./main { play }
-import ./mediation { Details, Title, bakery, person, titled }
+import ./mediation { Details, Title, Wording, bakery, person, titled }
 import ./points { both_submitted }
 import ./proposals { proposing }
-import ./state { with_older_copy }
+import ./state { change_as, with_older_copy, with_older_text }
 
 with scenarios
 
@@ -153,4 +154,47 @@ test "no list takes a title that looks like one of its own, and it takes one tha
   issues.add(mia, edit db, edit tx, "2", titled("The café"))
   issues.add(mia, edit db, edit tx, "2", titled(Title("{twin}s")))
   expect issues.add(mia, edit db, edit tx, "2", titled(Title(twin))) fails _
+}
+
+// ## Older cases
+
+test "an older case with such text opens for all three, and can be agreed" {
+  var db = with_older_text()
+  for name in ["Mia", "Ann", "Bo"] {
+    case = cases.one(fake_user(name), db, "1")
+    expect case.details.title == "The\nbakery" and case.settlement?.division is not none
+    expect case.issues.map(issue => issue.wording.title) == ["The  oven", "The oven"]
+    expect case.proposals.map(made => made.terms.currency()) == [some("€ 1")]
+  }
+
+  seen = Seen.of(cases.one(fake_user("Ann"), db, "1").offer)
+  for name in ["Ann", "Bo"] {
+    change_as(name, edit db, (user, state, tx) => answers.accept(user, edit state, edit tx, seen))
+  }
+
+  expect cases.one(fake_user("Mia"), db, "1").standing.stage is :agreed
+}
+
+test "an older list with such text can still be edited and sent" {
+  var db = with_older_text()
+  change_as("Mia", edit db, (mia, state, tx) => {
+    older = cases.one(mia, state, "2")
+    wording = Wording { ..older.issues[0].wording, wants: Pair { first: "Sell", second: "Keep" } }
+    _ = issues.reword(mia, edit state, "2", "van", Edit.of(older.issues[0].wording, wording))
+    issues.add(mia, edit state, edit tx, "2", titled("The cat"))
+    issues.move(mia, edit state, "2", "van", none)
+  })
+
+  change_as("Mia", edit db, (mia, state, tx) => {
+    older = cases.one(mia, state, "2").details
+    _ = cases.describe(mia, edit state, "2", Edit.of(older, Details {
+      ..older,
+      background: "Again.",
+    }))
+
+    decisions.send(mia, edit state, edit tx, Seen.of(cases.one(mia, state, "2").standing))
+  })
+
+  sent = cases.one(fake_user("Ann"), db, "2")
+  expect sent.standing.stage is :weighing and sent.issues[2].wording.wants.first == "Sell"
 }

@@ -2,6 +2,7 @@
 import calls { Seen }
 import unicode
 import server/backend { Tx, User }
+import ../share/plain_text { check_plain, has_digit }
 import ../share/sides { Side }
 import ../share/terms { Currency, Money, Remark, Terms, Words }
 import ./cases { Offer }
@@ -19,6 +20,7 @@ export mutation add(user: User, edit db: State, edit tx: Tx, seen: Seen<Offer>, 
   seat = cases.replying(db, :propose, user, seen)
   var case = seat.case
   terms = trimmed(typed)
+  if terms.currency() is some(currency) { check_currency(currency) }
   if case.proposals.last()?.terms == terms {
     fail calls.invalid("Those are the current terms already.")
   }
@@ -34,6 +36,15 @@ export mutation add(user: User, edit db: State, edit tx: Tx, seen: Seen<Offer>, 
   if case.progress.first is :accepted { case.progress.first = :lapsed }
   if case.progress.second is :accepted { case.progress.second = :lapsed }
   history.advance(edit db, edit tx, seat, :proposed_terms, case)
+}
+
+fn check_currency(currency: Str) {
+  check_plain("A currency", currency)
+  if has_digit(currency) {
+    fail calls.invalid(
+      "A currency can't have a digit in it, since that would read as part of the amount."
+    )
+  }
 }
 
 // Otherwise a stray space would make new terms of the current ones, and an acceptance would lapse.

@@ -75,9 +75,7 @@ fn keeps_wants_by_name(before: State, after: State) -> Bool {
   })
 }
 
-fn is_namesake(one: Person, another: Person) -> Bool {
-  unicode.name_key(one.name) == unicode.name_key(another.name)
-}
+fn is_namesake(one: Person, another: Person) -> Bool { key_of(one.name) == key_of(another.name) }
 
 // ## Text
 
@@ -99,10 +97,9 @@ fn adds_only_plain_text(before: State, after: State) -> Bool {
 }
 
 fn adds_plain_text_to(earlier: Case, later: Case) -> Bool {
-  (had, has) = (earlier.details.names(), later.details.names())
+  names = later.details.names()
   (later.details.title == earlier.details.title or is_plain(later.details.title))
-    and (has.first == had.first or has.first == had.second or is_plain(has.first))
-    and (has.second == had.first or has.second == had.second or is_plain(has.second))
+    and (names == earlier.details.names() or (is_plain(names.first) and is_plain(names.second)))
     and later.issues.all(issue => {
       is_plain(issue.wording.title)
         or earlier.issues.any(kept => kept.wording.title == issue.wording.title)

@@ -7,13 +7,12 @@ part rules
 import calls
 import email { Email }
 import time
-import unicode
 import server/backend { User }
 import server/members
 import server/private_rows { Private }
 import server/saved_state { Tx }
 import server/store
-import ../share/plain_text { has_digit, is_plain }
+import ../share/plain_text { has_digit, is_plain, key_of }
 import ../share/settlement { Settlement, settle }
 import ../share/sides { Pair, Side }
 import ./actions { Action }

@@ -1,7 +1,8 @@
 // These tests break each rule on purpose. The mutations never do, so nothing else would notice if
 // one were weakened.
+import server/backend
 import ../share/settlement { Award, Division, Points, bids_of }
-import ../share/terms { Money, Split, Terms, buy_out, euros, split, turns }
+import ../share/terms { BuyOut, Money, Split, Terms, buy_out, euros, split, turns }
 import ./mediation { Details, Issue, Name, Note, Progress, Title, Wording, bakery, person, titled }
 
 // Saves `case` as "1".
@@ -67,6 +68,32 @@ pub fn with_older_copy() -> State {
   var db = with_case(reached(:submitted, :declined("")))
   db.cases.insert("2", Case { ..draft(), earlier_id: "1" })
   db
+}
+
+// Case "1" is on offer, and "2" has been taken back for changes, as they were saved when titles,
+// names and currencies could have any text.
+pub fn with_older_text() -> State {
+  var details = Details { ..bakery(), title: "The\nbakery" }
+  details.sides.second.name = "Ann\u{202e}"
+  issues = [
+    Issue { id: "van", wording: titled("The  oven") },
+    Issue { id: "oven", wording: titled("The oven") },
+  ]
+  terms: Terms =
+    :buy_out(BuyOut { keeper: :first, value: Money { ..euros("1.10"), currency: "€ 1" }, note: "" })
+  made = ProposedTerms { ..turns_by(:mediator), terms, parts: Pair { first: 100, second: 10 } }
+  var db = with_case(Case { ..reached(:submitted, :submitted), details, issues, proposals: [made] })
+  db.cases.insert("2", Case { ..sent(), details, issues, list_status: :revising })
+  db
+}
+
+// Makes a change for this user, which has to keep every rule.
+pub fn change_as(user_id: Str, edit db: State, make_change: fn(User, edit State, edit Tx)) {
+  now = Moment.epoch() + 1s * db.events.size()  // so that each step gets a new id
+  var before = copy db, tx = saved_state.fake_tx(user_id, now)
+  make_change(backend.fake_user(user_id), edit db, edit tx)
+  saved_state.run_rules(before, db, edit tx)
+  expect tx.broken_rule is none
 }
 
 test "an account keeps the address that it joined with" {
