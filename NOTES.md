@@ -43,7 +43,7 @@ The terms for the shared issue:
 ## Other rules that a user would notice
 - A list has 2 to 20 issues when it's sent, and no two have the same title. Titles that differ only by capitals, repeated spaces or invisible characters are the same, and so are the sides' names.
 - A title, a side's or an account's name, or a currency is refused if it has a line break, another control character, or any of U+202A to U+202E and U+2066 to U+2069. A background, a want and a note may have them.
-- A case that already has such text, or two titles that are now the same, opens and can be finished, and its copies keep that text. Only what's added or changed is checked, and a change to either side's name checks both.
+- A case that already has such text, or two titles that are now the same, opens and can be finished, and its copies keep that text. Only what's added or changed is checked, and a change to either side's name checks both. The mail and the sentence for the terms have a space in place of each such character.
 - Points are whole numbers, and an issue may get none. One that gets none from either side never shifts.
 - A case has three different email addresses, so the mediator can't be a side, and everyone in it is shown all three. The two sides need different names.
 - Wants go by name. If an edit of a draft puts either side's name on the other side, every issue's two wants change places, including any that are typed and not yet saved. Any other edit leaves them.
@@ -71,7 +71,7 @@ Carrying points over:
 
 Terms:
 - They're a buy-out, in which a named side keeps the issue and pays the other for the other's share of a stated value; a split of a sum of money; turns in a repeating period of 2 to 366 days; or words, of up to 600 characters and not blank. The first three may have a note of up to 600 characters.
-- Money has a currency of one to five characters, with no digit of any script, nor one such as ² or Ⅰ, and an amount from 0.01 to 999999999.99. That's typed as digits with an optional point and two decimals at most, so "5." and ".5" will do. It's shown as € 1,600.00 in every language.
+- Money has a currency of one to five characters, with no digit of any script, nor one such as ² or Ⅰ, and an amount from 0.01 to 999999999.99. That's typed as digits with an optional point and two decimals at most, so "5." and ".5" will do. It's shown as € 1,600.00 in every language, with the currency in lighter type than the figures.
 - Each part is the side's exact share, rounded to the nearest hundredth or whole day. At exactly half, the side with the smaller share rounds up, or the first side if the shares are equal. The form shows both parts before it's sent.
 - A proposal replaces the one before, and doesn't count as accepting. Its form warns that an acceptance will lapse. That side is then told so on the page, and can accept, decline or propose as if it had never answered.
 - The confirmation of an acceptance repeats the terms. It opens at their start, and "Accept it" comes after all of them. The forms that decline and propose open at their start too. An answer or a proposal from a screen that doesn't show the latest proposal is refused, even if the terms have come back to what it shows, and the new terms are shown.

@@ -25,6 +25,16 @@ pub fn check_plain(what: Str, text: Str) {
   }
 }
 
+// Makes an older text safe to put in a sentence, with a space for each control character.
+pub fn flattened(text: Str) -> Text {
+  var flat: Text = ""
+  for c in text.chars {
+    flat.push_char(if is_control(c) { ' ' } else { c })
+  }
+
+  flat
+}
+
 // Unicode doesn't call them all decimal digits, so this takes in the likes of ², Ⅰ and Ethiopic ፩.
 pub fn has_digit(text: Str) -> Bool {
   for c in text.chars {

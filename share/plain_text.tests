@@ -17,3 +17,9 @@ test "a digit of any script is found, and no letter or currency sign is taken fo
 
   expect ["²", "①", "Ⅰ", "፩", "〇"].all(digit => has_digit(digit))
 }
+
+test "any text is plain once it's flattened, and plain text stays as it is" (text: Text) {
+  expect is_plain(flattened(text)) and (flattened(text) == text) == is_plain(text)
+}
+
+expect flattened("U\nS\u{202e}") == "U S "

@@ -5,6 +5,7 @@ import smtp
 import server/backend { Tx }
 import server/jobs
 import server/mail
+import ../share/plain_text { flattened }
 import ./mail_settings { Mailer }
 import ./mediation { Deed, Role, Stage }
 import ./state { Seat, database }
@@ -32,7 +33,7 @@ fn letters(seat: Seat, deed: Deed, stage: Stage) -> List<Letter> {
   everyone.filter(role => role != seat.role).map(role => Letter {
     to: "{seat.case.person(role).email}",
     subject,
-    text,
+    text: flattened(text),  // An older title or name could add lines of its own.
     case_id: seat.case_id,
   })
 }

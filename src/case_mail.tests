@@ -1,3 +1,4 @@
+import server/backend { fake_user }
 import server/scenarios { Checkpoint, checkpoint, last_as_reply, wait }
 import ../share/terms { buy_out }
 import ./answers { accepting, declining }
@@ -6,6 +7,7 @@ import ./decisions { Cast, list_sent }
 import ./main { play }
 import ./points { ann_submitted, bos_points, both_submitted, submission }
 import ./proposals { proposing }
+import ./state { with_older_text }
 
 with scenarios
 
@@ -140,4 +142,10 @@ test "a mediator can send lists 20 times in 24 hours" {
     wait(2h)
     mia.send(sending)
   })
+}
+
+test "an older title or name adds no line to a letter, and doesn't turn it backwards" {
+  seat = with_older_text().seat(fake_user("Bo"), "1")
+  expect letters(seat, :declined, :declined).map(letter => letter.text)
+    == List.filled(2, "Ann  has declined the settlement of “The bakery”.")
 }

@@ -103,6 +103,17 @@ test "titles or names that differ only by repeated spaces or invisible character
   })
 }
 
+test "a currency is set apart from the figures, however like one it looks" with test_tabs {
+  play(() => {
+    Cast { ann, bo, id, .. } = both_submitted()
+    ann.send(proposing(ann, id, buy_out_in("€ I")))
+    tab = bo.open_tab("/cases/{id}")
+    expect tab.texts(css(".sentence"))
+      == ["Ann keeps “The oven”, valued at € I 500.00, and pays Bo € I 160.00."]
+    expect tab.texts(css(".sentence bdi.currency")) == ["€ I", "€ I"]
+  })
+}
+
 test "the forms say why they refuse a currency or a title" with test_tabs {
   play(() => {
     Cast { mia, id, .. } = both_submitted()

@@ -4,7 +4,7 @@ import locale
 import ../../src/cases { CaseView }
 import ../../src/mediation { ProposedTerms, Stage }
 import ./terms_form { TermsForm }
-import ./terms_text { no_terms, own_words, sentence }
+import ./terms_text { Sentence, no_terms, own_words }
 
 // `title` is the shared issue's.
 pub view TermsCard(case: CaseView, title: Str) {
@@ -57,9 +57,7 @@ view TermsText(made: ProposedTerms, case: CaseView, title: Str) {
   live maker = if made.role is :side(side) { case.names.of(side) } else { case.mediator.name }
   live manner = if made.terms is :words(_) { ", in their own words," } else { "" }
 
-  if sentence(made.terms, made.parts, title, case.names) is some(text) {
-    <p class="sentence">{text}</p>
-  }
+  <Sentence made={made} title={title} names={case.names}/>
 
   // Otherwise what was typed could pass for a sentence whose figures the app had worked out.
   if own_words(made.terms) is some(text) {

@@ -8,7 +8,7 @@ import ../../src/cases { CaseView }
 import ../../src/proposals
 import ./layout { DialogHeading, Field, LongField }
 import ./terms_card { CurrentTerms }
-import ./terms_text { part_of }
+import ./terms_text { Sum }
 
 // `title` is the shared issue's.
 pub view TermsForm(case: CaseView, title: Str, on.close) {
@@ -105,7 +105,7 @@ view Parts(terms: Terms?, case: CaseView) {
     for side in Side.all {
       <p class="side-panel side-{side.name}">
         "{case.names.of(side)}'s part: "
-        <strong class="side-name">{part_text(typed, parts.of(side))}</strong>
+        <strong class="side-name"><Part terms={typed} part={parts.of(side)}/></strong>
         if typed is :buy_out(buy_out) and buy_out.keeper != side {
           ", paid by {case.names.of(buy_out.keeper)}"
         }
@@ -114,11 +114,11 @@ view Parts(terms: Terms?, case: CaseView) {
   </div>
 }
 
-fn part_text(terms: Terms, part: Int) -> Text {
+view Part(terms: Terms, part: Int) {
   match terms {
-    :buy_out(buy_out) => part_of(buy_out.value, part)
-    :split(split) => part_of(split.sum, part)
-    :turns(_) | :words(_) => part.with_noun("day", "days")
+    :buy_out(buy_out) => <Sum money={buy_out.value} hundredths={part}/>
+    :split(split) => <Sum money={split.sum} hundredths={part}/>
+    :turns(_) | :words(_) => "{part.with_noun("day", "days")}"
   }
 }
 

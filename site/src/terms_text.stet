@@ -1,7 +1,9 @@
 // Puts terms into a plain sentence.
+import ../../share/plain_text { flattened }
 import ../../share/sides { Pair }
 import ../../share/terms { Money, Terms }
 import ../../src/cases { CaseView }
+import ../../src/mediation { ProposedTerms }
 
 // The title of the issue that the settlement divides, if it divides one.
 pub fn shared_title(case: CaseView) -> Text? {
@@ -9,17 +11,43 @@ pub fn shared_title(case: CaseView) -> Text? {
 }
 
 // This is the app's own account of the terms, so there's none for words.
-pub fn sentence(terms: Terms, parts: Pair<Int>?, title: Str, names: Pair<Text>) -> Text? {
-  match (terms, parts) {
-    (:words(_), _) => none
-    (:buy_out(buy_out), some(part)) => {
-      (value, seller) = (buy_out.value, buy_out.keeper.other())
-      "{names.of(buy_out.keeper)} keeps “{title}”, valued at {in_full(value)}, and pays {names.of(seller)} {part_of(value, part.of(seller))}."
+pub view Sentence(made: ProposedTerms, title: Str, names: Pair<Text>) {
+  part = made.parts else return
+  issue = flattened(title)
+  name = Pair { first: flattened(names.first), second: flattened(names.second) }
+
+  <p class="sentence">
+    match made.terms {
+      :buy_out(buy_out) => {
+        (value, seller) = (buy_out.value, buy_out.keeper.other())
+        "{name.of(buy_out.keeper)} keeps “{issue}”, valued at "
+        <Sum money={value} hundredths={value.amount.hundredths}/>
+        ", and pays {name.of(seller)} "
+        <Sum money={value} hundredths={part.of(seller)}/>
+        "."
+      }
+      :split(split) => {
+        "{name.first} gets "
+        <Sum money={split.sum} hundredths={part.first}/>
+        " and {name.second} gets "
+        <Sum money={split.sum} hundredths={part.second}/>
+        " of the "
+        <Sum money={split.sum} hundredths={split.sum.amount.hundredths}/>
+        " for “{issue}”."
+      }
+      :turns(
+        turns
+      ) => "In every {turns.days} days, {name.first} has “{issue}” for {part.first.with_noun("day", "days")} and {name.second} for {part.second.with_noun("day", "days")}."
+      :words(_) => {}
     }
-    (:split(split), some(part)) => "{names.first} gets {part_of(split.sum, part.first)} and {names.second} gets {part_of(split.sum, part.second)} of the {in_full(split.sum)} for “{title}”."
-    (:turns(turns), some(part)) => "In every {turns.days} days, {names.first} has “{title}” for {part.first.with_noun("day", "days")} and {names.second} for {part.second.with_noun("day", "days")}."
-    (_, none) => panic("a sum or a period has parts")
-  }
+  </p>
+}
+
+// The currency is drawn unlike the figures, since a letter such as I could pass for one of them.
+// Everyone is shown the same figures, whatever their language, since they're agreeing to them.
+pub view Sum(money: Money, hundredths: Int) {
+  <bdi class="currency">{flattened(money.currency)}</bdi>
+  " {(hundredths / 100).with_commas()}.{(hundredths % 100).zero_pad(2)}"
 }
 
 pub fn no_terms(title: Str) -> Text { "No terms are set for “{title}”." }
@@ -34,11 +62,4 @@ pub fn own_words(terms: Terms) -> Text? {
   }
 
   if typed.is_blank() { none } else { typed }
-}
-
-fn in_full(money: Money) -> Text { part_of(money, money.amount.hundredths) }
-
-// Everyone is shown the same figures, whatever their language, since they're agreeing to them.
-pub fn part_of(money: Money, hundredths: Int) -> Text {
-  "{money.currency} {(hundredths / 100).with_commas()}.{(hundredths % 100).zero_pad(2)}"
 }

@@ -1,0 +1,1 @@
+.currency { color: var(--muted-foreground); font-weight: 400 }
