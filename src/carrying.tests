@@ -18,7 +18,7 @@ import ./state { with_older_copy }
 
 with scenarios
 
-fn declined_bakery() -> Cast {
+pub fn declined_bakery() -> Cast {
   cast = both_submitted()
   cast.bo.send(declining(cast.bo, cast.id, ""))
   cast
@@ -29,18 +29,18 @@ fn send_list(mia: TestClient, id: Str) { mia.send(Server.decisions.send(seen_by(
 fn close(mia: TestClient, id: Str) { mia.send(Server.decisions.close(seen_by(mia, id))) }
 
 // Starts again from an ended case, sends the list as it is, and returns the copy's id.
-fn sent_again(mia: TestClient, ended_id: Str) -> Text {
+pub fn sent_again(mia: TestClient, ended_id: Str) -> Text {
   id = mia.send(Server.decisions.start_again(ended_id))
   send_list(mia, id)
   id
 }
 
 // Returns the numbers in the form's boxes, as in "50, 10, 30, 10".
-fn boxes(tab: BrowserTab) -> Text {
+pub fn boxes(tab: BrowserTab) -> Text {
   tab.texts(css(".issue h3")).map(title => tab.value("Points for {title}")).join(", ")
 }
 
-fn has_line(tab: BrowserTab) -> Bool {
+pub fn has_line(tab: BrowserTab) -> Bool {
   tab.is_visible("These are your points from the earlier case. Check them before you submit.")
 }
 

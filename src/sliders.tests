@@ -1,0 +1,106 @@
+// A side's points only change when they set them, and the form then shows what's saved.
+import test_tabs { BrowserTab, css, open_blank_tab }
+import server/scenarios { TestClient, wait }
+import ../share/settlement { Points }
+import ./account { sign_in_by_form }
+import ./carrying { boxes, declined_bakery, has_line, sent_again }
+import ./cases { case_for }
+import ./decisions { Cast }
+import ./main { play }
+import ./points { anns_points, lines_for }
+
+with scenarios, test_tabs
+
+const titles: List<Text> = ["The name", "The van", "The oven", "The lease"]
+
+data Phone { tab: BrowserTab, ann: TestClient, id: Text }
+
+// Ann has opened a copy that has her 50, 10, 30, 10.
+fn copy_on_phone() -> Phone {
+  Cast { mia, ann, id: declined_id, .. } = declined_bakery()
+  (id, tab) = (sent_again(mia, declined_id), open_blank_tab(browser: "phone"))
+  tab.add_touch_screen()
+  tab.resize(390, 800)
+  tab.visit("/cases/{id}")
+  sign_in_by_form(tab, "Ann", "a-password")
+  Phone { tab, ann, id }
+}
+
+// The form's boxes and sliders show these points, and so does the server.
+fn Phone.expect_points(self, expected: [Points]) {
+  wait(1s)
+  expect case_for(@ann, @id).my_points == expected
+  expect boxes(@tab) == expected.map(n => "{n}").join(", ")
+  expect titles.map(title => @tab.value(slider(title))) == expected.map(n => "{n}")
+}
+
+fn slider(title: Str) -> Text { "How much {title} matters" }
+
+// Scrolls the slider to the middle of the window, and returns the point that stands for `amount`.
+fn spot(tab: BrowserTab, title: Str, amount: Int) -> (F64, F64) {
+  tab.scroll_by(css("form"), 0.0, tab.bounding_box(slider(title)).y - 400.0)
+  (box, knob) = (tab.bounding_box(slider(title)), 16.0)
+  (knob / 2.0 + (box.width - knob) * F64(amount) / 100.0, box.height / 2.0)
+}
+
+fn touch(tab: BrowserTab, title: Str, from: Int, to: Int) {
+  (start, end) = (spot(tab, title, from), spot(tab, title, to))
+  tab.finger_down(slider(title), start.0, start.1)
+  if to != from { tab.finger_move(slider(title), end.0, end.1) }
+}
+
+// Drags with the mouse through each of these amounts, and lets go.
+fn drag(tab: BrowserTab, title: Str, amounts: [Int]) {
+  for i, (x, y) in amounts.map(amount => spot(tab, title, amount)) {
+    tab.point_at(slider(title), x, y)
+    if i == 0 { tab.pointer_down() }
+  }
+
+  tab.pointer_up()
+}
+
+test "a swipe that starts on a slider only scrolls" {
+  play(() => {
+    phone = copy_on_phone()
+    (tab, van) = (phone.tab, slider("The van"))
+    (x, y) = spot(tab, "The van", 67)
+    top = tab.bounding_box(van).y
+    tab.finger_down(van, x, y)
+    expect has_line(tab)
+    tab.finger_move(van, x, y - 200.0)
+    tab.finger_up()
+    expect tab.bounding_box(van).y < top - 100.0
+    phone.expect_points(anns_points)
+    expect has_line(tab)
+  })
+}
+
+test "a drag that's canceled is dropped, and one that's let go is saved" {
+  play(() => {
+    phone = copy_on_phone()
+    touch(phone.tab, "The name", 50, 68)
+    expect boxes(phone.tab) == "68, 10, 30, 10"
+    phone.tab.cancel_touch()
+    phone.expect_points(anns_points)
+
+    touch(phone.tab, "The van", 10, 25)
+    phone.tab.finger_up()
+    phone.expect_points([50, 25, 30, 10])
+  })
+}
+
+test "a slider that's dragged away and back then follows another device" {
+  play(() => {
+    phone = copy_on_phone()
+    Phone { tab, ann, id } = copy phone
+    (title, amount) = each(("The name", 50), ("The oven", 30))
+    drag(tab, title, [amount, 80, amount])
+    phone.expect_points(anns_points)
+    expect has_line(tab)
+
+    ann.send(Server.points.save(id, lines_for(ann, id, [20, 10, 30, 40])))
+    wait(5s)
+    phone.expect_points([20, 10, 30, 40])
+    expect tab.is_visible("All 100 points spread")
+  })
+}
