@@ -1,4 +1,5 @@
 // A side's points only change when they set them, and the form then shows what's saved.
+import random
 import test_tabs { BrowserTab, css, open_blank_tab }
 import server/scenarios { TestClient, wait }
 import ../share/settlement { Points }
@@ -102,5 +103,89 @@ test "a slider that's dragged away and back then follows another device" {
     wait(5s)
     phone.expect_points([20, 10, 30, 40])
     expect tab.is_visible("All 100 points spread")
+  })
+}
+
+// Whether a gesture sets the points.
+table Gesture               | sets: Bool {
+  tap                       | true
+  finger_drag               | true
+  mouse_drag                | true
+  arrow_key                 | true
+  type_number               | true
+  save_elsewhere            | true
+  save_elsewhere_while_held | true
+  swipe                     | false
+  canceled_press            | false
+  canceled_drag             | false
+  finger_away_and_back      | false
+  mouse_away_and_back       | false
+  wheel_over_box            | false
+}
+
+fn Phone.perform(self, gesture: Gesture, position: Size, from: Points, to: Points) {
+  (tab, title) = (copy @tab, titles[position])
+  (control, box) = (slider(title), "Points for {title}")
+  (start, end) = (spot(tab, title, from), spot(tab, title, to))
+  elsewhere = Server.points.save(@id, [
+    points.Line { issue_id: case_for(@ann, @id).issues[position].id, points: to },
+  ])
+  match gesture {
+    :tap | :canceled_press => touch(tab, title, to, to)
+    :finger_drag | :canceled_drag => touch(tab, title, from, to)
+    :finger_away_and_back => {
+      touch(tab, title, from, to)
+      tab.finger_move(control, start.0, start.1)
+    }
+    :swipe => {
+      tab.finger_down(control, end.0, end.1)
+      tab.finger_move(control, end.0 + 20.0, end.1 + if to % 2 == 0 { 120.0 } else { -120.0 })
+    }
+    :save_elsewhere_while_held => {
+      touch(tab, title, from, from)
+      @ann.send(elsewhere)
+      wait(5s)
+    }
+    :mouse_drag => drag(tab, title, [from, to])
+    :mouse_away_and_back => drag(tab, title, [from, to, from])
+    :arrow_key => {
+      tab.type(control, "{to - 1}")
+      tab.press_in(control, "right")
+    }
+    :type_number => tab.type(box, "{to}")
+    :save_elsewhere => {
+      @ann.send(elsewhere)
+      wait(5s)
+    }
+    :wheel_over_box => {
+      tab.focus(box)
+      tab.scroll_by(box, 0.0, 100.0)
+    }
+  }
+
+  if gesture is :canceled_press | :canceled_drag { tab.cancel_touch() }
+  if gesture is :tap | :finger_drag | :finger_away_and_back | :swipe | :save_elsewhere_while_held {
+    tab.finger_up()
+  }
+}
+
+test "after any gestures, the form and the server have just the points that were set" {
+  set_time_limit(5m)
+  seed = each(0..3)
+  play(() => {
+    phone = copy_on_phone()
+    var given = anns_points, dice = random.new(seed), gestures = Gesture.all[..] + Gesture.all
+    var has_set_any = false
+    dice.shuffle(edit gestures)
+    for gesture in gestures {
+      // This is far enough from the knob for the browser to count it as a move.
+      position = dice.below(2)
+      to = Points(1 + (given[position] + 20 + dice.below(60)) % 99)
+      phone.perform(gesture, position, given[position], to)
+      if gesture.sets { given[position] = to }
+      has_set_any = has_set_any or gesture.sets
+      phone.expect_points(given)
+      expect has_line(phone.tab) == not has_set_any
+    }
   })
 }
