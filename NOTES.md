@@ -21,6 +21,7 @@ The points:
 - Once both have submitted, the points, the list and the settlement never change.
 - Points that are carried over to a copy only go to the person who had them, and are as private as any others.
 - Carried points are never submitted for anyone. A settlement only comes from points that both sides submitted in that very case.
+- A side's points only change when they set them, and once they let go, the form shows what's saved or being saved.
 - Nothing that's done in a copy changes the case that it came from.
 
 The settlement:
@@ -51,7 +52,7 @@ The terms for the shared issue:
 - "Most alike" goes by the ratio of the two sides' points, so 30 to 25 is more alike than 4 to 2. Of two that are as alike, the earlier in the list shifts first.
 - Shares are exact fractions. Screens round them to a tenth, and give the fraction too.
 - A side is whoever signs in with the address that the mediator wrote. They needn't have an account yet.
-- A side's unfinished points are saved as they go, even a number that's half typed. They can take submitted ones back until the other side submits.
+- A side's unfinished points are saved as they go, even a number that's half typed. A slider is saved when it's let go at a new number, and goes back if the touch scrolls the page or is canceled. They can take submitted ones back until the other side submits.
 - If the mediator takes the list back for changes, both sides have to submit again. Their points are kept for the issues that remain.
 - The mediator sees the points when the sides do, after both have submitted.
 - The mediator can close a case until it's agreed or declined, even after one side has accepted.
@@ -66,7 +67,7 @@ Carrying points over:
 - When a copy is first sent, each side starts with the points that they had in the case that it was copied from, whether those were submitted, saved, or carried there and never opened. They count as saved and unfinished. That isn't a step, and sends no mail.
 - Points go by a person's address, so they follow someone who is renamed or changes sides. Someone who wasn't a side in that case starts with zeros.
 - An issue keeps its points if it's reworded or moved. One that's removed loses them, even if its title is added again, and a new one starts at 0. Nothing is scaled.
-- Until a side first changes a number or submits, a line above their form says that the points are from the earlier case. It doesn't come back if they change the number back, or take their points back. There's no line if all their points for the issues on the list are 0.
+- Until a side first saves a different number or submits, a line above their form says that the points are from the earlier case. It doesn't come back if they change the number back, or take their points back. There's no line if all their points for the issues on the list are 0.
 - A copy that was made before points were carried over starts with zeros, even if it's sent afterward.
 
 Terms:

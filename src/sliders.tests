@@ -67,7 +67,7 @@ test "a swipe that starts on a slider only scrolls" {
     (x, y) = spot(tab, "The van", 67)
     top = tab.bounding_box(van).y
     tab.finger_down(van, x, y)
-    expect has_line(tab)
+    expect boxes(tab) == "50, 10, 30, 10" and has_line(tab)
     tab.finger_move(van, x, y - 200.0)
     tab.finger_up()
     expect tab.bounding_box(van).y < top - 100.0
@@ -103,6 +103,23 @@ test "a slider that's dragged away and back then follows another device" {
     wait(5s)
     phone.expect_points([20, 10, 30, 40])
     expect tab.is_visible("All 100 points spread")
+  })
+}
+
+test "a drag that's let go off the slider ends too, and saves nothing if it's back where it began" {
+  play(() => {
+    Phone { tab, ann, id } = copy_on_phone()
+    (name, start, away) = (slider("The name"), spot(tab, "The name", 50), spot(tab, "The name", 80))
+    tab.point_at(name, start.0, start.1)
+    tab.pointer_down()
+    tab.point_at(name, away.0, away.1)
+    expect boxes(tab) == "80, 10, 30, 10"
+    tab.point_at(name, start.0, 150.0)
+    tab.set_network(:late_request(3s), optional: true)
+    tab.pointer_up()
+    ann.send(Server.points.save(id, lines_for(ann, id, [20, 10, 30, 40])))
+    wait(15s)
+    Phone { tab, ann, id }.expect_points([20, 10, 30, 40])
   })
 }
 

@@ -9,23 +9,25 @@ import ../../src/mediation { Issue }
 import ../../src/points { Line }
 import ./issue_text { IssueText }
 import ./scaling { scale_to_fit }
+import ./slider { Slider }
 
 pub view PointsForm(case: CaseView, side: Side) {
   live decision = calls.deciding_on(case.standing)
 
-  // This is a slider that's still held. A typed number has no such end, so it's saved at each key.
+  // These are sliders that are held. A typed number has no such end, so it's saved at each key.
   var unfinished: List<Line> = []
   live saving = Server.points.save.pending.flat_map(call => call.args.lines)
   live shown = with_changes(case, @saving + @unfinished)
-  live is_changed =
-    (@saving + @unfinished).any(line => with_changes(case, [line]) != case.my_points)
+  live is_changed = @saving.any(line => with_changes(case, [line]) != case.my_points)
 
   // The line's space is kept, or a second click on a box's arrow would land on the next issue's.
   var opened_with_line = case.are_points_carried
 
-  fn save(lines: List<Line>) {
-    Server.points.save(case.standing.id, lines)
-    @unfinished = []
+  fn save(lines: List<Line>) { Server.points.save(case.standing.id, lines) }
+
+  fn preview(issue_id: Text, amount: Points?) {
+    @unfinished.retain(line => line.issue_id != issue_id)
+    if amount is some(points) { @unfinished.push(Line { issue_id, points }) }
   }
 
   fn submit() {
@@ -62,7 +64,7 @@ pub view PointsForm(case: CaseView, side: Side) {
           <PointsControl
             title={issue.wording.title}
             amount={@shown[i]}
-            on.adjust={@unfinished = [Line { issue_id: issue.id, points: value }]}
+            on.preview={preview(issue.id, value)}
             on.choose={save([Line { issue_id: issue.id, points: value }])}
           />
         </li>
@@ -91,18 +93,15 @@ fn consequence(case: CaseView, side: Side) -> Text {
   }
 }
 
-view PointsControl(title: Str, amount: Points, on.adjust: Points, on.choose: Points) {
+view PointsControl(title: Str, amount: Points, on.preview: Points?, on.choose: Points) {
   var typed: Text? = none
 
   <div class="control">
-    <input
-      type="range"
-      min="0"
-      max="100"
-      aria-label="How much {title} matters"
-      value={amount}
-      on.input={on.adjust(value)}
-      on.change={on.choose(value)}
+    <Slider
+      label="How much {title} matters"
+      amount={amount}
+      on.preview={on.preview(value)}
+      on.choose={on.choose(value)}
     />
     <input
       type="number"

@@ -1,0 +1,2 @@
+.slider { display: grid }
+input { touch-action: pan-y pinch-zoom }
