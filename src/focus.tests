@@ -1,4 +1,5 @@
 // Nobody sets points that they can't see.
+import random
 import test_tabs { BrowserTab, css }
 import server/scenarios
 import ../share/sides { Pair }
@@ -60,5 +61,48 @@ test "each of 20 issues' controls is in view with its title when Tab reaches it"
     tab_through(tab, 20, (control, title) => {
       expect is_clear(tab, control, height) and is_clear(tab, title, height)
     })
+  })
+}
+
+// The bars and their margins never take more of the window than this.
+const most_for_bars = 320.0
+
+test "whatever the window and the wants, the focus is in view, with its title if there's room" {
+  set_time_limit(5m)
+  (width, height) =
+    each((1366, 700), (980, 500), (800, 360), (660, 360), (390, 800), (320, 560), (320, 256))
+  play(() => {
+    var dice = random.new(width + height)
+    tab = form_for(List.filled_by(7, _ => "A line.\n".repeat([0, 1, 3, 8, 30][dice.below(5)])))
+    tab.resize(width, height)
+    tab_through(tab, 7, (control, title) => {
+      box = tab.bounding_box(control)
+      has_room = box.y + box.height - tab.bounding_box(title).y <= F64(height) - most_for_bars
+      expect is_clear(tab, control, height) and (is_clear(tab, title, height) or not has_room)
+    })
+  })
+}
+
+test "a control that's been scrolled away comes back when a key changes it" {
+  play(() => {
+    tab = form_for(List.filled(12, "To keep it"))
+    control = each("How much Issue 6 matters", "Points for Issue 6")
+    tab.focus(control)
+    tab.scroll_by(css("form"), 0.0, tab.bounding_box(control).y - 740.0)
+    expect not is_clear(tab, control, 800)
+    tab.press("up")
+    expect tab.value(control) == "1" and is_clear(tab, control, 800)
+  })
+}
+
+test "a click on a box doesn't move it, so a second click lands on the same issue" {
+  play(() => {
+    (tab, box) = (form_for(List.filled(12, "To keep it")), "Points for Issue 4")
+    tab.scroll_by(css("form"), 0.0, tab.bounding_box(box).y - 60.0)
+    before = tab.bounding_box(box)
+    tab.point_at(box, 10.0, 10.0)
+    tab.pointer_down()
+    tab.pointer_up()
+    expect tab.is_focused(box) and tab.bounding_box(box) == before
   })
 }
