@@ -53,6 +53,7 @@ The terms for the shared issue:
 - Shares are exact fractions. Screens round them to a tenth, and give the fraction too.
 - A side is whoever signs in with the address that the mediator wrote. They needn't have an account yet.
 - A side's unfinished points are saved as they go, even a number that's half typed. A slider is saved when it's let go at a new number, and goes back if the touch scrolls the page or is canceled. They can take submitted ones back until the other side submits.
+- Tab never leaves the focus behind a bar. A slider or box that's reached or changed by a key is scrolled clear of the bars, with its issue's title if there's room. The total's bar stays in view, except in a window that's too small for both.
 - If the mediator takes the list back for changes, both sides have to submit again. Their points are kept for the issues that remain.
 - The mediator sees the points when the sides do, after both have submitted.
 - The mediator can close a case until it's agreed or declined, even after one side has accepted.

@@ -15,6 +15,14 @@ hgroup > p { margin-top: 0.25rem }
 .flow > section { display: grid; gap: 1rem; border-top: 0 }
 main { overflow-wrap: anywhere }
 
+/* Whatever has the focus is scrolled clear of the top bar, and of the nav bar on a phone. The look
+   only does that for a shell that's directly in the body, which this app's isn't. */
+:root:has(main :focus) { scroll-padding-block: 3.75rem 0.5rem }
+
+@media (max-width: 48rem) {
+  :root:has(main :focus) { scroll-padding-bottom: calc(4rem + env(safe-area-inset-bottom)) }
+}
+
 /* Whatever belongs to a side is drawn in that side's color. Neither looks like a warning. */
 .side-first { --side: light-dark(#0b7074, #5fd0cf); --side-tint: light-dark(#e6f4f3, #11302f) }
 .side-second { --side: light-dark(#8a3f92, #e0a6e6); --side-tint: light-dark(#f7edf8, #35203a) }

@@ -1,10 +1,10 @@
 // Nobody sets points that they can't see.
 import random
-import test_tabs { BrowserTab, css }
+import test_tabs { BrowserTab, css, open_blank_tab }
 import server/scenarios
 import ../share/sides { Pair }
-import ./account { joined }
-import ./cases { seen_by }
+import ./account { joined, sign_in_by_form }
+import ./cases { drafted, seen_by }
 import ./decisions
 import ./issues
 import ./main { play }
@@ -13,7 +13,7 @@ import ./mediation { Note, Title, Wording, bakery, titled }
 with scenarios, test_tabs
 
 // Opens Ann's form for a list that has an issue for each want, which both sides have.
-fn form_for(wants: [Text]) -> BrowserTab {
+fn form_for(wants: [Text], has_touch: Bool = false) -> BrowserTab {
   mia = joined("Mia")
   id = mia.send(Server.cases.create(bakery()))
   for i, want in wants {
@@ -22,7 +22,11 @@ fn form_for(wants: [Text]) -> BrowserTab {
   }
 
   mia.send(Server.decisions.send(seen_by(mia, id)))
-  joined("Ann").open_tab("/cases/{id}")
+  (_, tab) = (joined("Ann"), open_blank_tab())
+  if has_touch { tab.add_touch_screen() }  // which makes the controls taller
+  tab.visit("/cases/{id}")
+  sign_in_by_form(tab, "Ann", "a-password")
+  tab
 }
 
 // Whether all of the target is in the window, with no bar over it.
@@ -73,7 +77,8 @@ test "whatever the window and the wants, the focus is in view, with its title if
     each((1366, 700), (980, 500), (800, 360), (660, 360), (390, 800), (320, 560), (320, 256))
   play(() => {
     var dice = random.new(width + height)
-    tab = form_for(List.filled_by(7, _ => "A line.\n".repeat([0, 1, 3, 8, 30][dice.below(5)])))
+    wants = List.filled_by(7, _ => "A line.\n".repeat([0, 1, 3, 8, 30][dice.below(5)]))
+    tab = form_for(wants, has_touch: width < 900)
     tab.resize(width, height)
     tab_through(tab, 7, (control, title) => {
       box = tab.bounding_box(control)
@@ -104,5 +109,21 @@ test "a click on a box doesn't move it, so a second click lands on the same issu
     tab.pointer_down()
     tab.pointer_up()
     expect tab.is_focused(box) and tab.bounding_box(box) == before
+  })
+}
+
+test "the focus stays clear of the page's bars in the mediator's list too" {
+  set_time_limit(5m)
+  play(() => {
+    mia = joined("Mia")
+    tab = mia.open_tab("/cases/{drafted(mia)}")
+    tab.resize(390, 400)
+    tab.focus("Edit The name")
+    for key in ["tab", "shift+tab"] {
+      for _ in 0..11 {
+        tab.press(key)
+        expect is_clear(tab, css(":focus"), 400)
+      }
+    }
   })
 }

@@ -2,9 +2,9 @@
 import ../../share/sides { Pair, Side }
 import ../../src/mediation { Wording }
 
-pub view IssueText(wording: Wording, names: Pair<Text>) {
+pub view IssueText(wording: Wording, names: Pair<Text>, title_id: HtmlName? = none) {
   <div class="issue">
-    <h3>{wording.title}</h3>
+    <h3 id={title_id}>{wording.title}</h3>
     <dl class="terms">
       for side in Side.all if not wording.wants.of(side).is_blank() {
         <dt class="side-name side-{side.name}">"{names.of(side)} wants"</dt>

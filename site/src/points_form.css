@@ -28,6 +28,18 @@ form { max-width: none; gap: 0 }
   box-shadow: 0 4px 20px #0002;
 }
 
+/* What's scrolled into view stops short of that bar, which has more lines in a narrow form. */
+.weighed, .weighed :global(*) { scroll-margin-bottom: var(--budget-room) }
+form { --budget-room: 5.5rem; container-type: inline-size }
+@container (max-width: 37rem) { .weighed { --budget-room: 8.5rem } }
+@container (max-width: 22rem) { .weighed { --budget-room: 11.5rem } }
+
+/* In a window this small, the bar would leave no room for a control. */
+@media (max-height: 16rem), (max-height: 28rem) and (max-width: 48rem) {
+  .budget { position: static }
+  form .list .weighed { --budget-room: 0rem }
+}
+
 .budget.over { --side: var(--destructive) }
 .gauge { display: grid; flex: 1 1 14rem; gap: 0.35rem }
 output { font-weight: 600; color: var(--side) }

@@ -3,7 +3,7 @@ import calls
 import icons { Icon }
 import widgets/dialog
 import ../../share/settlement { Points, points_each }
-import ../../share/sides { Side }
+import ../../share/sides { Pair, Side }
 import ../../src/cases { CaseView }
 import ../../src/mediation { Issue }
 import ../../src/points { Line }
@@ -59,15 +59,14 @@ pub view PointsForm(case: CaseView, side: Side) {
   <form class="side-{side.name}" data-never-store="" on.submit={await submit()}>
     <ul class="list" aria-label="Issues">
       for i, issue in case.issues {
-        <li class="weighed">
-          <IssueText wording={issue.wording} names={case.names}/>
+        <IssueRow issue={issue} names={case.names}>
           <PointsControl
             title={issue.wording.title}
             amount={@shown[i]}
             on.preview={preview(issue.id, value)}
             on.choose={save([Line { issue_id: issue.id, points: value }])}
           />
-        </li>
+        </IssueRow>
       }
     </ul>
     <Budget total={@shown.sum()} on.scale={save(as_lines(case.issues, scale_to_fit(@shown)))}/>
@@ -91,6 +90,32 @@ fn consequence(case: CaseView, side: Side) -> Text {
   } else {
     "{other} has already submitted. So your points will be locked at once, and you'll see each other's."
   }
+}
+
+// The browser counts a control that's behind a bar as in view, and knows nothing of its title.
+view IssueRow(issue: Issue, names: Pair<Text>, children: view()) {
+  // A press mustn't scroll, or a drag or a second click would land somewhere else.
+  var is_pressed = false
+
+  // If they don't all fit, the last matters most.
+  fn bring_into_view() {
+    for part in ["row", "title", "control"] { Window.scroll_into_view("{part}-{issue.id}") }
+  }
+
+  <li
+    id="row-{issue.id}"
+    class="weighed"
+    on.mousedown={@is_pressed = true}
+    on.mouseup={@is_pressed = false}
+    on.focusin={
+      if not @is_pressed { bring_into_view() }
+      @is_pressed = false
+    }
+    on.keydown={if event.key.size == 1 or event.key.starts_with("Arrow") { bring_into_view() }}
+  >
+    <IssueText wording={issue.wording} names={names} title_id="title-{issue.id}"/>
+    <div id="control-{issue.id}">children()</div>
+  </li>
 }
 
 view PointsControl(title: Str, amount: Points, on.preview: Points?, on.choose: Points) {
