@@ -8,6 +8,7 @@ from pathlib import Path
 
 URL = os.environ["URL"]
 POINTS = {"first": [1, 2, 3, 4, 15] * 4, "second": [5] * 20}
+WANTS = {"first": "🥖" * 600, "second": "🥨" * 600}
 
 
 def eventually(attempt):
@@ -41,13 +42,25 @@ class Person:
             return json.loads(reply.read() or "null")
 
 
+def swapped(pair):
+    return dict(first=pair["second"], second=pair["first"])
+
+
+def swap_sides_and_back(mia, id):
+    for wants in swapped(WANTS), WANTS:
+        was = mia.call("cases/one", id=id)["details"]
+        mia.call("cases/describe", id=id, change=dict(was=was, now={**was, "sides": swapped(was["sides"])}))
+        assert [issue["wording"]["wants"] for issue in mia.call("cases/one", id=id)["issues"]] == [wants] * 20
+
+
 def send_largest_list(mia):
     note = "🥖" * 600
     sides = {side: dict(name=side.ljust(40, "é"), email=f"{side}@example.com") for side in POINTS}
     id = mia.call("cases/create", details=dict(title="🥐" * 80, background=note, sides=sides))
     for number in range(20):
-        wording = dict(title=str(number).ljust(80, "🥯"), wants=dict.fromkeys(POINTS, note), if_shared=note)
+        wording = dict(title=str(number).ljust(80, "🥯"), wants=WANTS, if_shared=note)
         mia.call("issues/add", id=id, wording=wording)
+    swap_sides_and_back(mia, id)
     mia.call("decisions/send", seen=mia.call("cases/one", id=id)["standing"])
     return id
 
