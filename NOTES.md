@@ -1,7 +1,7 @@
 # Notes
 
 ## Open questions for the owner
-None.
+- Should a currency be limited further? Letters that look like digits or stand for them, as in "€ I" or "€ 一", are taken, and an older proposal in "€ 1" can still be accepted. Only the currency's lighter type sets those apart from the figures.
 
 ## Rules that must always hold
 Who may see and do what:
@@ -86,5 +86,12 @@ Known limits, which the owner has accepted:
 - A side can submit any points, read the other's, decline, and play on them in the next try.
 - The app can't tell if one person has two addresses. So mia@ can name mia+bo@ as a side, submit there, and read the other side's points.
 - A mediator who dislikes a settlement can close the case before both have accepted.
-- The limits are for each account, and one person can make many, so they can fill the server. It then refuses new cases.
+- The limits are for each account, and one person can make many, so they can fill the server. It then refuses new cases, and changes to cases that are under way too.
 - A side can't leave a case or hide it, even if a stranger sent it, and no sent case is ever erased.
+- A mediator may have the same name as a side.
+- The warning before submitting can be out of date, if the other side submits while it's open.
+- In a copy of a copy, "the earlier case" can mean two cases: the one that the points came from, and the last that revealed any.
+- Holding an arrow key saves slowly on a slow network.
+- Clicking outside a form discards it.
+- Delayed mail can arrive out of order.
+- A list can be taken back with no sendings left that day.

@@ -3,10 +3,12 @@
 Two business partners or housemates have several disagreements, and a mediator writes them down. Each side privately spreads 100 points over the list. The app then proposes a settlement that gives both the same number of their own points, by Brams and Taylor's adjusted winner method. It shows its working. If it divides an issue, any of the three can propose terms for that: a buy-out, a split of money, turns, or their own words. There's an agreement once both sides accept the settlement and the latest terms. If a case is declined or closed, the mediator can start again with its list, and each side's points are carried over. NOTES.md has the rules and the known limits.
 
     stet run --watch    # serves it at http://127.0.0.1:8081, and prints the mail that it would send
-    stet test           # runs the tests. Both commands need Node 22.15 or later
+    stet test           # runs the tests, some in Chromium. Both commands need Node 22.15 or later
     stet prove          # proves the claims
 
 "How it works" has an example that needs no account. For a real case, join as three people in separate browser profiles, with the codes that the server prints. Anyone can mediate, and there's no admin.
+
+What each side wants goes by their name. If an edit of a draft puts either name on the other side, every issue's two wants change places. Any other edit leaves them where they are. So a mediator who exchanges only the addresses, or swaps the sides and renames both at once, has to correct the wants by hand. Carried points go by address.
 
 ## What's proved
 The method, for any points (share/settlement.stet, share/method.stet and share/fairness.stet):
@@ -19,6 +21,8 @@ The method, for any points (share/settlement.stet, share/method.stet and share/f
 
 A case, whatever anyone asks the server to do (src/state.stet, src/rules.stet and src/invariants.stet). These rules are also checked on every change, and no change may skip its proof:
 - Only the mediator writes or sends the list, or closes the case, and nobody else can take over a draft. Once it's sent, the case can't be deleted and its people can't change.
+- Editing a case's details never changes the saved wants of someone who keeps their name, on either side. That leaves out an older case whose two names count as the same. Which names count as the same is only tested.
+- No case is given a new title, issue's title or side's name that has a line break or a control character, and no new proposal has a currency with one of those or a digit. Older text can stay, and be copied. Which characters those are is only tested, and so is the check of an account's name.
 - Nobody saves points, submits, proposes or answers for someone else. The mediator can only undo a submission by taking the list back.
 - A side that has submitted has exactly 100 points on the list's issues, and neither the list nor the case's details change while those stay submitted.
 - The second submission saves the settlement that the method gives for the two sides' points, so it's equal, and each gets at least 50. After that, neither it nor the points ever change.
@@ -61,6 +65,8 @@ Where the proofs stop:
 - That the other mutations' replies give nothing away, such as whether a side has saved anything. A case is played twice with different points, which are saved, submitted, taken back, kept through a revised list, left in a closed case, or carried over to a copy (src/access.tests). That leaves out setting a forgotten password. Keeping strangers out of the mutations is tested on each route.
 - Sending the mail. The tests compare the recipient, the subject and the whole text of each kind of mail about a case.
 - That a case has three different people, that a screen with a stale list is refused, that the current terms can't be proposed again, how an amount is read, and the other limits. So is that a query needs room for only one whole case at a time.
+- That titles which only look different are refused, and that older cases with text that's now refused can be finished (src/plain_text.tests).
+- In Chromium: that a confirmation opens at the real terms, with whatever was typed quoted as its author's (src/own_words.tests); that only setting a slider changes its points (src/sliders.tests); and that the focus stays in view (src/focus.tests). Touch is emulated there, and no real phone or other browser has been tried.
 - Adding up the points that a side holds, which the method's claims share with its code. The method is compared with a separate version, done as on paper.
 - All that the screens show, including their rounding, the sentence for each kind of terms, the printout, and that the points on a side's screen are the ones that are saved, and what happens in races, lost replies and crashes.
 
