@@ -35,9 +35,11 @@ pub view Sentence(made: ProposedTerms, title: Str, names: Pair<Text>) {
         <Sum money={split.sum} hundredths={split.sum.amount.hundredths}/>
         " for “{issue}”."
       }
-      :turns(
-        turns
-      ) => "In every {turns.days} days, {name.first} has “{issue}” for {part.first.with_noun("day", "days")} and {name.second} for {part.second.with_noun("day", "days")}."
+      :turns(turns) => {
+        "In every {turns.days} days, {name.first} has “{issue}” for "
+        "{part.first.with_noun("day", "days")} and {name.second} for "
+        "{part.second.with_noun("day", "days")}."
+      }
       :words(_) => {}
     }
   </p>
