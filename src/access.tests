@@ -3,14 +3,14 @@ import server/access_test { Customer }
 import server/scenarios { TestClient, anonymous }
 import server/two_worlds
 import ./account { joined }
-import ./answers { accepting, declining }
-import ./cases { case_for, drafted, seen_by }
-import ./decisions { Cast, list_sent }
+import ./cases
+import ./decisions
+import ./helpers/bakery { Cast, anns_points, bakery, bos_points, drafted, list_sent, titled }
+import ./helpers/moves { accepting, case_for, declining, lines_for, proposing, seen_by, submission }
 import ./issues
 import ./main { play }
-import ./mediation { Name, bakery, titled }
-import ./points { anns_points, bos_points, lines_for, submission }
-import ./proposals { proposing }
+import ./mediation { Name }
+import ./points
 
 with scenarios
 

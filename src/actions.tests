@@ -5,14 +5,14 @@ import server/scenarios { TestClient }
 import ../share/settlement { Points }
 import ../share/sides { Pair }
 import ../share/terms { Terms }
-import ./answers { accepting, declining }
-import ./cases { CaseView, case_for, seen_by }
-import ./decisions { Cast, list_sent }
+import ./cases { CaseView }
+import ./decisions
+import ./helpers/bakery { Cast, list_sent }
+import ./helpers/moves { accepting, case_for, declining, lines_for, proposing, seen_by, submission }
 import ./issues
 import ./main { play }
 import ./mediation { Details, Progress }
-import ./points { lines_for }
-import ./proposals { proposing }
+import ./points
 
 with scenarios
 
@@ -137,7 +137,7 @@ fn Model.attempt(self, person: TestClient, id: Str, move: Move, amount: Points) 
     :close => person.post_call(Server.decisions.close(seen_by(person, id)))
     :start_again => person.post_call(Server.decisions.start_again(id))
     :save => person.post_call(Server.points.save(id, lines_for(person, id, [0, 0, amount])[2..]))
-    :submit => person.post_call(points.submission(person, id, [amount, 100 - amount]))
+    :submit => person.post_call(submission(person, id, [amount, 100 - amount]))
     :take_back => person.post_call(Server.points.take_back(id))
     :accept => person.post_call(accepting(person, id))
     :decline => person.post_call(declining(person, id, "No."))

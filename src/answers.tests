@@ -1,21 +1,13 @@
 import tasks
 import test_tabs { css }
-import server/scenarios { TestClient, becomes_true, kill, start, wait }
+import server/scenarios { becomes_true, kill, start, wait }
 import ./account { joined }
-import ./cases { case_for, offer_to, seen_by }
-import ./decisions { Cast }
+import ./decisions
+import ./helpers/bakery { Cast, ann_submitted, both_submitted }
+import ./helpers/moves { accepting, case_for, declining, seen_by }
 import ./main { play }
-import ./points { ann_submitted, both_submitted }
 
 with scenarios
-
-pub fn accepting(person: TestClient, id: Str) -> calls.ExportCall<()> {
-  Server.answers.accept(offer_to(person, id))
-}
-
-pub fn declining(person: TestClient, id: Str, reason: Note) -> calls.ExportCall<()> {
-  Server.answers.decline(offer_to(person, id), reason)
-}
 
 test "agreement takes both acceptances" with test_tabs {
   play(() => {

@@ -4,45 +4,24 @@ import tasks
 import test_tabs { BrowserTab, css }
 import server/backend { fake_user }
 import server/saved_state
-import server/scenarios { TestClient, checkpoint, kill, start, wait }
+import server/scenarios { checkpoint, kill, start, wait }
 import ./account { joined }
-import ./answers { declining }
 import ./case_mail { expect_mail, invited }
-import ./cases { case_for, drafted, seen_by }
-import ./decisions { Cast, list_sent }
+import ./cases
+import ./decisions
+import ./helpers/bakery {
+  Cast, anns_points, bakery, bos_points, declined_bakery, drafted, list_sent, titled,
+}
+import ./helpers/moves {
+  case_for, close_case, lines_for, seen_by, send_list, sent_again, submission,
+}
+import ./helpers/pages { boxes, has_line }
 import ./issues
 import ./main { play }
-import ./mediation { bakery, titled }
-import ./points { anns_points, bos_points, both_submitted, lines_for, submission }
+import ./points
 import ./state { with_older_copy }
 
 with scenarios
-
-pub fn declined_bakery() -> Cast {
-  cast = both_submitted()
-  cast.bo.send(declining(cast.bo, cast.id, ""))
-  cast
-}
-
-fn send_list(mia: TestClient, id: Str) { mia.send(Server.decisions.send(seen_by(mia, id))) }
-
-fn close(mia: TestClient, id: Str) { mia.send(Server.decisions.close(seen_by(mia, id))) }
-
-// Starts again from an ended case, sends the list as it is, and returns the copy's id.
-pub fn sent_again(mia: TestClient, ended_id: Str) -> Text {
-  id = mia.send(Server.decisions.start_again(ended_id))
-  send_list(mia, id)
-  id
-}
-
-// Returns the numbers in the form's boxes, as in "50, 10, 30, 10".
-pub fn boxes(tab: BrowserTab) -> Text {
-  tab.texts(css(".issue h3")).map(title => tab.value("Points for {title}")).join(", ")
-}
-
-pub fn has_line(tab: BrowserTab) -> Bool {
-  tab.is_visible("These are your points from the earlier case. Check them before you submit.")
-}
 
 fn submit_form(tab: BrowserTab) {
   tab.click("Submit my points")
@@ -103,7 +82,7 @@ test "points that were only saved are carried too" with test_tabs {
   play(() => {
     Cast { mia, ann, bo, id: closed_id } = list_sent()
     ann.send(Server.points.save(closed_id, lines_for(ann, closed_id, [40, 0, 25])))
-    close(mia, closed_id)
+    close_case(mia, closed_id)
     id = sent_again(mia, closed_id)
     (anns, bos) = (ann.open_tab("/cases/{id}"), bo.open_tab("/cases/{id}"))
     expect boxes(anns) == "40, 0, 25, 0" and anns.is_visible("35 points left") and has_line(anns)
@@ -139,7 +118,7 @@ test "a change to carried points stays, even to 0, and leaves the ended case alo
     expect case_for(ann, declined_id) == declined and declined.my_points == anns_points
 
     // The points that she cleared don't come back in a third try.
-    close(mia, id)
+    close_case(mia, id)
     tab.visit("/cases/{sent_again(mia, id)}")
     expect boxes(tab) == "0, 0, 0, 0" and not has_line(tab)
   })
@@ -150,7 +129,7 @@ test "a copy of a copy has the points as they then stood, opened or not" with te
     Cast { mia, ann, bo, id: declined_id } = declined_bakery()
     second_id = sent_again(mia, declined_id)
     ann.send(Server.points.save(second_id, lines_for(ann, second_id, [0, 10, 30, 60])))
-    close(mia, second_id)
+    close_case(mia, second_id)
     id = sent_again(mia, second_id)
     (anns, bos) = (ann.open_tab("/cases/{id}"), bo.open_tab("/cases/{id}"))
     expect boxes(anns) == "0, 10, 30, 60" and boxes(bos) == "16, 9, 20, 55"
@@ -214,7 +193,7 @@ test "points go with the person, whoever the mediator makes the sides" {
     expect case_for(joined("Eve"), id).my_points == [0, 0, 0, 0]
 
     // Ann had no points in that case, so she has none in a copy of it.
-    close(mia, id)
+    close_case(mia, id)
     third_id = mia.send(Server.decisions.start_again(id))
     _ = mia.send(Server.cases.describe(third_id, Edit.of(details, bakery())))
     send_list(mia, third_id)
@@ -254,7 +233,7 @@ test "there's no line for someone whose only points were for an issue that's gon
   play(() => {
     Cast { mia, ann, id: closed_id, .. } = list_sent()
     ann.send(submission(ann, closed_id, [100]))
-    close(mia, closed_id)
+    close_case(mia, closed_id)
     id = mia.send(Server.decisions.start_again(closed_id))
     mia.send(Server.issues.remove(id, Seen.of(case_for(mia, id).issues[0])))
     send_list(mia, id)

@@ -1,12 +1,11 @@
 import server/backend { fake_user }
 import server/scenarios { Checkpoint, checkpoint, last_as_reply, wait }
 import ../share/terms { buy_out }
-import ./answers { accepting, declining }
-import ./cases { seen_by }
-import ./decisions { Cast, list_sent }
+import ./decisions
+import ./helpers/bakery { Cast, ann_submitted, bos_points, both_submitted, list_sent }
+import ./helpers/moves { accepting, declining, proposing, seen_by, submission }
 import ./main { play }
-import ./points { ann_submitted, bos_points, both_submitted, submission }
-import ./proposals { proposing }
+import ./points
 import ./state { with_older_text }
 
 with scenarios

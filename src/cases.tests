@@ -1,37 +1,17 @@
-import calls { Seen }
 import tasks
 import test_tabs { css }
 import server/backend { fake_user }
 import server/scenarios { TestClient }
 import ./account { joined }
+import ./decisions
+import ./helpers/bakery { Cast, ann_submitted, bakery, bos_points, drafted, person, titled }
+import ./helpers/moves { accepting, seen_by, submission }
 import ./history
 import ./issues
 import ./main { play }
-import ./mediation { bakery, titled }
-import ./answers { accepting }
-import ./decisions { Cast }
-import ./points { ann_submitted, bos_points, submission }
 import ./state { with_long_cases }
 
 with scenarios
-
-// Opens the case of the bakery, with four issues, and returns its id.
-pub fn drafted(mediator: TestClient, details: Details = bakery()) -> Text {
-  id = mediator.send(Server.cases.create(details))
-  for title in ["The name", "The van", "The oven", "The lease"] {
-    mediator.send(Server.issues.add(id, titled(title)))
-  }
-
-  id
-}
-
-pub fn case_for(person: TestClient, id: Str) -> CaseView { person.send(Server.cases.one(id)) }
-
-pub fn seen_by(person: TestClient, id: Str) -> Seen<Standing> {
-  Seen.of(case_for(person, id).standing)
-}
-
-pub fn offer_to(person: TestClient, id: Str) -> Seen<Offer> { Seen.of(case_for(person, id).offer) }
 
 test "a mediator opens a case, and finds it in their list" with test_tabs {
   play(() => {
@@ -71,7 +51,7 @@ test "editing a draft can't make the mediator a side, or give one person both si
   play(() => {
     mia = joined("Mia")
     var edited = bakery()
-    edited.sides.second.email = mediation.person(each("Mia", "Ann")).email
+    edited.sides.second.email = person(each("Mia", "Ann")).email
     expect mia.send(Server.cases.describe(drafted(mia), Edit.of(bakery(), edited))) fails e
       and e.kind is :invalid
   })

@@ -1,23 +1,14 @@
 import calls { Edit }
 import test_tabs { css, open_tab }
-import server/scenarios { TestClient, anonymous, becomes_true }
+import server/scenarios { anonymous, becomes_true }
 import ./account { join_by_form, joined }
-import ./cases { case_for, drafted, seen_by }
+import ./cases
+import ./helpers/bakery { Cast, bakery, drafted, list_sent, titled }
+import ./helpers/moves { case_for, seen_by }
 import ./issues
 import ./main { play }
-import ./mediation { bakery, titled }
 
 with scenarios
-
-// Mia mediates between Ann and Bo, in the case that has this id.
-pub data Cast { mia: TestClient, ann: TestClient, bo: TestClient, id: Text }
-
-pub fn list_sent() -> Cast {
-  mia = joined("Mia")
-  id = drafted(mia)
-  mia.send(Server.decisions.send(seen_by(mia, id)))
-  Cast { mia, ann: joined("Ann"), bo: joined("Bo"), id }
-}
 
 test "the sides see the list once it's sent, even if they join afterward" with test_tabs {
   play(() => {

@@ -4,11 +4,13 @@ import test_tabs { BrowserTab, css, open_blank_tab }
 import server/scenarios
 import ../share/sides { Pair }
 import ./account { joined, sign_in_by_form }
-import ./cases { drafted, seen_by }
+import ./cases
 import ./decisions
+import ./helpers/bakery { bakery, drafted, titled }
+import ./helpers/moves { seen_by }
 import ./issues
 import ./main { play }
-import ./mediation { Note, Title, Wording, bakery, titled }
+import ./mediation { Note, Title, Wording }
 
 with scenarios, test_tabs
 

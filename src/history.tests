@@ -1,12 +1,11 @@
 import test_tabs { css }
 import server/scenarios { wait }
 import ./account { joined }
-import ./answers { accepting }
-import ./cases { case_for, drafted, seen_by }
-import ./decisions { Cast, list_sent }
+import ./decisions
+import ./helpers/bakery { Cast, ann_submitted, anns_points, bakery, bos_points, drafted, list_sent }
+import ./helpers/moves { accepting, case_for, seen_by, submission }
 import ./main { play }
-import ./mediation { bakery }
-import ./points { ann_submitted, anns_points, bos_points, submission }
+import ./points
 
 with scenarios
 

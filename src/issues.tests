@@ -1,9 +1,9 @@
 import test_tabs { css }
 import server/scenarios { TestClient, kill, start, wait }
 import ./account { joined }
-import ./cases { case_for, drafted }
+import ./helpers/bakery { drafted, titled }
+import ./helpers/moves { case_for }
 import ./main { play }
-import ./mediation { titled }
 
 with scenarios
 

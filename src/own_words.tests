@@ -3,10 +3,9 @@ import random
 import test_tabs { BrowserTab, css }
 import server/scenarios
 import ../share/terms { Remark, Split, Terms, Turns, Words, buy_out, euros }
-import ./decisions { Cast }
+import ./helpers/bakery { Cast, both_submitted }
+import ./helpers/moves { proposing }
 import ./main { play }
-import ./points { both_submitted }
-import ./proposals { proposing }
 
 with scenarios, test_tabs
 

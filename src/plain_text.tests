@@ -8,14 +8,14 @@ import server/scenarios { anonymous }
 import ../share/sides { Pair }
 import ../share/terms { BuyOut, Currency, Money, Terms, euros }
 import ./account { joined }
-import ./answers { accepting }
-import ./cases { case_for, drafted }
-import ./decisions { Cast }
+import ./answers
+import ./cases
+import ./decisions
+import ./helpers/bakery { Cast, bakery, both_submitted, drafted, person, titled }
+import ./helpers/moves { accepting, case_for, proposing }
 import ./issues
 import ./main { play }
-import ./mediation { Details, Title, Wording, bakery, person, titled }
-import ./points { both_submitted }
-import ./proposals { proposing }
+import ./mediation { Details, Title, Wording }
 import ./state { change_as, with_older_copy, with_older_text }
 
 with scenarios

@@ -2,40 +2,18 @@ import calls { Edit }
 import random
 import tasks
 import test_tabs { css }
-import server/scenarios { TestClient, becomes_true, kill, start, wait }
-import ./cases { case_for, seen_by }
-import ./decisions { Cast, list_sent }
+import server/scenarios { becomes_true, kill, start, wait }
+import ./cases
+import ./decisions
+import ./helpers/bakery {
+  Cast, ann_submitted, anns_points, bakery, bos_points, both_submitted, list_sent, titled,
+}
+import ./helpers/moves { case_for, lines_for, seen_by, submission }
 import ./issues
 import ./main { play }
-import ./mediation { Details, bakery, titled }
+import ./mediation { Details }
 
 with scenarios
-
-// Ann first wins the name, the van and the oven, for 90 points, and Bo wins the lease, for 55. The
-// van shifts, making it 80 to 64. Then 16/50 of the oven does, and each ends with 70.4.
-pub const anns_points: List<Points> = [50, 10, 30, 10]
-pub const bos_points: List<Points> = [16, 9, 20, 55]
-
-pub fn lines_for(person: TestClient, id: Str, given: [Points]) -> List<Line> {
-  list = case_for(person, id).issues
-  List.filled_by(given.size, i => Line { issue_id: list[i].id, points: given[i] })
-}
-
-pub fn submission(person: TestClient, id: Str, given: [Points]) -> calls.ExportCall<()> {
-  Server.points.submit(seen_by(person, id), lines_for(person, id, given))
-}
-
-pub fn ann_submitted() -> Cast {
-  cast = list_sent()
-  cast.ann.send(submission(cast.ann, cast.id, anns_points))
-  cast
-}
-
-pub fn both_submitted() -> Cast {
-  cast = ann_submitted()
-  cast.bo.send(submission(cast.bo, cast.id, bos_points))
-  cast
-}
 
 test "a side submits exactly 100 points, and the mediator has none" {
   play(() => {

@@ -2,39 +2,22 @@ import calls { Edit }
 import tasks
 import test_tabs { BrowserTab, css }
 import server/scenarios { TestClient, becomes_true, kill, start, wait }
-import ../share/settlement { Points }
 import ../share/sides { Pair }
 import ../share/terms { Period, Split, buy_out, euros, split, turns }
 import ./account { joined }
-import ./answers { accepting, declining }
-import ./cases { case_for, offer_to, seen_by }
-import ./decisions { Cast, list_sent }
+import ./cases
+import ./decisions
+import ./helpers/bakery {
+  Cast, ann_submitted, anns_points, bos_points, both_submitted, buy_out_proposed, list_sent,
+  settled,
+}
+import ./helpers/moves { accepting, case_for, declining, proposing, seen_by, submission }
 import ./history
 import ./issues
 import ./main { play }
 import ./mediation { Wording }
-import ./points { ann_submitted, both_submitted, submission }
 
 with scenarios
-
-pub fn proposing(person: TestClient, id: Str, terms: Terms) -> calls.ExportCall<()> {
-  Server.proposals.add(offer_to(person, id), terms)
-}
-
-// Mia has proposed that Ann buys the oven at a value of € 5,000.
-pub fn buy_out_proposed() -> Cast {
-  cast = both_submitted()
-  cast.mia.send(proposing(cast.mia, cast.id, buy_out("5000")))
-  cast
-}
-
-// The sides give these points to the first issues, and none to the rest.
-pub fn settled(anns: [Points], bos: [Points]) -> Cast {
-  cast = list_sent()
-  cast.ann.send(submission(cast.ann, cast.id, anns))
-  cast.bo.send(submission(cast.bo, cast.id, bos))
-  cast
-}
 
 test "any of the three proposes terms, which all three see, and which change nothing else" {
   play(() => {
@@ -197,7 +180,7 @@ test "there are no terms before both have submitted, or from a stranger" {
       expect person.send(early) fails e and e.message.contains("still spreading their points")
     }
 
-    bo.send(submission(bo, id, points.bos_points))
+    bo.send(submission(bo, id, bos_points))
     expect joined("Eve").send(early) fails e and e.kind is :not_found
   })
 }
@@ -416,8 +399,8 @@ test "the list's way of sharing isn't printed beside terms that replace it" with
     reworded = Wording { ..oven.wording, if_shared: "Alternate weeks" }
     _ = mia.send(Server.issues.reword(id, oven.id, Edit.of(oven.wording, reworded)))
     mia.send(Server.decisions.send(seen_by(mia, id)))
-    ann.send(submission(ann, id, points.anns_points))
-    bo.send(submission(bo, id, points.bos_points))
+    ann.send(submission(ann, id, anns_points))
+    bo.send(submission(bo, id, bos_points))
     mia.send(proposing(mia, id, buy_out("5000")))
 
     tab = ann.open_tab("/cases/{id}")

@@ -4,11 +4,11 @@ import test_tabs { BrowserTab, css, open_blank_tab }
 import server/scenarios { TestClient, wait }
 import ../share/settlement { Points }
 import ./account { sign_in_by_form }
-import ./carrying { boxes, declined_bakery, has_line, sent_again }
-import ./cases { case_for }
-import ./decisions { Cast }
+import ./helpers/bakery { Cast, anns_points, declined_bakery }
+import ./helpers/moves { case_for, lines_for, sent_again }
+import ./helpers/pages { boxes, has_line }
 import ./main { play }
-import ./points { anns_points, lines_for }
+import ./points
 
 with scenarios, test_tabs
 

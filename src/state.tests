@@ -3,7 +3,8 @@
 import server/backend
 import ../share/settlement { Award, Division, Points, bids_of }
 import ../share/terms { BuyOut, Money, Split, Terms, buy_out, euros, split, turns }
-import ./mediation { Details, Issue, Name, Note, Progress, Title, Wording, bakery, person, titled }
+import ./helpers/bakery { bakery, person, titled }
+import ./mediation { Details, Issue, Name, Note, Progress, Title, Wording }
 
 // Saves `case` as "1".
 fn with_case(case: Case) -> State {

@@ -4,13 +4,13 @@ import test_tabs { BrowserTab, css }
 import server/scenarios { TestClient, wait }
 import ../share/sides { Pair }
 import ./account { joined }
-import ./answers { accepting, declining }
-import ./cases { case_for, seen_by }
+import ./cases
+import ./decisions
+import ./helpers/bakery { anns_points, bakery, bos_points, titled }
+import ./helpers/moves { accepting, case_for, declining, seen_by, submission }
 import ./issues
 import ./main { play }
-import ./mediation { Details, Note, Title, Wording, bakery, titled }
-import ./points { anns_points, bos_points, submission }
-import ./decisions
+import ./mediation { Details, Note, Title, Wording }
 
 with scenarios
 
