@@ -6,7 +6,10 @@ import ./account { joined }
 import ./cases
 import ./decisions
 import ./helpers/bakery { Cast, anns_points, bakery, bos_points, drafted, list_sent, titled }
-import ./helpers/moves { accepting, case_for, declining, lines_for, proposing, seen_by, submission }
+import ./helpers/moves {
+  accepting, case_for, close_case, declining, lines_for, proposing, seen_by, send_list, sent_again,
+  submission, take_list_back,
+}
 import ./issues
 import ./main { play }
 import ./mediation { Name }
@@ -37,9 +40,9 @@ fn set_up_people(name: Str) -> Customer {
   )
   mia.send(Server.issues.move(id, list[1].id, list[0].id))
   mia.send(Server.issues.remove(id, Seen.of(list[2])))
-  mia.send(Server.decisions.send(seen_by(mia, id)))
-  mia.send(Server.decisions.revise(seen_by(mia, id)))
-  mia.send(Server.decisions.send(seen_by(mia, id)))
+  send_list(mia, id)
+  take_list_back(mia, id)
+  send_list(mia, id)
 
   ann.send(Server.points.save(id, lines_for(ann, id, [5])))
   ann.send(submission(ann, id, [100]))
@@ -50,10 +53,10 @@ fn set_up_people(name: Str) -> Customer {
   bo.send(declining(bo, id, "{name} left out the dog."))
 
   abandoned = drafted(mia, details)
-  mia.send(Server.decisions.send(seen_by(mia, abandoned)))
-  mia.send(Server.decisions.close(seen_by(mia, abandoned)))
+  send_list(mia, abandoned)
+  close_case(mia, abandoned)
   _ = mia.send(Server.decisions.start_again(abandoned))
-  mia.send(Server.decisions.send(seen_by(mia, mia.send(Server.decisions.start_again(id)))))
+  _ = sent_again(mia, id)
 
   signed_out = joined("old-{name}")
   expect signed_out.post("/_calls/sign_out", "").status() == 204
@@ -83,7 +86,7 @@ test "nobody else can tell what one side has submitted, even if the case is then
   two_worlds.run(play, worlds => {
     Cast { mia, bo, id, .. } = ann_submitted_either(edit worlds)
     bo.send(Server.points.save(id, lines_for(bo, id, bos_points)))
-    if is_closed { mia.send(Server.decisions.close(seen_by(mia, id))) }
+    if is_closed { close_case(mia, id) }
     pry(bo, id)
   }, except: revealing)
 }
@@ -103,13 +106,13 @@ test "points that are kept through a revised list stay hidden" {
   is_sent_again = each(false, true)
   two_worlds.run(play, worlds => {
     Cast { mia, bo, id, .. } = ann_submitted_either(edit worlds)
-    mia.send(Server.decisions.revise(seen_by(mia, id)))
+    take_list_back(mia, id)
 
     // Ann gave this issue points in only one of the worlds.
     mia.send(Server.issues.remove(id, Seen.of(case_for(mia, id).issues[0])))
     mia.send(Server.issues.add(id, titled("The cat")))
     if is_sent_again {
-      mia.send(Server.decisions.send(seen_by(mia, id)))
+      send_list(mia, id)
       bo.send(submission(bo, id, bos_points))
     }
 
@@ -121,12 +124,12 @@ test "points that are left in a closed case stay hidden when it's started again 
   set_time_limit(5m)
   two_worlds.run(play, worlds => {
     Cast { mia, ann, bo, id } = ann_submitted_either(edit worlds)
-    mia.send(Server.decisions.close(seen_by(mia, id)))
+    close_case(mia, id)
 
     // Mia puts Bo in Ann's place, where he'd see her points if they went by place.
     new_id = mia.send(Server.decisions.start_again(id))
     _ = mia.send(Server.cases.describe(new_id, Edit.of(bakery(), bakery("Bo", "Ann"))))
-    mia.send(Server.decisions.send(seen_by(mia, new_id)))
+    send_list(mia, new_id)
     bo.send(submission(bo, new_id, bos_points))
     ann.send(submission(ann, new_id, [25, 25, 25, 25]))
     pry(bo, id)
@@ -141,12 +144,12 @@ test "nobody else can tell whether points were carried over, even from the owner
     outsiders = [copy bo, copy mia, joined("Eve")]
     saving = Server.points.save(id, lines_for(ann, id, anns_points))
     _ = worlds.secretly(owner: ann, outsiders: outsiders, () => ann.post_call(saving))
-    mia.send(Server.decisions.close(seen_by(mia, id)))
+    close_case(mia, id)
 
     new_id = mia.send(Server.decisions.start_again(id))
     details = bakery(Name(first), Name(second))
     _ = mia.send(Server.cases.describe(new_id, Edit.of(bakery(), details)))
-    mia.send(Server.decisions.send(seen_by(mia, new_id)))
+    send_list(mia, new_id)
     pry(bo, new_id)
   })
 }

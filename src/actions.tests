@@ -8,7 +8,10 @@ import ../share/terms { Terms }
 import ./cases { CaseView }
 import ./decisions
 import ./helpers/bakery { Cast, list_sent }
-import ./helpers/moves { accepting, case_for, declining, lines_for, proposing, seen_by, submission }
+import ./helpers/moves {
+  accepting, case_for, closing, declining, lines_for, proposing, revising, send_list, sending,
+  submission,
+}
 import ./issues
 import ./main { play }
 import ./mediation { Details, Progress }
@@ -88,7 +91,7 @@ fn send_copy(mia: TestClient, swapping: Bool) -> Text {
     _ = mia.send(Server.cases.describe(id, Edit.of(details, Details { ..details, sides })))
   }
 
-  mia.send(Server.decisions.send(seen_by(mia, id)))
+  send_list(mia, id)
   id
 }
 
@@ -132,9 +135,9 @@ fn Model.attempt(self, person: TestClient, id: Str, move: Move, amount: Points) 
   reply = match move {
     :rotate_list =>
       person.post_call(Server.issues.move(id, case_for(person, id).issues[0].id, none))
-    :send => person.post_call(Server.decisions.send(seen_by(person, id)))
-    :revise => person.post_call(Server.decisions.revise(seen_by(person, id)))
-    :close => person.post_call(Server.decisions.close(seen_by(person, id)))
+    :send => person.post_call(sending(person, id))
+    :revise => person.post_call(revising(person, id))
+    :close => person.post_call(closing(person, id))
     :start_again => person.post_call(Server.decisions.start_again(id))
     :save => person.post_call(Server.points.save(id, lines_for(person, id, [0, 0, amount])[2..]))
     :submit => person.post_call(submission(person, id, [amount, 100 - amount]))

@@ -4,7 +4,7 @@ import server/scenarios { becomes_true, kill, start, wait }
 import ./account { joined }
 import ./decisions
 import ./helpers/bakery { Cast, ann_submitted, both_submitted }
-import ./helpers/moves { accepting, case_for, declining, seen_by }
+import ./helpers/moves { accepting, case_for, close_case, closing, declining, race }
 import ./main { play }
 
 with scenarios
@@ -73,22 +73,18 @@ test "a side can't accept twice or change its answer, and an agreement lasts" {
     start([])
     agreed = "Both sides have accepted, so this case is settled."
     expect ann.send(again) fails e and e.message == agreed
-    expect mia.send(Server.decisions.close(seen_by(mia, id))) fails e and e.message == agreed
+    expect close_case(mia, id) fails e and e.message == agreed
   })
 }
 
 test "if both accept as the mediator closes, it's agreed only if both were told so" {
   play(() => {
     Cast { mia, ann, bo, id } = both_submitted()
-    moves = [
-      (ann, accepting(ann, id)),
-      (bo, accepting(bo, id)),
-      (copy mia, Server.decisions.close(seen_by(mia, id))),
-    ]
-    worked = simulate(
-      only: [],
-      () => tasks.map_index(3, i => moves[i].0.post_call(moves[i].1).status() == 200),
-    )
+    worked = race([
+      ann.new_call(accepting(ann, id)),
+      bo.new_call(accepting(bo, id)),
+      mia.new_call(closing(mia, id)),
+    ])
     expect (worked[0] and worked[1]) != worked[2]
     expect case_for(mia, id).standing.stage == if worked[2] { :closed } else { :agreed }
   })

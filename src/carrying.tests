@@ -13,7 +13,7 @@ import ./helpers/bakery {
   Cast, anns_points, bakery, bos_points, declined_bakery, drafted, list_sent, titled,
 }
 import ./helpers/moves {
-  case_for, close_case, lines_for, seen_by, send_list, sent_again, submission,
+  case_for, close_case, lines_for, race, send_list, sending, sent_again, submission, take_list_back,
 }
 import ./helpers/pages { boxes, has_line }
 import ./issues
@@ -104,7 +104,7 @@ test "a change to carried points stays, even to 0, and leaves the ended case alo
     tab.reload()
     expect boxes(tab) == "0, 10, 30, 10" and not has_line(tab)
 
-    mia.send(Server.decisions.revise(seen_by(mia, id)))
+    take_list_back(mia, id)
     expect case_for(bo, id).my_points == bos_points
     send_list(mia, id)
     tab.reload()
@@ -258,14 +258,10 @@ test "a copy that's sent as its sides are swapped gives each person their own po
   play(() => {
     Cast { mia, ann, bo, id: declined_id } = declined_bakery()
     id = mia.send(Server.decisions.start_again(declined_id))
-    sending = Server.decisions.send(seen_by(mia, id))
     swapping = Server.cases.describe(id, Edit.of(bakery(), bakery("Bo", "Ann")))
-    statuses = simulate(only: [], () => tasks.map_index(2, i => {
-      (if i == 0 { mia.post_call(sending) } else { mia.post_call(swapping) }).status()
-    }))
-
-    expect statuses.count(status => status == 200) == 1
-    if statuses[0] != 200 { send_list(mia, id) }
+    worked = race([mia.new_call(sending(mia, id)), mia.new_call(swapping)])
+    expect worked[0] != worked[1]
+    if not worked[0] { send_list(mia, id) }
     expect case_for(ann, id).my_points == anns_points and case_for(bo, id).my_points == bos_points
   })
 }
@@ -274,10 +270,9 @@ test "a copy is never sent without its points, even if the server crashes or its
   play(() => {
     Cast { mia, ann, bo, id: declined_id } = declined_bakery()
     id = mia.send(Server.decisions.start_again(declined_id))
-    (same_call, sending) =
-      (mia.with_header("idempotency-key", "k1"), Server.decisions.send(seen_by(mia, id)))
-    _ = simulate(() => same_call.post_call(sending))
-    same_call.send(sending)
+    (same_caller, call) = (mia.with_header("idempotency-key", "k1"), sending(mia, id))
+    _ = simulate(() => same_caller.post_call(call))
+    same_caller.send(call)
     expect case_for(ann, id).my_points == anns_points and case_for(bo, id).my_points == bos_points
   })
 }

@@ -3,7 +3,9 @@ import server/scenarios { Checkpoint, checkpoint, last_as_reply, wait }
 import ../share/terms { buy_out }
 import ./decisions
 import ./helpers/bakery { Cast, ann_submitted, bos_points, both_submitted, list_sent }
-import ./helpers/moves { accepting, declining, proposing, seen_by, submission }
+import ./helpers/moves {
+  accepting, close_case, declining, proposing, send_list, sending, submission, take_list_back,
+}
 import ./main { play }
 import ./points
 import ./state { with_older_text }
@@ -97,8 +99,8 @@ test "both sides are mailed when the list is taken back, but nobody is when poin
     Cast { mia, ann, bo, id } = ann_submitted()
     ann.send(Server.points.take_back(id))
     bo.send(submission(bo, id, bos_points))
-    mia.send(Server.decisions.revise(seen_by(mia, id)))
-    mia.send(Server.decisions.send(seen_by(mia, id)))
+    take_list_back(mia, id)
+    send_list(mia, id)
     wait(1m)
 
     taken_back: News = (
@@ -114,7 +116,7 @@ test "both sides are mailed when the case is closed, with or without a settlemen
   play(() => {
     (since, is_settled) = (checkpoint(), each(false, true))
     Cast { mia, id, .. } = if is_settled { both_submitted() } else { ann_submitted() }
-    mia.send(Server.decisions.close(seen_by(mia, id)))
+    close_case(mia, id)
     _ = mia.send(Server.decisions.start_again(id))
     wait(1m)
 
@@ -129,17 +131,17 @@ test "both sides are mailed when the case is closed, with or without a settlemen
 test "a mediator can send lists 20 times in 24 hours" {
   play(() => {
     Cast { mia, id, .. } = list_sent()
-    mia.send(Server.decisions.revise(seen_by(mia, id)))
+    take_list_back(mia, id)
     for _ in 2..=20 {
-      mia.send(Server.decisions.send(seen_by(mia, id)))
-      mia.send(Server.decisions.revise(seen_by(mia, id)))
+      send_list(mia, id)
+      take_list_back(mia, id)
     }
 
     wait(23h)
-    sending = Server.decisions.send(seen_by(mia, id))
-    expect mia.send(sending) fails e and e.message.contains("20 times")
+    call = sending(mia, id)
+    expect mia.send(call) fails e and e.message.contains("20 times")
     wait(2h)
-    mia.send(sending)
+    mia.send(call)
   })
 }
 

@@ -4,7 +4,7 @@ import server/scenarios { anonymous, becomes_true }
 import ./account { join_by_form, joined }
 import ./cases
 import ./helpers/bakery { Cast, bakery, drafted, list_sent, titled }
-import ./helpers/moves { case_for, seen_by }
+import ./helpers/moves { case_for, close_case, seen_by, send_list, take_list_back }
 import ./issues
 import ./main { play }
 
@@ -44,8 +44,7 @@ test "a mediator takes the list back, adds to it, and closes the case" with test
     desk.click("Close case")
     desk.click("Close it")
     expect becomes_true(15s, () => anns.is_visible("This case is closed"))
-    expect mia.send(Server.decisions.send(seen_by(mia, id))) fails e
-      and e.message == "The mediator has closed this case."
+    expect send_list(mia, id) fails e and e.message == "The mediator has closed this case."
   })
 }
 
@@ -54,12 +53,11 @@ test "a list needs two issues" {
     mia = joined("Mia")
     id = mia.send(Server.cases.create(bakery()))
     for title in ["The van", "The cat"] {
-      expect mia.send(Server.decisions.send(seen_by(mia, id))) fails e
-        and e.message.contains("at least two")
+      expect send_list(mia, id) fails e and e.message.contains("at least two")
       mia.send(Server.issues.add(id, titled(title)))
     }
 
-    mia.send(Server.decisions.send(seen_by(mia, id)))
+    send_list(mia, id)
   })
 }
 
@@ -69,7 +67,7 @@ test "a list that's been sent can't be edited or deleted, and its sides never ch
     expect mia.send(Server.issues.add(id, titled("The cat"))) fails e
       and e.message.starts_with("The list has been sent")
 
-    mia.send(Server.decisions.revise(seen_by(mia, id)))
+    take_list_back(mia, id)
     expect mia.send(Server.decisions.delete(seen_by(mia, id))) fails e
       and e.message.contains("can't be deleted")
     expect mia.send(Server.cases.describe(id, Edit.of(bakery(), bakery(second: "Eve")))) fails e
@@ -80,7 +78,7 @@ test "a list that's been sent can't be edited or deleted, and its sides never ch
 test "neither a side, a stranger nor a visitor can do the mediator's job" {
   play(() => {
     Cast { mia, ann, id, .. } = list_sent()
-    mia.send(Server.decisions.revise(seen_by(mia, id)))
+    take_list_back(mia, id)
     (seen, issue) = (seen_by(mia, id), copy case_for(mia, id).issues[0])
     for (caller, status) in [(ann, 403), (joined("Eve"), 404), (anonymous(), 401)] {
       replies = [
@@ -104,7 +102,7 @@ test "neither a side, a stranger nor a visitor can do the mediator's job" {
 test "a mediator has up to 50 drafts, whether they're new or copied" {
   play(() => {
     Cast { mia, ann, id, .. } = list_sent()
-    mia.send(Server.decisions.close(seen_by(mia, id)))
+    close_case(mia, id)
     (copying, creating) = (Server.decisions.start_again(id), Server.cases.create(bakery()))
     var drafts = List<Text>()
     for _ in 0..25 { drafts.extend([mia.send(copying), mia.send(creating)]) }
@@ -117,7 +115,7 @@ test "a mediator has up to 50 drafts, whether they're new or copied" {
 
     // Those that Mia has can still be written, and sending or deleting one makes room for another.
     mia.send(Server.issues.add(drafts[0], titled("The cat")))
-    mia.send(Server.decisions.send(seen_by(mia, drafts[0])))
+    send_list(mia, drafts[0])
     mia.send(Server.decisions.delete(seen_by(mia, drafts[1])))
     for opening in [copying, creating] { _ = mia.send(opening) }
     expect mia.send(creating) fails e and e.message == full

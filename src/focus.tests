@@ -5,9 +5,8 @@ import server/scenarios
 import ../share/sides { Pair }
 import ./account { joined, sign_in_by_form }
 import ./cases
-import ./decisions
 import ./helpers/bakery { bakery, drafted, titled }
-import ./helpers/moves { seen_by }
+import ./helpers/moves { send_list }
 import ./issues
 import ./main { play }
 import ./mediation { Note, Title, Wording }
@@ -23,7 +22,7 @@ fn form_for(wants: [Text], has_touch: Bool = false) -> BrowserTab {
     mia.send(Server.issues.add(id, Wording { ..titled(Title("Issue {i}")), wants: both }))
   }
 
-  mia.send(Server.decisions.send(seen_by(mia, id)))
+  send_list(mia, id)
   (_, tab) = (joined("Ann"), open_blank_tab())
   if has_touch { tab.add_touch_screen() }  // which makes the controls taller
   tab.visit("/cases/{id}")

@@ -1,9 +1,8 @@
 import test_tabs { css }
 import server/scenarios { wait }
 import ./account { joined }
-import ./decisions
 import ./helpers/bakery { Cast, ann_submitted, anns_points, bakery, bos_points, drafted, list_sent }
-import ./helpers/moves { accepting, case_for, seen_by, submission }
+import ./helpers/moves { accepting, case_for, close_case, send_list, submission }
 import ./main { play }
 import ./points
 
@@ -45,8 +44,8 @@ test "a history has no steps from an earlier case or a later one" {
   play(() => {
     Cast { mia, .. } = ann_submitted()
     (id, later) = (drafted(mia, bakery("Cy", "Di")), drafted(mia))
-    for sent in [copy id, copy later] { mia.send(Server.decisions.send(seen_by(mia, sent))) }
-    mia.send(Server.decisions.close(seen_by(mia, later)))
+    for sent in [copy id, copy later] { send_list(mia, sent) }
+    close_case(mia, later)
     expect joined("Cy").send(Server.history.recent(id)).map(entry => entry.deed) == [:sent_list]
   })
 }

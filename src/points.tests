@@ -4,11 +4,12 @@ import tasks
 import test_tabs { css }
 import server/scenarios { becomes_true, kill, start, wait }
 import ./cases
-import ./decisions
 import ./helpers/bakery {
   Cast, ann_submitted, anns_points, bakery, bos_points, both_submitted, list_sent, titled,
 }
-import ./helpers/moves { case_for, lines_for, seen_by, submission }
+import ./helpers/moves {
+  case_for, close_case, lines_for, race, revising, seen_by, send_list, submission, take_list_back,
+}
 import ./issues
 import ./main { play }
 import ./mediation { Details }
@@ -48,7 +49,7 @@ test "once both have submitted, all three get one settlement, and it's locked fo
     expect ann.send(Server.points.take_back(id)) fails e and e.message == locked
     expect bo.send(submission(bo, id, [100])) fails e and e.message == locked
     expect bo.send(Server.points.save(id, lines_for(bo, id, [1]))) fails e and e.message == locked
-    expect mia.send(Server.decisions.revise(seen_by(mia, id))) fails e and e.message == locked
+    expect take_list_back(mia, id) fails e and e.message == locked
     for person in [mia, ann, bo] {
       proposal = case_for(person, id).settlement else panic("no settlement")
       expect proposal.score(:first) * 10 == 704 * proposal.parts()
@@ -60,7 +61,7 @@ test "once a case is closed, the other side can't reveal a lone side's points by
   play(() => {
     Cast { mia, bo, id, .. } = ann_submitted()
     stale = submission(bo, id, bos_points)
-    mia.send(Server.decisions.close(seen_by(mia, id)))
+    close_case(mia, id)
     for attempt in [stale, submission(bo, id, bos_points)] {
       expect bo.send(attempt) fails e and e.message == "The mediator has closed this case."
     }
@@ -73,11 +74,11 @@ test "a changed list keeps the points that still apply, but has to be submitted 
   play(() => {
     Cast { mia, ann, bo, id } = ann_submitted()
     (stale_submission, stale_lines) = (submission(bo, id, bos_points), lines_for(bo, id, [5]))
-    mia.send(Server.decisions.revise(seen_by(mia, id)))
+    take_list_back(mia, id)
     expect bo.send(stale_submission) fails e and e.message.contains("taken the list back")
     mia.send(Server.issues.remove(id, Seen.of(case_for(mia, id).issues[0])))
     mia.send(Server.issues.add(id, titled("The cat")))
-    mia.send(Server.decisions.send(seen_by(mia, id)))
+    send_list(mia, id)
 
     expect bo.send(stale_submission) fails e and e.message.starts_with("The list has changed.")
     expect bo.send(Server.points.save(id, stale_lines)) fails e and e.message.contains("no longer")
@@ -90,7 +91,7 @@ test "points for the list as it was are refused, however little it has changed" 
   play(() => {
     Cast { mia, bo, id, .. } = list_sent()
     (stale, issue) = (submission(bo, id, bos_points), copy case_for(mia, id).issues[0])
-    mia.send(Server.decisions.revise(seen_by(mia, id)))
+    take_list_back(mia, id)
     match each("wording", "order", "background") {
       "wording" => {
         _ = mia.send(Server.issues.reword(id, issue.id, Edit.of(issue.wording, titled("The debt"))))
@@ -102,7 +103,7 @@ test "points for the list as it was are refused, however little it has changed" 
       }
     }
 
-    mia.send(Server.decisions.send(seen_by(mia, id)))
+    send_list(mia, id)
     expect bo.send(stale) fails e and e.message.starts_with("The list has changed.")
   })
 }
@@ -110,14 +111,11 @@ test "points for the list as it was are refused, however little it has changed" 
 test "two sides who submit at once get a settlement" {
   play(() => {
     Cast { mia, ann, bo, id } = list_sent()
-    moves = [
-      (copy ann, submission(ann, id, anns_points)),
-      (copy bo, submission(bo, id, bos_points)),
-    ]
-    simulate(only: [], () => {
-      expect tasks.map_index(2, i => moves[i].0.post_call(moves[i].1).status()) == [200, 200]
-    })
-
+    worked = race([
+      ann.new_call(submission(ann, id, anns_points)),
+      bo.new_call(submission(bo, id, bos_points)),
+    ])
+    expect worked == [true, true]
     expect case_for(mia, id).settlement is not none
   })
 }
@@ -125,15 +123,8 @@ test "two sides who submit at once get a settlement" {
 test "taking points or the list back as the second side submits either stops the settlement or fails" {
   play(() => {
     Cast { mia, ann, bo, id } = ann_submitted()
-    undoing = each(
-      (copy ann, Server.points.take_back(id)),
-      (copy mia, Server.decisions.revise(seen_by(mia, id))),
-    )
-    moves = [undoing, (copy bo, submission(bo, id, bos_points))]
-    worked = simulate(
-      only: [],
-      () => tasks.map_index(2, i => moves[i].0.post_call(moves[i].1).status() == 200),
-    )
+    undoing = each(ann.new_call(Server.points.take_back(id)), mia.new_call(revising(mia, id)))
+    worked = race([undoing, bo.new_call(submission(bo, id, bos_points))])
     expect worked[0] or worked[1]
     expect (case_for(ann, id).settlement is none) == worked[0]
   })
@@ -243,11 +234,7 @@ test "a typed number is kept if the tab is closed, or the list is taken back" wi
     tab = bo.open_tab("/cases/{id}")
     tab.type("Points for The name", "60")
     wait(1m)
-    if each(true, false) {
-      tab.close()
-    } else {
-      mia.send(Server.decisions.revise(seen_by(mia, id)))
-    }
+    if each(true, false) { tab.close() } else { take_list_back(mia, id) }
 
     wait(1m)
     expect case_for(bo, id).my_points == [60, 0, 0, 0]

@@ -3,7 +3,7 @@ import tasks
 import test_tabs { BrowserTab, css }
 import server/scenarios { TestClient, becomes_true, kill, start, wait }
 import ../share/sides { Pair }
-import ../share/terms { Period, Split, buy_out, euros, split, turns }
+import ../share/terms { Split, buy_out, euros, split, turns }
 import ./account { joined }
 import ./cases
 import ./decisions
@@ -11,7 +11,10 @@ import ./helpers/bakery {
   Cast, ann_submitted, anns_points, bos_points, both_submitted, buy_out_proposed, list_sent,
   settled,
 }
-import ./helpers/moves { accepting, case_for, declining, proposing, seen_by, submission }
+import ./helpers/moves {
+  accepting, case_for, close_case, declining, proposing, race, send_list, submission,
+  take_list_back,
+}
 import ./history
 import ./issues
 import ./main { play }
@@ -113,11 +116,8 @@ test "if the second acceptance and new terms arrive together, just one of them c
   play(() => {
     Cast { mia, ann, bo, id } = buy_out_proposed()
     ann.send(accepting(ann, id))
-    moves = [(copy bo, accepting(bo, id)), (copy mia, proposing(mia, id, buy_out("6000")))]
-    worked = simulate(
-      only: [],
-      () => tasks.map_index(2, i => moves[i].0.post_call(moves[i].1).status() == 200),
-    )
+    worked =
+      race([bo.new_call(accepting(bo, id)), mia.new_call(proposing(mia, id, buy_out("6000")))])
     expect worked[0] != worked[1]
 
     case = case_for(ann, id)
@@ -133,14 +133,11 @@ test "if the second acceptance and new terms arrive together, just one of them c
 test "of three proposals that arrive together, one is saved" {
   play(() => {
     Cast { mia, ann, bo, id } = both_submitted()
-    moves = [(copy mia, 7), (ann, 8), (bo, 9)].map(((person, days)) => {
-      (copy person, proposing(person, id, turns(Period(days))))
-    })
-
-    worked = simulate(
-      only: [],
-      () => tasks.map_index(3, i => moves[i].0.post_call(moves[i].1).status() == 200),
-    )
+    worked = race([
+      mia.new_call(proposing(mia, id, turns(7))),
+      ann.new_call(proposing(ann, id, turns(8))),
+      bo.new_call(proposing(bo, id, turns(9))),
+    ])
     expect worked.count(did => did) == 1 and case_for(mia, id).proposals.size == 1
   })
 }
@@ -200,7 +197,7 @@ test "an ended case keeps its proposals and takes no more, and a copy of it has 
     match ending {
       "settled" => for side in [copy ann, copy bo] { side.send(accepting(side, id)) }
       "declined" => bo.send(declining(bo, id, ""))
-      else => mia.send(Server.decisions.close(seen_by(mia, id)))
+      else => close_case(mia, id)
     }
 
     for person in [copy mia, ann, bo] {
@@ -380,11 +377,7 @@ test "the terms of a case that was declined or closed aren't shown as agreed" wi
   play(() => {
     Cast { mia, ann, bo, id } = buy_out_proposed()
     ann.send(accepting(ann, id))
-    if each(true, false) {
-      bo.send(declining(bo, id, ""))
-    } else {
-      mia.send(Server.decisions.close(seen_by(mia, id)))
-    }
+    if each(true, false) { bo.send(declining(bo, id, "")) } else { close_case(mia, id) }
 
     expect terms_on(ann.open_tab("/cases/{id}"))
       == ["Terms that weren't agreed", at_5000, with_note]
@@ -394,11 +387,11 @@ test "the terms of a case that was declined or closed aren't shown as agreed" wi
 test "the list's way of sharing isn't printed beside terms that replace it" with test_tabs {
   play(() => {
     Cast { mia, ann, bo, id } = list_sent()
-    mia.send(Server.decisions.revise(seen_by(mia, id)))
+    take_list_back(mia, id)
     oven = copy case_for(mia, id).issues[2]
     reworded = Wording { ..oven.wording, if_shared: "Alternate weeks" }
     _ = mia.send(Server.issues.reword(id, oven.id, Edit.of(oven.wording, reworded)))
-    mia.send(Server.decisions.send(seen_by(mia, id)))
+    send_list(mia, id)
     ann.send(submission(ann, id, anns_points))
     bo.send(submission(bo, id, bos_points))
     mia.send(proposing(mia, id, buy_out("5000")))

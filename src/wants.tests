@@ -7,7 +7,7 @@ import ./account { joined }
 import ./cases
 import ./decisions
 import ./helpers/bakery { anns_points, bakery, bos_points, titled }
-import ./helpers/moves { accepting, case_for, declining, seen_by, submission }
+import ./helpers/moves { accepting, case_for, declining, send_list, submission }
 import ./issues
 import ./main { play }
 import ./mediation { Details, Note, Title, Wording }
@@ -43,7 +43,7 @@ test "sides that are swapped in a copy are each awarded what they wanted" with t
   play(() => {
     (mia, ann, bo) = (joined("Mia"), joined("Ann"), joined("Bo"))
     declined_id = drafted_with_wants(mia)
-    mia.send(Server.decisions.send(seen_by(mia, declined_id)))
+    send_list(mia, declined_id)
     ann.send(submission(ann, declined_id, anns_points))
     bo.send(submission(bo, declined_id, bos_points))
     bo.send(declining(bo, declined_id, ""))
@@ -51,7 +51,7 @@ test "sides that are swapped in a copy are each awarded what they wanted" with t
 
     id = mia.send(Server.decisions.start_again(declined_id))
     _ = mia.send(Server.cases.describe(id, Edit.of(bakery(), bakery("Bo", "Ann"))))
-    mia.send(Server.decisions.send(seen_by(mia, id)))
+    send_list(mia, id)
     tab = ann.open_tab("/cases/{id}")
     expect tab.texts(css(".issue h3")).map(title => tab.value("Points for {title}"))
       == ["50", "10", "30", "10"]

@@ -6,10 +6,9 @@ import ../../share/sides { Pair }
 import ../../share/terms { buy_out }
 import ../account { joined }
 import ../cases
-import ../decisions
 import ../issues
 import ../mediation { Details, Name, Person, Title, Wording }
-import ./moves { declining, proposing, seen_by, submission }
+import ./moves { declining, proposing, send_list, submission }
 
 // ## What's written in it
 
@@ -52,7 +51,7 @@ pub data Cast { mia: TestClient, ann: TestClient, bo: TestClient, id: Text }
 pub fn list_sent() -> Cast {
   mia = joined("Mia")
   id = drafted(mia)
-  mia.send(Server.decisions.send(seen_by(mia, id)))
+  send_list(mia, id)
   Cast { mia, ann: joined("Ann"), bo: joined("Bo"), id }
 }
 

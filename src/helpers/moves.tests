@@ -1,7 +1,8 @@
 // What a person can ask of the server. A helper that returns an ExportCall only prepares it, from
 // what that person sees now, so a test can send it later, twice, or as someone else.
 import calls { ExportCall, Seen }
-import server/scenarios { TestClient }
+import tasks
+import server/scenarios { Call, TestClient }
 import ../../share/settlement { Points }
 import ../../share/terms { Terms }
 import ../answers
@@ -23,9 +24,23 @@ pub fn offer_to(person: TestClient, id: Str) -> Seen<Offer> { Seen.of(case_for(p
 
 // ## The mediator's decisions
 
-pub fn send_list(mia: TestClient, id: Str) { mia.send(Server.decisions.send(seen_by(mia, id))) }
+pub fn sending(person: TestClient, id: Str) -> ExportCall<()> {
+  Server.decisions.send(seen_by(person, id))
+}
 
-pub fn close_case(mia: TestClient, id: Str) { mia.send(Server.decisions.close(seen_by(mia, id))) }
+pub fn revising(person: TestClient, id: Str) -> ExportCall<()> {
+  Server.decisions.revise(seen_by(person, id))
+}
+
+pub fn closing(person: TestClient, id: Str) -> ExportCall<()> {
+  Server.decisions.close(seen_by(person, id))
+}
+
+pub fn send_list(mia: TestClient, id: Str) { mia.send(sending(mia, id)) }
+
+pub fn take_list_back(mia: TestClient, id: Str) { mia.send(revising(mia, id)) }
+
+pub fn close_case(mia: TestClient, id: Str) { mia.send(closing(mia, id)) }
 
 // Starts again from an ended case, sends the list as it is, and returns the copy's id.
 pub fn sent_again(mia: TestClient, ended_id: Str) -> Text {
@@ -55,4 +70,12 @@ pub fn declining(person: TestClient, id: Str, reason: Note) -> ExportCall<()> {
 
 pub fn proposing(person: TestClient, id: Str, terms: Terms) -> ExportCall<()> {
   Server.proposals.add(offer_to(person, id), terms)
+}
+
+// ## Races
+
+// Makes these calls at the same time, and returns which of them worked. The test is run many times,
+// with the calls in different orders.
+pub fn race(racers: [Call]) -> List<Bool> {
+  simulate(only: [], () => tasks.map_index(racers.size, i => racers[i].send().status() == 200))
 }
