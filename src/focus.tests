@@ -2,28 +2,18 @@
 import random
 import test_tabs { BrowserTab, css, open_blank_tab }
 import server/scenarios
-import ../share/sides { Pair }
 import ./account { joined, sign_in_by_form }
-import ./cases
-import ./helpers/bakery { bakery, drafted, titled }
-import ./helpers/moves { send_list }
-import ./issues
+import ./helpers/bakery { disputed, drafted, list_sent }
 import ./main { play }
-import ./mediation { Note, Title, Wording }
+import ./mediation { Note, Title }
 
 with scenarios, test_tabs
 
 // Opens Ann's form for a list that has an issue for each want, which both sides have.
 fn form_for(wants: [Text], has_touch: Bool = false) -> BrowserTab {
-  mia = joined("Mia")
-  id = mia.send(Server.cases.create(bakery()))
-  for i, want in wants {
-    both = Pair { first: Note(want), second: Note(want) }
-    mia.send(Server.issues.add(id, Wording { ..titled(Title("Issue {i}")), wants: both }))
-  }
-
-  send_list(mia, id)
-  (_, tab) = (joined("Ann"), open_blank_tab())
+  list =
+    List.filled_by(wants.size, i => disputed(Title("Issue {i}"), Note(wants[i]), Note(wants[i])))
+  (id, tab) = (list_sent(list: list).id, open_blank_tab())
   if has_touch { tab.add_touch_screen() }  // which makes the controls taller
   tab.visit("/cases/{id}")
   sign_in_by_form(tab, "Ann", "a-password")

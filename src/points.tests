@@ -328,9 +328,7 @@ test "all three are shown who gets what, how, and from which points" with test_t
 
 test "several shifts are retold in their order, with the totals after each" with test_tabs {
   play(() => {
-    Cast { mia, ann, bo, id } = list_sent()
-    ann.send(submission(ann, id, [7, 9, 40, 44]))
-    bo.send(submission(bo, id, [10, 10, 75, 5]))
+    Cast { mia, id, .. } = both_submitted(anns: [7, 9, 40, 44], bos: [10, 10, 75, 5])
     tab = mia.open_tab("/cases/{id}")
     tab.click("Step by step")
 

@@ -9,7 +9,6 @@ import ./cases
 import ./decisions
 import ./helpers/bakery {
   Cast, ann_submitted, anns_points, bos_points, both_submitted, buy_out_proposed, list_sent,
-  settled,
 }
 import ./helpers/moves {
   accepting, case_for, close_case, declining, proposing, race, send_list, submission,
@@ -50,7 +49,7 @@ test "terms that leave a side's part at nothing are refused" {
 test "a small share of a short period can be nothing for the first side too" {
   play(() => {
     // Ann has 1/11 of the lease.
-    Cast { mia, id, .. } = settled([50, 10, 30, 10], [0, 0, 0, 100])
+    Cast { mia, id, .. } = both_submitted(anns: [50, 10, 30, 10], bos: [0, 0, 0, 100])
     expect mia.send(proposing(mia, id, turns(5))) fails e
       and e.message == "Ann's part would round to nothing."
     mia.send(proposing(mia, id, turns(6)))
@@ -184,7 +183,7 @@ test "there are no terms before both have submitted, or from a stranger" {
 
 test "there are no terms where nothing is divided" {
   play(() => {
-    Cast { mia, id, .. } = settled([70, 30], [30, 70])
+    Cast { mia, id, .. } = both_submitted(anns: [70, 30], bos: [30, 70])
     expect mia.send(proposing(mia, id, each(turns(7), Terms.words("Be kind.")))) fails e
       and e.message == "This settlement divides no issue, so it needs no terms."
   })
@@ -365,7 +364,7 @@ test "with no terms, the page, the confirmation and the printout say so" with te
 
 test "a settlement that divides nothing says nothing of terms" with test_tabs {
   play(() => {
-    Cast { ann, id, .. } = settled([70, 30], [30, 70])
+    Cast { ann, id, .. } = both_submitted(anns: [70, 30], bos: [30, 70])
     tab = ann.open_tab("/cases/{id}")
     tab.click("Accept")
     expect tab.has_text(css("dialog"), "Your answer is final. It's an agreement once you and Bo")

@@ -6,11 +6,13 @@ import ../share/sides { Pair }
 import ./account { joined }
 import ./cases
 import ./decisions
-import ./helpers/bakery { anns_points, bakery, bos_points, titled }
-import ./helpers/moves { accepting, case_for, declining, send_list, submission }
-import ./issues
+import ./helpers/bakery {
+  Cast, anns_points, bakery, bos_points, declined_bakery, disputed, drafted, titled,
+}
+import ./helpers/moves { accepting, case_for, send_list, submission }
+import ./helpers/pages { boxes }
 import ./main { play }
-import ./mediation { Details, Note, Title, Wording }
+import ./mediation { Details, Note, Wording }
 
 with scenarios
 
@@ -19,42 +21,25 @@ const retire = "Retire it for good"
 const end = "End it in May"
 const renew = "Renew for five years"
 
-fn disputed(title: Title, first: Note, second: Note) -> Wording {
-  Wording { ..titled(title), wants: Pair { first, second } }
-}
-
-fn drafted_with_wants(mia: TestClient) -> Text {
-  id = mia.send(Server.cases.create(bakery()))
-  for wording in [
-    disputed("The name", keep, retire),
-    titled("The van"),
-    titled("The oven"),
-    disputed("The lease", end, renew),
-  ] {
-    mia.send(Server.issues.add(id, wording))
-  }
-
-  id
-}
+const with_wants: List<Wording> = [
+  disputed("The name", keep, retire),
+  titled("The van"),
+  titled("The oven"),
+  disputed("The lease", end, renew),
+]
 
 fn wants_on(tab: BrowserTab) -> List<Text> { tab.texts(css(".terms dt, .terms dd")) }
 
 test "sides that are swapped in a copy are each awarded what they wanted" with test_tabs {
   play(() => {
-    (mia, ann, bo) = (joined("Mia"), joined("Ann"), joined("Bo"))
-    declined_id = drafted_with_wants(mia)
-    send_list(mia, declined_id)
-    ann.send(submission(ann, declined_id, anns_points))
-    bo.send(submission(bo, declined_id, bos_points))
-    bo.send(declining(bo, declined_id, ""))
+    Cast { mia, ann, bo, id: declined_id } = declined_bakery(list: with_wants)
     declined = case_for(ann, declined_id)
 
     id = mia.send(Server.decisions.start_again(declined_id))
     _ = mia.send(Server.cases.describe(id, Edit.of(bakery(), bakery("Bo", "Ann"))))
     send_list(mia, id)
     tab = ann.open_tab("/cases/{id}")
-    expect tab.texts(css(".issue h3")).map(title => tab.value("Points for {title}"))
-      == ["50", "10", "30", "10"]
+    expect boxes(tab) == "50, 10, 30, 10"
     expect wants_on(tab)
       == ["Bo wants", retire, "Ann wants", keep, "Bo wants", renew, "Ann wants", end]
 
@@ -73,7 +58,7 @@ test "sides that are swapped in a copy are each awarded what they wanted" with t
 
 // Returns what the first side and the second want for the name, after this edit of a new draft.
 fn wants_after(mia: TestClient, edited: Details) -> List<Text> {
-  id = drafted_with_wants(mia)
+  id = drafted(mia, list: with_wants)
   _ = mia.send(Server.cases.describe(id, Edit.of(bakery(), edited)))
   wants = case_for(mia, id).issues[0].wording.wants
   [wants.first, wants.second]
@@ -108,7 +93,7 @@ fn swap_sides(tab: BrowserTab) {
 test "wants that are typed and not yet added stay with their names" with test_tabs {
   play(() => {
     mia = joined("Mia")
-    id = drafted_with_wants(mia)
+    id = drafted(mia, list: with_wants)
     tab = mia.open_tab("/cases/{id}")
     tab.type("Issue", "The cat")
     tab.type("What Ann wants", "Upstairs")
@@ -123,7 +108,7 @@ test "an issue that's open in another tab isn't saved with a want under the wron
     with test_tabs {
   play(() => {
     mia = joined("Mia")
-    id = drafted_with_wants(mia)
+    id = drafted(mia, list: with_wants)
     (tab, title) = (mia.open_tab("/cases/{id}"), each("The van", "The name"))
     tab.click("Edit {title}")
     tab.type(css("dialog .side-first textarea"), "Sell it")

@@ -7,7 +7,7 @@ import ../../share/terms { buy_out }
 import ../account { joined }
 import ../cases
 import ../issues
-import ../mediation { Details, Name, Person, Title, Wording }
+import ../mediation { Details, Name, Note, Person, Title, Wording }
 import ./moves { declining, proposing, send_list, submission }
 
 // ## What's written in it
@@ -24,9 +24,15 @@ pub fn bakery(first: Name = "Ann", second: Name = "Bo") -> Details {
   }
 }
 
-pub fn titled(title: Title) -> Wording {
-  Wording { title, wants: Pair { first: "", second: "" }, if_shared: "" }
+pub fn disputed(title: Title, first: Note, second: Note) -> Wording {
+  Wording { title, wants: Pair { first, second }, if_shared: "" }
 }
+
+pub fn titled(title: Title) -> Wording { disputed(title, "", "") }
+
+pub const bakery_list: List<Wording> = [
+  titled("The name"), titled("The van"), titled("The oven"), titled("The lease"),
+]
 
 // Ann first wins the name, the van and the oven, for 90 points, and Bo wins the lease, for 55. The
 // van shifts, making it 80 to 64. Then 16/50 of the oven does, and each ends with 70.4.
@@ -35,22 +41,23 @@ pub const bos_points: List<Points> = [16, 9, 20, 55]
 
 // ## Each stage of it, for a scene to start from
 
-// Opens the case of the bakery, with four issues, and returns its id.
-pub fn drafted(mediator: TestClient, details: Details = bakery()) -> Text {
+// Opens a case, writes its list, and returns its id.
+pub fn drafted(
+  mediator: TestClient,
+  details: Details = bakery(),
+  list: [Wording] = bakery_list,
+) -> Text {
   id = mediator.send(Server.cases.create(details))
-  for title in ["The name", "The van", "The oven", "The lease"] {
-    mediator.send(Server.issues.add(id, titled(title)))
-  }
-
+  for wording in list { mediator.send(Server.issues.add(id, wording)) }
   id
 }
 
 // Mia mediates between Ann and Bo, in the case that has this id.
 pub data Cast { mia: TestClient, ann: TestClient, bo: TestClient, id: Text }
 
-pub fn list_sent() -> Cast {
+pub fn list_sent(list: [Wording] = bakery_list) -> Cast {
   mia = joined("Mia")
-  id = drafted(mia)
+  id = drafted(mia, list: list)
   send_list(mia, id)
   Cast { mia, ann: joined("Ann"), bo: joined("Bo"), id }
 }
@@ -61,15 +68,13 @@ pub fn ann_submitted() -> Cast {
   cast
 }
 
-pub fn both_submitted() -> Cast {
-  cast = ann_submitted()
-  cast.bo.send(submission(cast.bo, cast.id, bos_points))
-  cast
-}
-
 // The sides give these points to the first issues, and none to the rest.
-pub fn settled(anns: [Points], bos: [Points]) -> Cast {
-  cast = list_sent()
+pub fn both_submitted(
+  anns: [Points] = anns_points,
+  bos: [Points] = bos_points,
+  list: [Wording] = bakery_list,
+) -> Cast {
+  cast = list_sent(list: list)
   cast.ann.send(submission(cast.ann, cast.id, anns))
   cast.bo.send(submission(cast.bo, cast.id, bos))
   cast
@@ -82,8 +87,8 @@ pub fn buy_out_proposed() -> Cast {
   cast
 }
 
-pub fn declined_bakery() -> Cast {
-  cast = both_submitted()
+pub fn declined_bakery(list: [Wording] = bakery_list) -> Cast {
+  cast = both_submitted(list: list)
   cast.bo.send(declining(cast.bo, cast.id, ""))
   cast
 }
