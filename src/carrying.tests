@@ -1,12 +1,10 @@
 // Carrying points over to a copy of an ended case.
 import calls { Edit, Seen }
-import tasks
 import test_tabs { BrowserTab, css }
 import server/backend { fake_user }
 import server/saved_state
-import server/scenarios { checkpoint, kill, start, wait }
+import server/scenarios { kill, start, wait }
 import ./account { joined }
-import ./case_mail { expect_mail, invited }
 import ./cases
 import ./decisions
 import ./helpers/bakery {
@@ -239,18 +237,6 @@ test "there's no line for someone whose only points were for an issue that's gon
     send_list(mia, id)
     tab = ann.open_tab("/cases/{id}")
     expect boxes(tab) == "0, 0, 0" and not has_line(tab)
-  })
-}
-
-test "a copy's sides get only the usual mail" {
-  play(() => {
-    Cast { mia, id: declined_id, .. } = declined_bakery()
-    wait(1m)
-    since = checkpoint()
-    id = sent_again(mia, declined_id)
-    wait(1m)
-    for name in ["ann", "bo"] { expect_mail(name, id, since, [invited]) }
-    expect_mail("mia", id, since, [])
   })
 }
 

@@ -2,9 +2,9 @@ import server/backend { fake_user }
 import server/scenarios { Checkpoint, checkpoint, last_as_reply, wait }
 import ../share/terms { buy_out }
 import ./decisions
-import ./helpers/bakery { Cast, ann_submitted, bos_points, both_submitted, list_sent }
+import ./helpers/bakery { Cast, ann_submitted, bos_points, both_submitted, declined_bakery }
 import ./helpers/moves {
-  accepting, close_case, declining, proposing, send_list, sending, submission, take_list_back,
+  accepting, close_case, declining, proposing, send_list, sent_again, submission, take_list_back,
 }
 import ./main { play }
 import ./points
@@ -13,9 +13,9 @@ import ./state { with_older_text }
 with scenarios
 
 // A mail's subject, and what it says above the link.
-pub type News = (Text, Text)
+type News = (Text, Text)
 
-pub const invited: News = (
+const invited: News = (
   "A list is ready for your points",
   "Mia is mediating “The bakery”, and asks you to spread 100 points over its issues.",
 )
@@ -27,7 +27,7 @@ const ready: News = (
 
 // Compares every word of every mail that this person has had, apart from the one with their code
 // for joining. So there's no room for any points.
-pub fn expect_mail(name: Str, id: Str, since: Checkpoint, expected: [News]) {
+fn expect_mail(name: Str, id: Str, since: Checkpoint, expected: [News]) {
   address = "{name}@example.com"
   mails = since.outgoing_calls("MAIL {address}")
     .map(call => (call.header("subject"), last_as_reply([call]).body))
@@ -128,20 +128,15 @@ test "both sides are mailed when the case is closed, with or without a settlemen
   })
 }
 
-test "a mediator can send lists 20 times in 24 hours" {
+test "a copy's sides get only the usual mail" {
   play(() => {
-    Cast { mia, id, .. } = list_sent()
-    take_list_back(mia, id)
-    for _ in 2..=20 {
-      send_list(mia, id)
-      take_list_back(mia, id)
-    }
-
-    wait(23h)
-    call = sending(mia, id)
-    expect mia.send(call) fails e and e.message.contains("20 times")
-    wait(2h)
-    mia.send(call)
+    Cast { mia, id: declined_id, .. } = declined_bakery()
+    wait(1m)
+    since = checkpoint()
+    id = sent_again(mia, declined_id)
+    wait(1m)
+    for name in ["ann", "bo"] { expect_mail(name, id, since, [invited]) }
+    expect_mail("mia", id, since, [])
   })
 }
 

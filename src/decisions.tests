@@ -1,10 +1,10 @@
 import calls { Edit }
 import test_tabs { css, open_tab }
-import server/scenarios { anonymous, becomes_true }
+import server/scenarios { anonymous, becomes_true, wait }
 import ./account { join_by_form, joined }
 import ./cases
 import ./helpers/bakery { Cast, bakery, drafted, list_sent, titled }
-import ./helpers/moves { case_for, close_case, seen_by, send_list, take_list_back }
+import ./helpers/moves { case_for, close_case, seen_by, send_list, sending, take_list_back }
 import ./issues
 import ./main { play }
 
@@ -119,5 +119,22 @@ test "a mediator has up to 50 drafts, whether they're new or copied" {
     mia.send(Server.decisions.delete(seen_by(mia, drafts[1])))
     for opening in [copying, creating] { _ = mia.send(opening) }
     expect mia.send(creating) fails e and e.message == full
+  })
+}
+
+test "a mediator can send lists 20 times in 24 hours" {
+  play(() => {
+    Cast { mia, id, .. } = list_sent()
+    take_list_back(mia, id)
+    for _ in 2..=20 {
+      send_list(mia, id)
+      take_list_back(mia, id)
+    }
+
+    wait(23h)
+    call = sending(mia, id)
+    expect mia.send(call) fails e and e.message.contains("20 times")
+    wait(2h)
+    mia.send(call)
   })
 }

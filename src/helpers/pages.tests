@@ -9,3 +9,17 @@ pub fn boxes(tab: BrowserTab) -> Text {
 pub fn has_line(tab: BrowserTab) -> Bool {
   tab.is_visible("These are your points from the earlier case. Check them before you submit.")
 }
+
+pub fn terms_on(tab: BrowserTab) -> List<Text> {
+  tab.texts(css(".terms-card h3, .terms-card .current-terms p"))
+}
+
+pub fn printout(tab: BrowserTab) -> Text {
+  tab.set_printing(true)
+  tab.texts(css("main"))[0]
+}
+
+// How the page puts a buy-out of the oven, and the note that `buy_out` gives it.
+pub const at_5000 = "Ann keeps “The oven”, valued at € 5,000.00, and pays Bo € 1,600.00."
+pub const at_6000 = "Ann keeps “The oven”, valued at € 6,000.00, and pays Bo € 1,920.00."
+pub const with_note = "Paid by 1 March"

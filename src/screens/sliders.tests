@@ -2,13 +2,13 @@
 import random
 import test_tabs { BrowserTab, css, open_blank_tab }
 import server/scenarios { TestClient, wait }
-import ../share/settlement { Points }
-import ./account { sign_in_by_form }
-import ./helpers/bakery { Cast, anns_points, declined_bakery }
-import ./helpers/moves { case_for, lines_for, sent_again }
-import ./helpers/pages { boxes, has_line }
-import ./main { play }
-import ./points
+import ../../share/settlement { Points }
+import ../account { sign_in_by_form }
+import ../helpers/bakery { Cast, anns_points, declined_bakery }
+import ../helpers/moves { case_for, lines_for, sent_again }
+import ../helpers/pages { boxes, has_line }
+import ../main { play }
+import ../points
 
 with scenarios, test_tabs
 

@@ -2,10 +2,10 @@
 import random
 import test_tabs { BrowserTab, css }
 import server/scenarios
-import ../share/terms { Remark, Split, Terms, Turns, Words, buy_out, euros }
-import ./helpers/bakery { Cast, both_submitted }
-import ./helpers/moves { proposing }
-import ./main { play }
+import ../../share/terms { Remark, Split, Terms, Turns, Words, buy_out, euros }
+import ../helpers/bakery { Cast, both_submitted }
+import ../helpers/moves { proposing }
+import ../main { play }
 
 with scenarios, test_tabs
 
