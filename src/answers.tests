@@ -1,7 +1,6 @@
 import test_tabs { css }
 import server/scenarios { becomes_true, kill, start, wait }
 import ./account { joined }
-import ./decisions
 import ./helpers/bakery { Cast, ann_submitted, both_submitted }
 import ./helpers/moves { accepting, case_for, close_case, closing, declining, race }
 import ./main { play }
@@ -86,23 +85,5 @@ test "if both accept as the mediator closes, it's agreed only if both were told 
     ])
     expect (worked[0] and worked[1]) != worked[2]
     expect case_for(mia, id).standing.stage == if worked[2] { :closed } else { :agreed }
-  })
-}
-
-test "after a decline, the mediator starts again with the list and its points" with test_tabs {
-  play(() => {
-    Cast { mia, ann, bo, id } = both_submitted()
-    expect mia.send(Server.decisions.start_again(id)) fails e and e.message.contains("locked")
-    bo.send(declining(bo, id, ""))
-    expect bo.send(Server.decisions.start_again(id)) fails e and e.kind is :forbidden
-
-    desk = mia.open_tab("/cases/{id}")
-    desk.click("Start again with this list")
-    desk.click("Send the list")
-    desk.click("Send it")
-    tab = ann.open_tab(desk.address())
-    expect tab.count(css(".issue")) == 4 and tab.is_visible("All 100 points spread")
-    tab.click("the earlier case")
-    expect tab.is_visible("Bo declined this settlement")
   })
 }

@@ -3,10 +3,16 @@ import test_tabs { css, open_tab }
 import server/scenarios { anonymous, becomes_true, wait }
 import ./account { join_by_form, joined }
 import ./cases
-import ./helpers/bakery { Cast, bakery, drafted, list_sent, titled }
-import ./helpers/moves { case_for, close_case, seen_by, send_list, sending, take_list_back }
+import ./helpers/bakery {
+  Cast, ann_submitted, anns_points, bakery, both_submitted, declined_bakery, drafted, list_sent,
+  titled,
+}
+import ./helpers/moves {
+  case_for, close_case, declining, seen_by, send_list, sending, sent_again, take_list_back,
+}
 import ./issues
 import ./main { play }
+import ./mediation { Details }
 
 with scenarios
 
@@ -45,6 +51,27 @@ test "a mediator takes the list back, adds to it, and closes the case" with test
     desk.click("Close it")
     expect becomes_true(15s, () => anns.is_visible("This case is closed"))
     expect send_list(mia, id) fails e and e.message == "The mediator has closed this case."
+  })
+}
+
+test "a list that's taken back can be retitled, and keeps its sides and their points"
+    with test_tabs {
+  play(() => {
+    Cast { mia, ann, id, .. } = ann_submitted()
+    take_list_back(mia, id)
+    desk = mia.open_tab("/cases/{id}")
+    desk.click("Edit details")
+    expect desk.texts(css("dialog label"))
+      == ["What's it about?", "Background for both sides (optional)"]
+    desk.type("What's it about?", "The cafe")
+    desk.click("Save")
+    desk.click("Send the list")
+    desk.click("Send it")
+
+    case = case_for(ann, id)
+    expect case.details == Details { ..bakery(), title: "The cafe" }
+    expect case.standing.stage is :weighing and case.my_points == anns_points
+    expect (case.progress.first, case.progress.second) is (:weighing, :weighing)
   })
 }
 
@@ -136,5 +163,59 @@ test "a mediator can send lists 20 times in 24 hours" {
     expect mia.send(call) fails e and e.message.contains("20 times")
     wait(2h)
     mia.send(call)
+  })
+}
+
+// ## Starting again
+
+test "after a decline, the mediator starts again with the list and its points" with test_tabs {
+  play(() => {
+    Cast { mia, ann, bo, id } = both_submitted()
+    expect mia.send(Server.decisions.start_again(id)) fails e and e.message.contains("locked")
+    bo.send(declining(bo, id, ""))
+    expect bo.send(Server.decisions.start_again(id)) fails e and e.kind is :forbidden
+
+    desk = mia.open_tab("/cases/{id}")
+    desk.click("Start again with this list")
+    desk.click("Send the list")
+    desk.click("Send it")
+    tab = ann.open_tab(desk.address())
+    expect tab.count(css(".issue")) == 4 and tab.is_visible("All 100 points spread")
+    tab.click("the earlier case")
+    expect tab.is_visible("Bo declined this settlement")
+  })
+}
+
+const another_try =
+  "This is another try. Both sides may have seen each other's points in the earlier case."
+
+test "a copy of a copy links to the case that revealed points, for those who were in it"
+    with test_tabs {
+  play(() => {
+    Cast { mia, ann, id: declined_id, .. } = declined_bakery()
+    second_id = sent_again(mia, declined_id)
+    close_case(mia, second_id)
+    id = mia.send(Server.decisions.start_again(second_id))
+    _ = mia.send(Server.cases.describe(id, Edit.of(bakery(), bakery(second: "Eve"))))
+    send_list(mia, id)
+
+    for reader in [mia, ann] {
+      tab = reader.open_tab("/cases/{id}")
+      expect tab.is_visible(another_try)
+      tab.click("the earlier case")
+      expect tab.address() == "/cases/{declined_id}"
+    }
+
+    eves = joined("Eve").open_tab("/cases/{id}")
+    expect eves.is_visible("Spread your 100 points") and not eves.is_visible(another_try)
+  })
+}
+
+test "a copy of a case that revealed no points doesn't say that any were seen" with test_tabs {
+  play(() => {
+    Cast { mia, ann, id, .. } = ann_submitted()
+    close_case(mia, id)
+    tab = ann.open_tab("/cases/{sent_again(mia, id)}")
+    expect tab.is_visible("Spread your 100 points") and not tab.is_visible(another_try)
   })
 }

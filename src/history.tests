@@ -33,6 +33,20 @@ test "a case shows who has done what, newest first" with test_tabs {
   })
 }
 
+test "a case shows only its latest 20 steps" with test_tabs {
+  play(() => {
+    Cast { ann, bo, id, .. } = list_sent()
+    for _ in 0..10 {
+      ann.send(submission(ann, id, anns_points))
+      ann.send(Server.points.take_back(id))
+    }
+
+    round: List<Text> = ["Ann took their points back", "Ann submitted their points"]
+    expect bo.open_tab("/cases/{id}").texts(css(".history p"))
+      == List.filled_by(20, i => copy round[i % 2])
+  })
+}
+
 test "a stranger can't read a case's history" {
   play(() => {
     id = ann_submitted().id

@@ -58,6 +58,18 @@ test "several shifts are retold in their order, with the totals after each" {
   })
 }
 
+test "ties are explained, and so is a side that starts with nothing" {
+  play(() => {
+    Cast { mia, id, .. } = both_submitted(anns: [0, 0, 0, 100], bos: [0, 0, 0, 100])
+    tab = mia.open_tab("/cases/{id}")
+    tab.click("Step by step")
+    expect tab.texts(css(".steps p"))[0]
+      == "Ann starts with “The name”, “The van”, “The oven” and “The lease”. Bo starts with nothing. Any tie went to whoever was behind, or else to Ann."
+    expect tab.texts(css(".steps h3"))[1..] == ["2. 50% of “The lease” shifts to Bo"]
+    expect tab.texts(css(".scores .number")) == ["100", "0", "50", "50"]
+  })
+}
+
 test "a visitor tries the method on an example" {
   play(() => {
     tab = open_tab("/")

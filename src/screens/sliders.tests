@@ -206,3 +206,15 @@ test "after any gestures, the form and the server have just the points that were
     }
   })
 }
+
+test "End and Home set a slider and save it, and the points can then be scaled" {
+  play(() => {
+    phone = copy_on_phone()
+    phone.tab.press_in(slider("The van"), "end")
+    phone.tab.press_in(slider("The name"), "home")
+    phone.expect_points([0, 100, 30, 10])
+    expect phone.tab.is_visible("40 points too many")
+    phone.tab.click("Scale to 100")
+    phone.expect_points([0, 72, 21, 7])
+  })
+}

@@ -2,7 +2,7 @@
 import calls { Edit }
 import test_tabs { css }
 import server/scenarios { becomes_true, kill, start, wait }
-import ../../share/terms { Terms, buy_out, split, turns }
+import ../../share/terms { Terms, Turns, buy_out, split, turns }
 import ../helpers/bakery {
   Cast, anns_points, bos_points, both_submitted, buy_out_proposed, list_sent,
 }
@@ -177,5 +177,31 @@ test "the list's way of sharing isn't printed beside terms that replace it" {
     tab = ann.open_tab("/cases/{id}")
     expect tab.is_visible("The list suggested: Alternate weeks")
     expect not printout(tab).contains("Alternate weeks")
+  })
+}
+
+test "a printout from the table of points has who gets what, then that table, and then the terms" {
+  play(() => {
+    Cast { mia, ann, bo, id } = both_submitted()
+    mia.send(proposing(mia, id, :turns(Turns { days: 7, note: "From Monday" })))
+    for side in [copy ann, bo] { side.send(accepting(side, id)) }
+    tab = ann.open_tab("/cases/{id}")
+    tab.click("All the points")
+
+    var rest = printout(tab)
+    for piece in [
+      "Going Ann's way",
+      "Out of their own 100 points 70.4",
+      "Going Bo's way",
+      "Out of their own 100 points 70.4",
+      "The name 50 16 Ann The van 10 9 Bo The oven 30 20 Shared The lease 10 55 Bo",
+      "Agreed terms",
+      "In every 7 days, Ann has “The oven” for 5 days and Bo for 2 days.",
+      "Note, in Mia's own words:",
+      "From Monday",
+    ] {
+      expect rest.contains(piece)
+      rest = Text(rest.cut_text(piece).1 else never)
+    }
   })
 }

@@ -5,6 +5,7 @@ import ../../share/terms { buy_out, split, turns }
 import ../helpers/bakery { Cast, both_submitted, buy_out_proposed }
 import ../helpers/moves { accepting, case_for, proposing }
 import ../helpers/pages { at_5000, at_6000, terms_on, with_note }
+import ../history
 import ../main { play }
 
 with scenarios, test_tabs
@@ -112,6 +113,26 @@ test "the form starts from the current terms, and warns whose acceptance will la
     tab.click("Propose them")
     expect terms_on(tab) == ["Proposed terms", at_6000, with_note] and tab.is_visible("Accept")
     expect becomes_true(15s, () => anns.is_visible("Propose terms") and anns.is_visible("Decline"))
+  })
+}
+
+test "canceling an answer or a proposal changes nothing, and the form starts afresh" {
+  play(() => {
+    Cast { bo, id, .. } = buy_out_proposed()
+    before = (case_for(bo, id), bo.send(Server.history.recent(id)))
+    tab = bo.open_tab("/cases/{id}")
+    for answer in ["Accept", "Decline"] {
+      tab.click(answer)
+      tab.click("Cancel")
+    }
+
+    tab.click("Propose terms")
+    tab.type("Value of all of it", "6000")
+    expect parts_on(tab)[1] == "Bo's part: € 1,920.00, paid by Ann"
+    tab.click("Cancel")
+    expect (case_for(bo, id), bo.send(Server.history.recent(id))) == before
+    tab.click("Propose terms")
+    expect tab.value("Value of all of it") == "5000.00"
   })
 }
 
