@@ -87,8 +87,10 @@ proof fn scores_cover_the_list(bids: [Bid], settlement: Settlement, leader: Side
 }
 
 // All of every issue is handed out, and of any two issues, at least one goes whole to one side.
-pub proof fn divides_at_most_one(proposed: Settlement, i: Size, j: Size) {
-  require i < proposed.awards.size and j < proposed.awards.size
-  claim proposed.share(i, :first) + proposed.share(i, :second) == proposed.parts()
-  claim i == j or any side: Side { proposed.share(i, side) == 0 or proposed.share(j, side) == 0 }
+pub proof fn divides_at_most_one(settlement: Settlement, i: Size, j: Size) {
+  require i < settlement.awards.size and j < settlement.awards.size
+  claim settlement.share(i, :first) + settlement.share(i, :second) == settlement.parts()
+  claim i == j or any side: Side {
+    settlement.share(i, side) == 0 or settlement.share(j, side) == 0
+  }
 }

@@ -50,10 +50,10 @@ fn State.is_settled_from_ballots(self, id: Text, case: Case) -> Bool {
 }
 
 fn is_settled_from(case: Case, side: Side, saved: Ballot?) -> Bool {
-  proposal = case.settlement else return true
+  settlement = case.settlement else return true
   ballot = saved else return false
-  proposal.awards.size == case.issues.size and every i, issue in case.issues {
-    proposal.awards[i].bid.of(side) == ballot.points_for(issue)
+  settlement.awards.size == case.issues.size and every i, issue in case.issues {
+    settlement.awards[i].bid.of(side) == ballot.points_for(issue)
   }
 }
 
@@ -64,9 +64,9 @@ fn State.any_ballot(self, id: Text, side: Side) -> Ballot? {
 }
 
 // `settle` only promises 50 each if both sides spread 100, and in a saved case they have.
-pub proof fn saved_settlement_gives_half(db: State, id: Text, proposal: Settlement, side: Side) {
-  require db.is_valid() and db.cases.row(id)?.settlement == proposal
+pub proof fn saved_settlement_gives_half(db: State, id: Text, settlement: Settlement, side: Side) {
+  require db.is_valid() and db.cases.row(id)?.settlement == settlement
 
-  spec bids = proposal.awards.map(award => award.bid)
-  claim if proposal == settle(bids) { proposal.score(side) >= 50 * proposal.parts() }
+  spec bids = settlement.awards.map(award => award.bid)
+  claim if settlement == settle(bids) { settlement.score(side) >= 50 * settlement.parts() }
 }

@@ -21,8 +21,8 @@ test "a mediator adds, rewords, moves and removes issues" with test_tabs {
     tab.type("What Bo wants", "She stays in the shop")
     tab.type("If it has to be shared", "By weeks")
     tab.click("Add to the list")
-    expect tab.texts(css(".terms dt")) == ["Ann wants", "Bo wants", "If shared"]
-    expect tab.texts(css(".terms dd"))
+    expect tab.texts(css(".wants dt")) == ["Ann wants", "Bo wants", "If shared"]
+    expect tab.texts(css(".wants dd"))
       == ["She moves upstairs", "She stays in the shop", "By weeks"]
 
     tab.click("Edit The van")

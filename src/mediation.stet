@@ -88,6 +88,8 @@ pub fn Case.have_both_submitted(self) -> Bool {
   @progress.first is not :weighing and @progress.second is not :weighing
 }
 
+// At `proposed`, a settlement is on offer, with or without any proposal of terms. Pages that are
+// open read these names, so they stay as they are.
 pub type Stage = draft | weighing | revising | proposed | agreed | declined | closed
 
 // The stage is worked out, and not saved, so it can't disagree with what people have done.

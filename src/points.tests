@@ -48,8 +48,8 @@ test "once both have submitted, all three get one settlement, and it's locked fo
     expect bo.send(Server.points.save(id, lines_for(bo, id, [1]))) fails e and e.message == locked
     expect take_list_back(mia, id) fails e and e.message == locked
     for person in [mia, ann, bo] {
-      proposal = case_for(person, id).settlement else panic("no settlement")
-      expect proposal.score(:first) * 10 == 704 * proposal.parts()
+      settlement = case_for(person, id).settlement else panic("no settlement")
+      expect settlement.score(:first) * 10 == 704 * settlement.parts()
     }
   })
 }

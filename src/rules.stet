@@ -219,8 +219,8 @@ fn settles_by_method(before: State, after: State) -> Bool {
     before.cases,
     case => case.settlement,
     saved => {
-      proposal = saved else return true
-      proposal == settle(proposal.awards.map(award => award.bid))
+      settlement = saved else return true
+      settlement == settle(settlement.awards.map(award => award.bid))
     },
   )
 }

@@ -241,9 +241,9 @@ test "carried points don't count as submitted" {
 
 test "there's a settlement as soon as both have submitted" {
   rule = "there's a settlement as soon as both have submitted"
-  (waiting, proposed) = (reached(:submitted, :weighing), reached(:submitted, :submitted))
-  expect rule_against("Bo", waiting, proposed) is none
-  expect rule_against("Bo", waiting, Case { ..proposed, settlement: none }) == rule
+  (waiting, on_offer) = (reached(:submitted, :weighing), reached(:submitted, :submitted))
+  expect rule_against("Bo", waiting, on_offer) is none
+  expect rule_against("Bo", waiting, Case { ..on_offer, settlement: none }) == rule
 }
 
 test "a settlement never changes" {
@@ -252,9 +252,9 @@ test "a settlement never changes" {
 }
 
 test "a settlement is equal, and comes from what was submitted" {
-  (waiting, proposed) = (reached(:submitted, :weighing), reached(:submitted, :submitted))
+  (waiting, on_offer) = (reached(:submitted, :weighing), reached(:submitted, :submitted))
   unequal = Settlement { ..settle(bids_of([70, 30], [40, 60])), division: none }
-  expect rule_against("Bo", waiting, Case { ..proposed, settlement: unequal })
+  expect rule_against("Bo", waiting, Case { ..on_offer, settlement: unequal })
     == "a settlement gives both sides equal points"
   other_bids = each(
     bids_of([40, 60], [70, 30]),
@@ -262,12 +262,12 @@ test "a settlement is equal, and comes from what was submitted" {
     bids_of([70, 30], [41, 59]),
     bids_of([70], [40]),
   )
-  expect rule_against("Bo", waiting, Case { ..proposed, settlement: settle(other_bids) })
+  expect rule_against("Bo", waiting, Case { ..on_offer, settlement: settle(other_bids) })
     == "a settlement comes from the 100 points that each side submitted"
 }
 
 test "a settlement is the one that the method gives for its points" {
-  (waiting, proposed) = (reached(:submitted, :weighing), reached(:submitted, :submitted))
+  (waiting, on_offer) = (reached(:submitted, :weighing), reached(:submitted, :submitted))
   fair = settle(bids_of([70, 30], [40, 60]))
 
   // Each gets the issue that they valued less, and Bo gives up 1/11 of his, for 36.4 each.
@@ -277,20 +277,20 @@ test "a settlement is the one that the method gives for its points" {
   }
 
   wrong = each(backward, Settlement { ..fair, shifts: [1] })
-  expect rule_against("Bo", waiting, Case { ..proposed, settlement: wrong })
+  expect rule_against("Bo", waiting, Case { ..on_offer, settlement: wrong })
     == "a settlement is the one that the method gives for its points"
 }
 
 test "an answer is to a settlement that's on offer, and is final unless new terms follow" {
   rule = "an answer is to a settlement that's on offer, and is final unless new terms follow"
-  (proposed, accepted) = (reached(:submitted, :submitted), reached(:accepted, :submitted))
-  expect rule_against("Ann", proposed, accepted) is none
+  (on_offer, accepted) = (reached(:submitted, :submitted), reached(:accepted, :submitted))
+  expect rule_against("Ann", on_offer, accepted) is none
   expect rule_against("Bo", reached(:submitted, :weighing), reached(:submitted, :accepted)) == rule
-  expect rule_against("Ann", accepted, each(proposed, reached(:declined(""), :submitted))) == rule
+  expect rule_against("Ann", accepted, each(on_offer, reached(:declined(""), :submitted))) == rule
   expect rule_against(each("Ann", "Bo", "Mia"), accepted, reached(:lapsed, :submitted)) == rule
   expect rule_against(
     "Ann",
-    Case { ..proposed, is_closed: true },
+    Case { ..on_offer, is_closed: true },
     Case { ..accepted, is_closed: true },
   ) == rule
 }
@@ -361,10 +361,10 @@ test "the parts add up to the whole, and each is near its share and more than no
 const ending_rule = "a case that has ended never changes, and nor do its points"
 
 test "a closed case stays closed, and nobody submits or saves points in it" {
-  (waiting, proposed) = (reached(:submitted, :weighing), reached(:submitted, :submitted))
+  (waiting, on_offer) = (reached(:submitted, :weighing), reached(:submitted, :submitted))
   expect rule_against("Mia", waiting, closed(waiting)) is none
   expect rule_against("Mia", closed(waiting), waiting) == ending_rule
-  expect rule_against("Bo", closed(waiting), closed(proposed)) == ending_rule
+  expect rule_against("Bo", closed(waiting), closed(on_offer)) == ending_rule
   expect rule_against("Ann", closed(sent()), closed(waiting)) == ending_rule
   expect broken_rule(closed(waiting), "Bo", db => db.ballots.put(("1", "second"), ballot("Bo", 5)))
     == ending_rule

@@ -18,8 +18,8 @@ fn sent() -> Case { Case { ..draft(), list_status: :sent } }
 // A case whose sides have got this far, with the settlement that's due if both have submitted.
 fn reached(first: Progress, second: Progress) -> Case {
   is_due = first is not :weighing and second is not :weighing
-  proposed: Settlement? = if is_due { settle(bids_of([70, 30], [40, 60])) } else { none }
-  Case { ..sent(), progress: Pair { first, second }, settlement: proposed }
+  settlement: Settlement? = if is_due { settle(bids_of([70, 30], [40, 60])) } else { none }
+  Case { ..sent(), progress: Pair { first, second }, settlement }
 }
 
 fn closed(case: Case) -> Case { Case { ..case, is_closed: true } }

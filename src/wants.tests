@@ -28,7 +28,7 @@ const with_wants: List<Wording> = [
   disputed("The lease", end, renew),
 ]
 
-fn wants_on(tab: BrowserTab) -> List<Text> { tab.texts(css(".terms dt, .terms dd")) }
+fn wants_on(tab: BrowserTab) -> List<Text> { tab.texts(css(".wants dt, .wants dd")) }
 
 test "sides that are swapped in a copy are each awarded what they wanted" with test_tabs {
   play(() => {

@@ -9,7 +9,7 @@ import ./layout { MainLayout }
 import ./list_editor { ListEditor }
 import ./mediator_tools { MediatorTools }
 import ./points_form { PointsForm, TakeBackButton }
-import ./proposal { Proposal, ProposalTabs }
+import ./settlement_tabs { SettlementTabs, SettlementView }
 import ./situation { Situation }
 import ./terms_card { TermsCard }
 import ./terms_text { shared_title }
@@ -45,7 +45,7 @@ view CaseBody(case: CaseView) {
   if case.settlement is some(settlement) {
     issues = case.issues.map(issue => issue.wording)
     has_terms = not case.proposals.is_empty()
-    <ProposalTabs proposal={Proposal { settlement, issues, names: case.names, has_terms }}/>
+    <SettlementTabs shown={SettlementView { settlement, issues, names: case.names, has_terms }}/>
 
     // This is outside the tabs, so that the terms show whichever is open.
     if shared_title(case) is some(title) { <TermsCard case={case} title={title}/> }

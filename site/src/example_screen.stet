@@ -3,7 +3,7 @@ import ../../share/settlement { Bid, Points, settle }
 import ../../share/sides { Pair, Side }
 import ../../src/mediation { Note, Title, Wording }
 import ./layout { MainLayout }
-import ./proposal { Proposal, ProposalTabs }
+import ./settlement_tabs { SettlementTabs, SettlementView }
 import ./scaling { scale_to_fit }
 import ./welcome { Method }
 
@@ -45,15 +45,15 @@ view ExampleScreen() at "/how-it-works" in MainLayout {
         <Sliders side={:second} weights={edit @sams}/>
       </div>
       <div class="stack">
-        <ProposalTabs proposal={propose(scale_to_fit(@noors), scale_to_fit(@sams))}/>
+        <SettlementTabs shown={settle_example(scale_to_fit(@noors), scale_to_fit(@sams))}/>
       </div>
     </div>
   </section>
 }
 
-fn propose(first: [Points], second: [Points]) -> Proposal {
+fn settle_example(first: [Points], second: [Points]) -> SettlementView {
   bids = List.filled_by(issues.size, i => Bid { first: first[i], second: second[i] })
-  Proposal { settlement: settle(bids), issues, names }
+  SettlementView { settlement: settle(bids), issues, names }
 }
 
 view Sliders(side: Side, edit weights: List<Points>) {

@@ -6,8 +6,8 @@ import ../../share/sides { Side }
 pub fn decimal(top: Int, bottom: Int) -> Text { write_tenths(tenths(top, bottom)) }
 
 // The second side's percentage is what's left of the first's, so the two always add up to 100.
-pub fn percent(proposed: Settlement, position: Int, side: Side) -> Text {
-  first = tenths(100 * proposed.share(position, :first), proposed.parts())
+pub fn percent(settlement: Settlement, position: Int, side: Side) -> Text {
+  first = tenths(100 * settlement.share(position, :first), settlement.parts())
   "{write_tenths(if side is :first { first } else { 1000 - first })}%"
 }
 

@@ -35,7 +35,7 @@ pub view ListEditor(case: CaseView) {
       on.move={save_move(value)}
     >
       view row(issue) {
-        <IssueRow case={case} issue={issue} on.edit={@editing_id = issue.id}/>
+        <EditableIssue case={case} issue={issue} on.edit={@editing_id = issue.id}/>
       }
     </Sortable>
   }
@@ -51,11 +51,11 @@ fn after_move(list: [Issue], move: sortable.Move<Text>?) -> List<Issue> {
   moved
 }
 
-view IssueRow(case: CaseView, issue: Issue, on.edit) {
+view EditableIssue(case: CaseView, issue: Issue, on.edit) {
   live decision = calls.deciding_on(issue)
   live title = issue.wording.title
 
-  <div class="issue-row">
+  <div class="editable-issue">
     <IssueText wording={issue.wording} names={case.names}/>
     <button class="ghost icon" aria-label="Edit {@title}" on.click={on.edit()}>
       <Icon name={icons.pencil}/>

@@ -1,14 +1,14 @@
 // Who gets what in a settlement.
 import ../../share/sides { Side }
 import ./figures { decimal, lowest_terms, percent }
-import ./proposal { Proposal }
+import ./settlement_tabs { SettlementView }
 
-pub view Outcome(proposal: Proposal) {
+pub view Outcome(shown: SettlementView) {
   <div class="two-sides">
-    for side in Side.all { <Portion proposal={proposal} side={side}/> }
+    for side in Side.all { <Portion shown={shown} side={side}/> }
   </div>
-  if proposal.settlement.division is some(division) {
-    <SharedIssue proposal={proposal} position={division.position}/>
+  if shown.settlement.division is some(division) {
+    <SharedIssue shown={shown} position={division.position}/>
   } else {
     <p class="muted">
       "The points come out equal with every issue whole, so nothing has to be shared."
@@ -16,14 +16,14 @@ pub view Outcome(proposal: Proposal) {
   }
 }
 
-view Portion(proposal: Proposal, side: Side) {
-  live settlement = proposal.settlement
+view Portion(shown: SettlementView, side: Side) {
+  live settlement = shown.settlement
   live parts = @settlement.parts()
 
   <div class="portion side-panel side-{side.name}">
-    <h3 class="side-name">"Going {proposal.names.of(side)}'s way"</h3>
+    <h3 class="side-name">"Going {shown.names.of(side)}'s way"</h3>
     <ul>
-      for i, issue in proposal.issues if @settlement.share(i, side) > 0 key i {
+      for i, issue in shown.issues if @settlement.share(i, side) > 0 key i {
         share = @settlement.share(i, side)
         <li>
           <strong>
@@ -43,9 +43,9 @@ view Portion(proposal: Proposal, side: Side) {
   </div>
 }
 
-view SharedIssue(proposal: Proposal, position: Size) {
-  live settlement = proposal.settlement
-  live issue = proposal.issues[position]
+view SharedIssue(shown: SettlementView, position: Size) {
+  live settlement = shown.settlement
+  live issue = shown.issues[position]
 
   <div class="card stack shared">
     <h3>"To be shared: {@issue.title}"</h3>
@@ -58,7 +58,7 @@ view SharedIssue(proposal: Proposal, position: Size) {
       for side in Side.all {
         <p class="side-{side.name}">
           <span class="side-name">
-            "{proposal.names.of(side)} {percent(@settlement, position, side)}"
+            "{shown.names.of(side)} {percent(@settlement, position, side)}"
           </span>
           <small class="muted">
             "exactly {lowest_terms(@settlement.share(position, side), @settlement.parts())}"
@@ -69,7 +69,7 @@ view SharedIssue(proposal: Proposal, position: Size) {
         </p>
       }
     </div>
-    if not proposal.has_terms {
+    if not shown.has_terms {
       <p class="typed">
         if @issue.if_shared.is_blank() {
           "The list doesn't say how to share this. It could be by taking turns, or with money."

@@ -59,14 +59,14 @@ pub view PointsForm(case: CaseView, side: Side) {
   <form class="side-{side.name}" data-never-store="" on.submit={await submit()}>
     <ul class="list" aria-label="Issues">
       for i, issue in case.issues {
-        <IssueRow issue={issue} names={case.names}>
+        <PointsRow issue={issue} names={case.names}>
           <PointsControl
             title={issue.wording.title}
             amount={@shown[i]}
             on.preview={preview(issue.id, value)}
             on.choose={save([Line { issue_id: issue.id, points: value }])}
           />
-        </IssueRow>
+        </PointsRow>
       }
     </ul>
     <Budget total={@shown.sum()} on.scale={save(as_lines(case.issues, scale_to_fit(@shown)))}/>
@@ -93,7 +93,7 @@ fn consequence(case: CaseView, side: Side) -> Text {
 }
 
 // The browser counts a control that's behind a bar as in view, and knows nothing of its title.
-view IssueRow(issue: Issue, names: Pair<Text>, children: view()) {
+view PointsRow(issue: Issue, names: Pair<Text>, children: view()) {
   // A press mustn't scroll, or a drag or a second click would land somewhere else.
   var is_pressed = false
 

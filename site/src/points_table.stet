@@ -2,19 +2,19 @@
 import fields
 import extra/data_table
 import ../../share/sides { Side }
-import ./proposal { Proposal }
+import ./settlement_tabs { SettlementView }
 
 data Row { title: Text, first: Int, second: Int, won_by: Text }
 Row is fields.Fields
 
-pub view PointsTable(proposal: Proposal) {
+pub view PointsTable(shown: SettlementView) {
   live columns = [
     data_table.column("title", "Issue", cell_class: "wrap"),
-    data_table.column("first", proposal.names.first),
-    data_table.column("second", proposal.names.second),
+    data_table.column("first", shown.names.first),
+    data_table.column("second", shown.names.second),
     data_table.column("won_by", "Won by"),
   ]
-  live rows = List.filled_by(proposal.issues.size, i => row_at(proposal, i))
+  live rows = List.filled_by(shown.issues.size, i => row_at(shown, i))
   live highest = @rows.map(row => max(row.first, row.second)).max() else 100
   live table = data_table.table(@rows, row => row.title, @columns)
 
@@ -29,14 +29,14 @@ pub view PointsTable(proposal: Proposal) {
   </data_table.Table>
 }
 
-fn row_at(proposal: Proposal, position: Int) -> Row {
-  award = proposal.settlement.awards[position]
-  is_shared = proposal.settlement.division is some(division) and division.position == position
+fn row_at(shown: SettlementView, position: Int) -> Row {
+  award = shown.settlement.awards[position]
+  is_shared = shown.settlement.division is some(division) and division.position == position
   Row {
-    title: proposal.issues[position].title,
+    title: shown.issues[position].title,
     first: award.bid.first,
     second: award.bid.second,
-    won_by: if is_shared { "Shared" } else { proposal.names.of(award.holder) },
+    won_by: if is_shared { "Shared" } else { shown.names.of(award.holder) },
   }
 }
 

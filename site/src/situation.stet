@@ -58,7 +58,7 @@ fn describe(case: CaseView) -> (Text, Text) {
       "Any points that you saved are kept. You'll get an email when you can submit again.",
     )
     (:weighing, _) => describe_weighing(case)
-    (:proposed, _) => describe_proposal(case)
+    (:proposed, _) => describe_settlement(case)
     (:agreed, _) => ("{both} have agreed", "Both accepted this settlement of the whole list.")
     (:declined, _) => describe_decline(case)
     (:closed, _) => ("This case is closed", "The mediator ended it with no agreement.")
@@ -83,7 +83,7 @@ fn describe_weighing(case: CaseView) -> (Text, Text) {
   )
 }
 
-fn describe_proposal(case: CaseView) -> (Text, Text) {
+fn describe_settlement(case: CaseView) -> (Text, Text) {
   accepted = names_at(case, [:accepted])
   news: Text = if accepted.is_empty() {
     "The points are locked."

@@ -8,7 +8,7 @@ import ./points_table { PointsTable }
 import ./workings { Workings }
 
 // A settlement, with the words that it needs to be understood.
-pub data Proposal {
+pub data SettlementView {
   settlement: Settlement,
   issues: List<Wording>,
   names: Pair<Text>,
@@ -21,11 +21,11 @@ table Tab  | label: Str {
   points   | "All the points"
 }
 
-pub view ProposalTabs(proposal: Proposal) {
+pub view SettlementTabs(shown: SettlementView) {
   var tab = Tab.outcome
 
   <tabs.Tabs
-    id="proposal"
+    id="settlement"
     class="screen-only"
     aria-label="The settlement"
     items={Tab.all}
@@ -37,13 +37,13 @@ pub view ProposalTabs(proposal: Proposal) {
 
   // A printout has who gets what, whichever tab is open.
   if @tab is not :outcome {
-    <div class="stack print-only"><Outcome proposal={proposal}/></div>
+    <div class="stack print-only"><Outcome shown={shown}/></div>
   }
-  <tabs.Panel id="proposal" class="stack">
+  <tabs.Panel id="settlement" class="stack">
     match @tab {
-      :outcome => <Outcome proposal={proposal}/>
-      :workings => <Workings proposal={proposal}/>
-      :points => <PointsTable proposal={proposal}/>
+      :outcome => <Outcome shown={shown}/>
+      :workings => <Workings shown={shown}/>
+      :points => <PointsTable shown={shown}/>
     }
   </tabs.Panel>
 }
