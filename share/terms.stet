@@ -1,6 +1,7 @@
 // Terms for the issue that a settlement divides, and each side's part under them. A form shows the
 // message that follows each `where`.
 import json { Json }
+import ./note { Note }
 import ./settlement { Settlement }
 import ./sides { Pair, Side }
 
@@ -34,19 +35,17 @@ pub Money is Json
 
 pub type Period = Int where 2 <= it <= 366, "Enter a whole number of days from 2 to 366."
 
-pub type Remark = Text where it.char_count() <= 600, "Keep this to 600 characters."
-
 pub type Words = Text
   where not it.is_blank() and it.char_count() <= 600, "Write the terms, in up to 600 characters."
 
 // The keeper pays the other side its part of the value.
-pub data BuyOut { keeper: Side, value: Money, note: Remark }
+pub data BuyOut { keeper: Side, value: Money, note: Note }
 pub BuyOut is Json
 
-pub data Split { sum: Money, note: Remark }
+pub data Split { sum: Money, note: Note }
 pub Split is Json
 
-pub data Turns { days: Period, note: Remark }
+pub data Turns { days: Period, note: Note }
 pub Turns is Json
 
 pub type Terms = buy_out(BuyOut) | split(Split) | turns(Turns) | words(Words)

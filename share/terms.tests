@@ -4,7 +4,7 @@ pub fn euros(typed: Str) -> Money {
   Money { currency: "€", amount: Amount.read(typed) else panic("not an amount") }
 }
 
-pub fn buy_out(value: Str, keeper: Side = :first, note: Remark = "Paid by 1 March") -> Terms {
+pub fn buy_out(value: Str, keeper: Side = :first, note: Note = "Paid by 1 March") -> Terms {
   :buy_out(BuyOut { keeper, value: euros(value), note })
 }
 

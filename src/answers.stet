@@ -1,9 +1,10 @@
 // A side's answer to the settlement, together with the latest terms.
 import calls { Seen }
 import server/backend { Tx, User }
+import ../share/note { Note }
 import ./cases { Offer }
 import ./history
-import ./mediation { Deed, Note, Progress }
+import ./mediation { Deed, Progress }
 import ./state { State }
 
 export mutation accept(user: User, edit db: State, edit tx: Tx, seen: Seen<Offer>) {

@@ -5,7 +5,7 @@ import ../share/plain_text { check_plain }
 import ../share/settlement { Points, Settlement }
 import ../share/sides { Pair, Side, have_changed_sides }
 import ./actions { Action }
-import ./mediation { Case, Details, Issue, Person, Progress, ProposedTerms, Role, Stage }
+import ./mediation { Case, Details, Issue, Person, Progress, Proposal, Role, Stage }
 import ./state { Seat, State }
 
 pub data Summary {
@@ -54,7 +54,7 @@ pub data CaseView {
   my_points: List<Points>,   // These are in the list's order, and all 0 for the mediator.
   are_points_carried: Bool,  // They're from an earlier case, and haven't been changed or submitted.
   settlement: Settlement?,
-  proposals: List<ProposedTerms>,
+  proposals: List<Proposal>,
   earlier_id: Text?,
   allowed: List<Action>,
   proposal_refusal: Text?,

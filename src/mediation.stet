@@ -2,6 +2,7 @@
 // `Json` go to the page whole, so nothing private belongs in them.
 import email { Email }
 import json { Json }
+import ../share/note { Note }
 import ../share/plain_text { key_of }
 import ../share/settlement { Points, Settlement }
 import ../share/sides { Pair, Side }
@@ -12,8 +13,6 @@ pub type Name = Text
 
 pub type Title = Text
   where not it.is_blank() and it.char_count() <= 80, "Enter a title of up to 80 characters."
-
-pub type Note = Text where it.char_count() <= 600, "Keep this to 600 characters."
 
 // A case knows people by their addresses, so that it can name someone who hasn't joined yet.
 pub data Person { name: Name, email: Email }
@@ -53,8 +52,8 @@ pub type ListStatus = draft | sent | revising
 pub type Progress = weighing | submitted | accepted | declined(reason: Note) | lapsed
 
 // The parts are saved, as the settlement is, so that no later version of the app can change them.
-pub data ProposedTerms { terms: Terms, parts: Pair<Int>?, role: Role, at: Moment }
-pub ProposedTerms is Json
+pub data Proposal { terms: Terms, parts: Pair<Int>?, role: Role, at: Moment }
+pub Proposal is Json
 
 // Everyone in a case may see all of this. The settlement has both sides' points in it, and is saved
 // so that no later version of the app can change what people have accepted. The `where` keeps the
@@ -67,7 +66,7 @@ pub data Case {
   list_status: ListStatus = :draft,
   progress: Pair<Progress> = Pair { first: :weighing, second: :weighing },
   settlement: Settlement? = none,
-  proposals: List<ProposedTerms> = [],  // The last has the current terms.
+  proposals: List<Proposal> = [],  // The last has the current terms.
   is_closed: Bool = false,
   earlier_id: Text? = none,  // For a copy, this is the last case that revealed points for the list.
   source_id: Text? = none,   // This is the case that it's a copy of. Older copies don't say.

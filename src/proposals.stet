@@ -4,10 +4,10 @@ import unicode
 import server/backend { Tx, User }
 import ../share/plain_text { check_plain, has_digit }
 import ../share/sides { Side }
-import ../share/terms { Currency, Money, Remark, Terms, Words }
+import ../share/terms { Currency, Money, Terms, Words }
 import ./cases { Offer }
 import ./history
-import ./mediation { ProposedTerms }
+import ./mediation { Proposal }
 import ./state { State }
 
 // allow(mass-assignment): The proposer writes all of the terms.
@@ -32,7 +32,7 @@ export mutation add(user: User, edit db: State, edit tx: Tx, seen: Seen<Offer>, 
     }
   }
 
-  case.proposals.push(ProposedTerms { terms, parts, role: seat.role, at: tx.now })
+  case.proposals.push(Proposal { terms, parts, role: seat.role, at: tx.now })
   if case.progress.first is :accepted { case.progress.first = :lapsed }
   if case.progress.second is :accepted { case.progress.second = :lapsed }
   history.advance(edit db, edit tx, seat, :proposed_terms, case)

@@ -255,7 +255,7 @@ fn only_adds_proposals(before: State, after: State) -> Bool {
 inline fn all_new_proposals(
   before: State,
   after: State,
-  holds: fn(ProposedTerms, Case, Case) -> Bool,
+  holds: fn(Proposal, Case, Case) -> Bool,
 ) -> Bool {
   after.cases.all_changes(before.cases, (_, was, now) => {
     (some(earlier), some(later)) = (was, now) else return true

@@ -1,9 +1,10 @@
 // These tests break each rule and invariant on purpose. The mutations never do, so nothing else
 // would notice if one were weakened. The cases that they start from are in state.tests.
+import ../share/note { Note }
 import ../share/settlement { Award, Division, Points, bids_of }
 import ../share/terms { Money, Split, Terms, buy_out, euros, split, turns }
 import ./helpers/bakery { bakery, person, titled }
-import ./mediation { Details, Issue, Name, Note, Progress, Title, Wording }
+import ./mediation { Details, Issue, Name, Progress, Title, Wording }
 
 // Returns the rule that `user_id` would break by this edit, if `case` were saved as "1".
 fn broken_rule(case: Case, user_id: Str, make_edit: fn(edit State)) -> Text? {
@@ -295,7 +296,7 @@ test "an answer is to a settlement that's on offer, and is final unless new term
   ) == rule
 }
 
-fn with_terms(case: Case, proposals: List<ProposedTerms>) -> Case { Case { ..case, proposals } }
+fn with_terms(case: Case, proposals: List<Proposal>) -> Case { Case { ..case, proposals } }
 
 test "proposals are only added, one at a time" {
   rule = "proposals are only added, one at a time"
@@ -303,7 +304,7 @@ test "proposals are only added, one at a time" {
     (reached(:submitted, :submitted), turns_by(:mediator), turns_by(:side(:first)))
   was = with_terms(open, [anns])
   expect rule_against("Mia", was, with_terms(open, [anns, mias])) is none
-  rewritten: List<List<ProposedTerms>> = [[], [mias], [mias, mias], [anns, mias, mias]]
+  rewritten: List<List<Proposal>> = [[], [mias], [mias, mias], [anns, mias, mias]]
   for now in rewritten {
     expect rule_against("Mia", was, with_terms(open, now)) == rule
   }
@@ -316,7 +317,7 @@ test "terms are the caller's own, and are for a divided issue that's on offer" {
   (open, bos) = (reached(:submitted, :submitted), turns_by(:side(:second)))
   expect rule_against("Bo", open, with_terms(open, [bos])) is none
   expect rule_against(each("Mia", "Ann", "Eve"), open, with_terms(open, [bos])) == rule
-  misdated = ProposedTerms { ..bos, at: Moment.epoch() + 1h }
+  misdated = Proposal { ..bos, at: Moment.epoch() + 1h }
   expect rule_against("Bo", open, with_terms(open, [misdated])) == rule
 
   undivided = Case { ..open, settlement: settle(bids_of([70, 30], [30, 70])) }
@@ -342,7 +343,7 @@ test "no side undoes its own acceptance" {
 
 fn rule_against_parts(terms: Terms, first: Int, second: Int) -> Text? {
   open = reached(:submitted, :submitted)
-  made = ProposedTerms { ..turns_by(:mediator), terms, parts: Pair { first, second } }
+  made = Proposal { ..turns_by(:mediator), terms, parts: Pair { first, second } }
   rule_against("Mia", open, with_terms(open, [made]))
 }
 

@@ -16,7 +16,7 @@ import ../share/plain_text { has_digit, is_plain, key_of }
 import ../share/settlement { Settlement, settle }
 import ../share/sides { Pair, Side }
 import ./actions { Action }
-import ./mediation { Ballot, Case, Details, Event, Person, ProposedTerms, Role }
+import ./mediation { Ballot, Case, Details, Event, Person, Proposal, Role }
 
 pub data CaseIndexes { reader: store.Index<Text>, drafter: store.Index<Text> }
 

@@ -1,10 +1,11 @@
 // Cases and States that are built by hand, for tests that run with no server. They can't be in
 // helpers/, since only this module can fill a State's tables. Each account's id is its name.
 import server/backend
+import ../share/note { Note }
 import ../share/settlement { Points, bids_of }
 import ../share/terms { BuyOut, Money, Terms, euros, turns }
 import ./helpers/bakery { bakery, person, titled }
-import ./mediation { Issue, Note, Progress, Wording }
+import ./mediation { Issue, Progress, Wording }
 
 // ## A case about a van and an oven
 
@@ -25,8 +26,8 @@ fn reached(first: Progress, second: Progress) -> Case {
 fn closed(case: Case) -> Case { Case { ..case, is_closed: true } }
 
 // Ann has 10/11 of the van, and Bo has 1/11.
-fn turns_by(role: Role) -> ProposedTerms {
-  ProposedTerms { terms: turns(11), parts: Pair { first: 10, second: 1 }, role, at: Moment.epoch() }
+fn turns_by(role: Role) -> Proposal {
+  Proposal { terms: turns(11), parts: Pair { first: 10, second: 1 }, role, at: Moment.epoch() }
 }
 
 fn mias_step() -> Event {
@@ -88,7 +89,7 @@ pub fn with_older_text() -> State {
   ]
   terms: Terms =
     :buy_out(BuyOut { keeper: :first, value: Money { ..euros("1.10"), currency: "€ 1" }, note: "" })
-  made = ProposedTerms { ..turns_by(:mediator), terms, parts: Pair { first: 100, second: 10 } }
+  made = Proposal { ..turns_by(:mediator), terms, parts: Pair { first: 100, second: 10 } }
   var db = with_case(Case { ..reached(:submitted, :submitted), details, issues, proposals: [made] })
   db.cases.insert("2", Case { ..sent(), details, issues, list_status: :revising })
   db

@@ -2,6 +2,7 @@
 import calls { Edit }
 import test_tabs { BrowserTab, css }
 import server/scenarios { TestClient, wait }
+import ../share/note { Note }
 import ../share/sides { Pair }
 import ./account { joined }
 import ./cases
@@ -12,7 +13,7 @@ import ./helpers/bakery {
 import ./helpers/moves { accepting, case_for, send_list, submission }
 import ./helpers/pages { boxes }
 import ./main { play }
-import ./mediation { Details, Note, Wording }
+import ./mediation { Details, Wording }
 
 with scenarios
 

@@ -1,7 +1,8 @@
 // Explains the method, with an example that runs the real procedure in the browser.
+import ../../share/note { Note }
 import ../../share/settlement { Bid, Points, settle }
 import ../../share/sides { Pair, Side }
-import ../../src/mediation { Note, Title, Wording }
+import ../../src/mediation { Title, Wording }
 import ./layout { MainLayout }
 import ./settlement_tabs { SettlementTabs, SettlementView }
 import ./scaling { scale_to_fit }

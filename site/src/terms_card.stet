@@ -2,7 +2,7 @@
 import icons { Icon }
 import locale
 import ../../src/cases { CaseView }
-import ../../src/mediation { ProposedTerms, Stage }
+import ../../src/mediation { Proposal, Stage }
 import ./terms_form { TermsForm }
 import ./terms_text { Sentence, no_terms, own_words }
 
@@ -53,7 +53,7 @@ pub view CurrentTerms(case: CaseView, title: Str) {
   </div>
 }
 
-view TermsText(made: ProposedTerms, case: CaseView, title: Str) {
+view TermsText(made: Proposal, case: CaseView, title: Str) {
   live maker = if made.role is :side(side) { case.names.of(side) } else { case.mediator.name }
   live manner = if made.terms is :words(_) { ", in their own words," } else { "" }
 

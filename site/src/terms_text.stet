@@ -3,7 +3,7 @@ import ../../share/plain_text { flattened }
 import ../../share/sides { Pair }
 import ../../share/terms { Money, Terms }
 import ../../src/cases { CaseView }
-import ../../src/mediation { ProposedTerms }
+import ../../src/mediation { Proposal }
 
 // The title of the issue that the settlement divides, if it divides one.
 pub fn shared_title(case: CaseView) -> Text? {
@@ -11,7 +11,7 @@ pub fn shared_title(case: CaseView) -> Text? {
 }
 
 // This is the app's own account of the terms, so there's none for words.
-pub view Sentence(made: ProposedTerms, title: Str, names: Pair<Text>) {
+pub view Sentence(made: Proposal, title: Str, names: Pair<Text>) {
   part = made.parts else return
   issue = flattened(title)
   name = Pair { first: flattened(names.first), second: flattened(names.second) }

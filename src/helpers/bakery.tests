@@ -1,13 +1,14 @@
 // The case that most tests play, in which Mia mediates between Ann and Bo.
 import email { Email }
 import server/scenarios { TestClient }
+import ../../share/note { Note }
 import ../../share/settlement { Points }
 import ../../share/sides { Pair }
 import ../../share/terms { buy_out }
 import ../account { joined }
 import ../cases
 import ../issues
-import ../mediation { Details, Name, Note, Person, Title, Wording }
+import ../mediation { Details, Name, Person, Title, Wording }
 import ./moves { declining, proposing, send_list, submission }
 
 // ## What's written in it

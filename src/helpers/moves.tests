@@ -3,12 +3,12 @@
 import calls { ExportCall, Seen }
 import tasks
 import server/scenarios { Call, TestClient }
+import ../../share/note { Note }
 import ../../share/settlement { Points }
 import ../../share/terms { Terms }
 import ../answers
 import ../cases { CaseView, Offer, Standing }
 import ../decisions
-import ../mediation { Note }
 import ../points { Line }
 import ../proposals
 

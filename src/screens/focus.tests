@@ -2,10 +2,11 @@
 import random
 import test_tabs { BrowserTab, css, open_blank_tab }
 import server/scenarios
+import ../../share/note { Note }
 import ../account { joined, sign_in_by_form }
 import ../helpers/bakery { disputed, drafted, list_sent }
 import ../main { play }
-import ../mediation { Note, Title }
+import ../mediation { Title }
 
 with scenarios, test_tabs
 

@@ -2,7 +2,8 @@
 import random
 import test_tabs { BrowserTab, css }
 import server/scenarios
-import ../../share/terms { Remark, Split, Terms, Turns, Words, buy_out, euros }
+import ../../share/note { Note }
+import ../../share/terms { Split, Terms, Turns, Words, buy_out, euros }
 import ../helpers/bakery { Cast, both_submitted }
 import ../helpers/moves { proposing }
 import ../main { play }
@@ -40,7 +41,7 @@ test "the confirmation opens at the real terms, and the whole note comes before 
       ("By May, or so. ".repeat(40).trim() + ".", 375, 560),
     ]
     for (note, width, height) in notes {
-      ann.send(proposing(ann, id, buy_out("500", note: Remark(note))))
+      ann.send(proposing(ann, id, buy_out("500", note: Note(note))))
       tab = bo.open_tab("/cases/{id}")
       tab.resize(width, height)
       tab.click("Accept")
@@ -118,7 +119,7 @@ fn padded_text(edit dice: random.Rng) -> Text {
 
 // Returns terms of this kind that have `typed` in them, and how they begin on the screen.
 fn terms_with(kind: Int, typed: Str) -> (Terms, Text) {
-  note = Remark(typed)
+  note = Note(typed)
   match kind {
     0 => (buy_out("500", note: note), at_500)
     1 => (:split(Split { sum: euros("500"), note }), "Ann gets € 340.00 and Bo gets € 160.00")
