@@ -86,36 +86,3 @@ pub fn State.latest_events(self, seat: Seat, count: Size) -> List<Event> {
 pub fn State.lists_sent_since(self, user: User, start: Moment) -> Int {
   @events.all_with_key(it => it.list_sender, user.id).values().count(event => event.at > start)
 }
-
-// ## Points
-// `own_ballot` and `revealed_ballots` are the only ways to look inside a ballot, as main.stet
-// claims.
-
-fn State.stored_points(self, case_id: Str, side: Side) -> Private<Ballot>? {
-  @ballots.get((case_id, side.name)) else @carried.get((case_id, side.name))
-}
-
-pub fn State.own_ballot(self, seat: Seat) -> Ballot {
-  :side(side) = seat.role else return Ballot {}
-  stored = @stored_points(seat.case_id, side) else return Ballot {}
-  stored.read(private_rows.read_as(seat.user_id)) else panic("a side is always the same person")
-}
-
-pub fn State.has_own_ballot(self, seat: Seat) -> Bool {
-  seat.role is :side(side) and @ballots.has((seat.case_id, side.name))
-}
-
-pub fn State.revealed_ballots(self, case_id: Str) -> Pair<Ballot>? {
-  claim if result is not none {
-    @cases.get(case_id) is some(saved)
-      and every side: Side { saved.progress.of(side) is not :weighing }
-  }
-
-  if not (try @cases.get(case_id)).have_both_submitted() { return none }
-  first = try @ballots.get((case_id, Side.first.name))
-  second = try @ballots.get((case_id, Side.second.name))
-  Pair {
-    first: try first.read(private_rows.read_as(first.owner)),
-    second: try second.read(private_rows.read_as(second.owner)),
-  }
-}

@@ -1,5 +1,6 @@
 // What can be done to a case, by whom and when. Each table gives the reason for a refusal, or none,
 // from its first row that matches.
+import ./limits { max_proposals_each }
 import ./mediation { Case, Role, Stage }
 
 pub type Action = write | send | delete | revise | close | start_again | weigh | answer | propose
@@ -29,8 +30,6 @@ pub table stage_refusal(action: Action, stage: Stage) -> Str? {
   _                   | :declined                           => "The settlement has been declined, so this case has ended."
   _                   | :closed                             => "The mediator has closed this case."
 }
-
-const max_proposals_each = 10
 
 // Proposing terms depends on more of the case than its stage.
 pub fn case_refusal(action: Action, role: Role, case: Case) -> Text? {

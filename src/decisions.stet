@@ -5,11 +5,9 @@ import ../share/sides { Pair }
 import ./actions { Action }
 import ./cases { Standing }
 import ./history
+import ./limits { max_sendings_a_day }
 import ./mediation { Case, Progress }
 import ./state { Seat, State }
-
-// Sending a list mails two addresses of the mediator's choice, so it could be used for spam.
-const max_sendings_a_day = 20
 
 export mutation send(user: User, edit db: State, edit tx: Tx, seen: Seen<Standing>) {
   // So a refusal can't tell the mediator whether a side had any points.

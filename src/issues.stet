@@ -2,11 +2,9 @@
 import calls { Edit, Seen }
 import server/backend { Tx, User }
 import ../share/plain_text { check_plain, key_of }
+import ./limits { max_issues }
 import ./mediation { Case, Issue, Wording }
 import ./state { Seat, State }
-
-// With many more, 100 points would be too few to say what matters.
-const max_issues = 20
 
 // allow(mass-assignment): The mediator writes all of the wording.
 export mutation add(user: User, edit db: State, edit tx: Tx, id: Text, wording: Wording) {

@@ -1,8 +1,11 @@
 // What the server saves. Rows are held in memory, and each change is synced to a log on disk before
-// the reply is sent. rules.stet says how they may change, and access.stet who may see them.
-part access
-part invariants
-part rules
+// the reply is sent. Only these parts can touch the tables.
+part access      // who may see and do what
+part ballots     // each side's points, and carrying them to a copy
+part invariants  // how a case and its ballots agree
+part rules       // how the rows may change
+part specs       // what other modules' claims say about the rows
+part writers     // saving people, cases and steps
 
 import calls
 import email { Email }
@@ -16,6 +19,7 @@ import ../share/plain_text { has_digit, is_plain, key_of }
 import ../share/settlement { Settlement, settle }
 import ../share/sides { Pair, Side }
 import ./actions { Action }
+import ./limits { max_drafts, max_steps_a_day }
 import ./mediation { Ballot, Case, Details, Event, Person, Proposal, Role }
 
 pub data CaseIndexes { reader: store.Index<Text>, drafter: store.Index<Text> }
@@ -45,7 +49,7 @@ pub EventIndexes is store.Indexes<(Text, Text), Event> {
   }
 }
 
-// The tables are private, so other modules have to get their rows from access.stet.
+// The tables are private, so other modules have to begin with a Seat from access.stet.
 pub type State {
   people: store.Table<Text, Person> = store.Table(),  // by account id
   cases: store.Table<Text, Case, store.InMemory, CaseIndexes> = store.Table(),
@@ -262,109 +266,4 @@ pub State is saved_state.Stored {
       after.is_valid()
     }
   }
-}
-
-pub fn State.add_person(edit self, id: Str, take person: Person) { @people.insert(id, person) }
-
-// This is more than a mediator could send in two days.
-const max_drafts = 50
-
-pub fn State.add_case(edit self, id: Str, take case: Case) {
-  if @cases.count_by(it => it.drafter, "{case.mediator.email}") >= max_drafts {
-    fail calls.invalid("You can have up to {max_drafts} drafts. Send or delete one first.")
-  }
-
-  @cases.insert(id, case)
-}
-
-pub fn State.remove_case(edit self, seat: Seat) { @cases.remove(seat.case_id) }
-
-pub fn State.save_case(edit self, seat: Seat, take case: Case) {
-  claim if (old self).is_valid() and (old self).fits_ballots(seat.case_id, old case) { @is_valid() }
-
-  @cases.put(seat.case_id, case)
-}
-
-pub fn State.save_ballot(edit self, seat: Seat, take ballot: Ballot) {
-  @ballots.put((seat.case_id, seat.side().name), Private(seat.user_id, ballot))
-}
-
-// Gives each side of a copy the points that they had in the ended case, without opening them.
-pub fn State.carry_points(edit self, seat: Seat) {
-  source_id = seat.case.source_id else return
-  sides = seat.case.details.sides
-  (first, second) = (@points_of(sides.first, source_id), @points_of(sides.second, source_id))
-  if first is some(stored) { @carried.put((seat.case_id, Side.first.name), stored) }
-  if second is some(stored) { @carried.put((seat.case_id, Side.second.name), stored) }
-}
-
-// The mediator may have renamed, swapped or replaced a copy's sides, so this goes by the address.
-fn State.points_of(self, person: Person, ended_id: Str) -> Private<Ballot>? {
-  sides = (@cases.get(ended_id) else panic("a case that has ended stays")).details.sides
-  if person.email == sides.first.email { return @stored_points(ended_id, :first) }
-  if person.email == sides.second.email { return @stored_points(ended_id, :second) }
-  none
-}
-
-// A mediator who sent and took back as many lists as they may would have 160 steps to spare.
-const max_steps_a_day = 200
-
-pub fn State.add_event(edit self, seat: Seat, id: Str, take event: Event) {
-  taken = @events.count_by(it => it.doer_and_day, (event.user_id, time.date(event.at)))
-  if taken >= max_steps_a_day {
-    fail calls.invalid(
-      "You can take up to {max_steps_a_day} steps a day in your cases. Try again tomorrow."
-    )
-  }
-
-  @events.insert((seat.case_id, id), event)
-}
-
-// ## For the claims in other modules, which can't name the tables
-
-pub spec fn State.has_proposal_count(self, id: Text, count: Int) -> Bool {
-  @cases.row(id)?.proposals.size == count
-}
-
-// The two States may hold any points, or none, for this side of this case. All else is the same.
-pub spec fn State.differs_only_in_ballot(self, other: State, id: Text, side: Side) -> Bool {
-  State { people, cases, ballots, carried, events } = self  // A new table has to be listed here.
-  identical(
-    (people, cases, carried, events),
-    (other.people, other.cases, other.carried, other.events),
-  )
-    and every key: (Text, Text) {
-      key == (id, side.name) or identical(ballots.row(key), other.ballots.row(key))
-    }
-}
-
-// The same, but the points that were carried over for this side may differ too.
-pub spec fn State.differs_only_in_points(self, other: State, id: Text, side: Side) -> Bool {
-  State { people, cases, ballots, carried, events } = self  // A new table has to be listed here.
-  identical((people, cases, events), (other.people, other.cases, other.events))
-    and every key: (Text, Text) {
-      key == (id, side.name)
-        or (identical(ballots.row(key), other.ballots.row(key))
-          and identical(carried.row(key), other.carried.row(key)))
-    }
-}
-
-// The two States have the same people and cases, and the same points for this user in this case.
-pub spec fn State.has_same_points_for(self, other: State, user: User, id: Text) -> Bool {
-  identical((@people, @cases), (other.people, other.cases)) and every side: Side {
-    key = (id, side.name)
-    not @is_side(user, id, side)
-      or (identical(@ballots.row(key), other.ballots.row(key))
-        and identical(@carried.row(key), other.carried.row(key)))
-  }
-}
-
-pub spec fn State.is_side(self, user: User, id: Text, side: Side) -> Bool {
-  @cases.row(id) is some(case) and @people.row(user.id)?.email == case.details.sides.of(side).email
-}
-
-pub spec fn State.may_see(self, user: User, id: Text) -> Bool {
-  case = @cases.row(id) else return false
-  @people.row(user.id)?.email == case.mediator.email
-    or (case.list_status is not :draft and any side: Side { @is_side(user, id, side) })
 }
