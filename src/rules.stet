@@ -1,5 +1,6 @@
-// The tests behind `State.rules`. Each compares the State before a change with the one after it. In
-// `all_changes`, `was` is none for a row that's added, and `now` for one that's removed.
+// The tests behind the rules in rule_list.stet. Each compares the State before a change with the
+// one after it. In `all_changes`, `was` is none for a row that's added, and `now` for one that's
+// removed.
 part of state
 
 // ## People
@@ -328,6 +329,12 @@ fn has_ended(case: Case) -> Bool {
     or (case.progress.first, case.progress.second) is (:accepted, :accepted)
       | (:declined(_), _)
       | (_, :declined(_))
+}
+
+// ## History
+
+fn keeps_history(before: State, after: State) -> Bool {
+  after.events.all_old_rows(before.events, _ => false)
 }
 
 // ## Room
