@@ -2,7 +2,7 @@ import test_tabs { css }
 import server/scenarios { becomes_true, kill, start, wait }
 import ./account { joined }
 import ./helpers/bakery { Cast, ann_submitted, both_submitted }
-import ./helpers/moves { accepting, case_for, close_case, closing, declining, race }
+import ./helpers/moves { accepting, case_for, close_case, closing, declining, proposing, race }
 import ./main { play }
 
 with scenarios
@@ -72,6 +72,19 @@ test "a side can't accept twice or change its answer, and an agreement lasts" {
     agreed = "Both sides have accepted, so this case is settled."
     expect ann.send(again) fails e and e.message == agreed
     expect close_case(mia, id) fails e and e.message == agreed
+  })
+}
+
+test "a side that has accepted is told first if its screen is behind, and only then that it has" {
+  play(() => {
+    Cast { mia, ann, id, .. } = both_submitted()
+    stale = each(accepting(ann, id), declining(ann, id, ""))
+    mia.send(proposing(mia, id, :words("Take turns.")))
+    ann.send(accepting(ann, id))
+    expect ann.send(stale) fails e and e.message == "New terms have been proposed. Read them first."
+    expect ann.send(accepting(ann, id)) fails e
+      and e.kind is :invalid
+      and e.message == "You've already accepted, and an answer is final."
   })
 }
 

@@ -37,6 +37,27 @@ test "submitted points can only be changed by taking them back" {
   })
 }
 
+test "a side that has submitted is told first of a changed list, then that it has, then of its lines" {
+  play(() => {
+    Cast { mia, ann, id, .. } = list_sent()
+    (stale, stale_lines) = (submission(ann, id, anns_points), lines_for(ann, id, [5]))
+    take_list_back(mia, id)
+    mia.send(Server.issues.remove(id, Seen.of(case_for(mia, id).issues[0])))
+    send_list(mia, id)
+    ann.send(submission(ann, id, [100]))
+
+    expect ann.send(stale) fails e and e.message.starts_with("The list has changed.")
+    for call in [
+      Server.points.save(id, stale_lines),
+      Server.points.submit(seen_by(ann, id), stale_lines),
+    ] {
+      expect ann.send(call) fails e
+        and e.kind is :invalid
+        and e.message == "You've already submitted. Take your points back to change them."
+    }
+  })
+}
+
 test "once both have submitted, all three get one settlement, and it's locked for good" {
   play(() => {
     Cast { mia, ann, bo, id } = both_submitted()
