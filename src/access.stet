@@ -47,22 +47,13 @@ pub fn State.seat(self, user: User, case_id: Str) -> Seat {
 // Returns the user's seat if they may do `action` now. Otherwise the page shows why they may not.
 pub fn State.seat_to(self, action: Action, user: User, case_id: Str) -> Seat {
   seat = @seat(user, case_id)
-  if actions.role_refusal(action, seat.role) is some(reason) { fail calls.forbidden(reason) }
-  if actions.stage_refusal(action, seat.case.stage()) is some(reason) { fail calls.invalid(reason) }
-  if actions.case_refusal(action, seat.role, seat.case) is some(reason) {
-    fail calls.invalid(reason)
-  }
-
+  if refusal(action, seat.role, seat.case) is some(error) { fail error }
   seat
 }
 
 // The page offers just these, so it can't disagree with the server.
 pub fn Seat.allowed(self) -> List<Action> {
-  Action.all.filter(
-    action => actions.role_refusal(action, @role) is none
-      and actions.stage_refusal(action, @case.stage()) is none
-      and actions.case_refusal(action, @role, @case) is none
-  )
+  Action.all.filter(action => refusal(action, @role, @case) is none)
 }
 
 pub fn Seat.side(self) -> Side {

@@ -14,7 +14,7 @@ import ./helpers/moves {
 }
 import ./issues
 import ./main { play }
-import ./mediation { Details, Progress }
+import ./mediation { Details, Progress, Role }
 import ./points
 
 with scenarios

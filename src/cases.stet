@@ -4,8 +4,8 @@ import server/backend { Tx, User }
 import ../share/plain_text { check_plain }
 import ../share/settlement { Points, Settlement }
 import ../share/sides { Pair, Side, have_changed_sides }
-import ./actions { Action }
 import ./mediation { Case, Details, Issue, Person, Progress, Proposal, Role, Stage }
+import ./refusals { Action, proposal_refusal }
 import ./state { Seat, State }
 
 pub data Summary {
@@ -81,7 +81,7 @@ export query one(user: User, db: State, id: Text) -> CaseView {
     proposals,
     earlier_id: db.earlier_seat(user, seat)?.case_id,
     allowed: seat.allowed(),
-    proposal_refusal: actions.case_refusal(:propose, seat.role, seat.case),
+    proposal_refusal: proposal_refusal(seat.role, seat.case),
   }
 }
 

@@ -2,11 +2,11 @@
 import calls { Seen }
 import server/backend { Tx, User }
 import ../share/sides { Pair }
-import ./actions { Action }
 import ./cases { Standing }
 import ./history
 import ./limits { max_sendings_a_day }
 import ./mediation { Case, Progress }
+import ./refusals { Action }
 import ./state { Seat, State }
 
 export mutation send(user: User, edit db: State, edit tx: Tx, seen: Seen<Standing>) {

@@ -19,9 +19,9 @@ import server/store
 import ../share/plain_text { has_digit, is_plain, key_of }
 import ../share/settlement { Settlement, settle }
 import ../share/sides { Pair, Side }
-import ./actions { Action }
 import ./limits { max_drafts, max_steps_a_day }
 import ./mediation { Ballot, Case, Details, Event, Person, Proposal, Role }
+import ./refusals { Action, refusal }
 
 pub data CaseIndexes { reader: store.Index<Text>, drafter: store.Index<Text> }
 

@@ -1,11 +1,20 @@
-// What can be done to a case, by whom and when. Each table gives the reason for a refusal, or none,
-// from its first row that matches.
+// Who may do each action, and when. Each table gives the reason for a refusal, or none, from its
+// first row that matches.
+import calls { CallError }
 import ./limits { max_proposals_each }
 import ./mediation { Case, Role, Stage }
 
 pub type Action = write | send | delete | revise | close | start_again | weigh | answer | propose
 
-pub table role_refusal(action: Action, role: Role) -> Str? {
+// Returns the first reason why someone in this role can't do `action` in the case as it stands.
+pub fn refusal(action: Action, role: Role, case: Case) -> CallError? {
+  if role_refusal(action, role) is some(reason) { return calls.forbidden(reason) }
+  if stage_refusal(action, case.stage()) is some(reason) { return calls.invalid(reason) }
+  if action is :propose and proposal_refusal(role, case) is some(reason) { return calls.invalid(reason) }
+  none
+}
+
+table role_refusal(action: Action, role: Role) -> Str? {
   :weigh or :answer | :mediator => "Only the two sides can do that."
   :weigh or :answer | _         => none
   :propose          | _         => none
@@ -13,7 +22,7 @@ pub table role_refusal(action: Action, role: Role) -> Str? {
   _                 | _         => "Only the mediator can do that."
 }
 
-pub table stage_refusal(action: Action, stage: Stage) -> Str? {
+table stage_refusal(action: Action, stage: Stage) -> Str? {
   :write or :send     | :draft or :revising                 => none
   :delete             | :draft                              => none
   :revise             | :weighing                           => none
@@ -32,8 +41,7 @@ pub table stage_refusal(action: Action, stage: Stage) -> Str? {
 }
 
 // Proposing terms depends on more of the case than its stage.
-pub fn case_refusal(action: Action, role: Role, case: Case) -> Text? {
-  if action is not :propose { return none }
+pub fn proposal_refusal(role: Role, case: Case) -> Text? {
   if case.settlement?.division is none {
     return "This settlement divides no issue, so it needs no terms."
   }
