@@ -51,7 +51,15 @@ pub fn State.seat_to(self, action: Action, user: User, case_id: Str) -> Seat {
   seat
 }
 
-// The page offers just these, so it can't disagree with the server.
+// Refuses a side that has already submitted or accepted. This comes after `seat_to` and any check
+// for a screen that's behind, and taking points back does without it.
+pub fn Seat.check_not_repeating(self, action: Action) {
+  :side(side) = @role else return
+  if repeat_refusal(action, @case.progress.of(side)) is some(reason) { fail calls.invalid(reason) }
+}
+
+// What `seat_to` lets through. The page offers these, less any that `repeat_refusal` turns down, so
+// it can't disagree with the server.
 pub fn Seat.allowed(self) -> List<Action> {
   Action.all.filter(action => refusal(action, @role, @case) is none)
 }

@@ -2,6 +2,7 @@
 // everything would keep every proved rule, so this is what shows that each fair move works.
 import calls { Edit }
 import server/scenarios { TestClient }
+import ../share/progress { Progress }
 import ../share/settlement { Points }
 import ../share/sides { Pair }
 import ../share/terms { Terms }
@@ -14,7 +15,7 @@ import ./helpers/moves {
 }
 import ./issues
 import ./main { play }
-import ./mediation { Details, Progress, Role }
+import ./mediation { Details, Role }
 import ./points
 
 with scenarios

@@ -2,9 +2,10 @@
 import calls { Seen }
 import server/backend { Tx, User }
 import ../share/note { Note }
+import ../share/progress { Progress }
 import ./cases { Offer }
 import ./history
-import ./mediation { Deed, Progress }
+import ./mediation { Deed }
 import ./state { State }
 
 export mutation accept(user: User, edit db: State, edit tx: Tx, seen: Seen<Offer>) {
@@ -26,11 +27,8 @@ export mutation decline(user: User, edit db: State, edit tx: Tx, seen: Seen<Offe
 
 fn answer(edit db: State, edit tx: Tx, user: User, seen: Seen<Offer>, take progress: Progress) {
   seat = cases.replying(db, :answer, user, seen)
+  seat.check_not_repeating(:answer)
   var case = seat.case
-  if case.progress.of(seat.side()) is :accepted {
-    fail calls.invalid("You've already accepted, and an answer is final.")
-  }
-
   deed: Deed = if progress is :accepted { :accepted } else { :declined }
   case.progress.set(seat.side(), progress)
   history.advance(edit db, edit tx, seat, deed, case)

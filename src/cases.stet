@@ -1,11 +1,13 @@
 // Opening a case, and reading one's own.
 import calls { Edit, Seen }
 import server/backend { Tx, User }
+import ../share/actions { Action }
 import ../share/plain_text { check_plain }
+import ../share/progress { Progress }
 import ../share/settlement { Points, Settlement }
 import ../share/sides { Pair, Side, have_changed_sides }
-import ./mediation { Case, Details, Issue, Person, Progress, Proposal, Role, Stage }
-import ./refusals { Action, proposal_refusal }
+import ./mediation { Case, Details, Issue, Person, Proposal, Role, Stage }
+import ./refusals { proposal_refusal }
 import ./state { Seat, State }
 
 pub data Summary {

@@ -1,12 +1,13 @@
 // The mediator's decisions about a case.
 import calls { Seen }
 import server/backend { Tx, User }
+import ../share/actions { Action }
+import ../share/progress { Progress }
 import ../share/sides { Pair }
 import ./cases { Standing }
 import ./history
 import ./limits { max_sendings_a_day }
-import ./mediation { Case, Progress }
-import ./refusals { Action }
+import ./mediation { Case }
 import ./state { Seat, State }
 
 export mutation send(user: User, edit db: State, edit tx: Tx, seen: Seen<Standing>) {

@@ -4,6 +4,7 @@ import email { Email }
 import json { Json }
 import ../share/note { Note }
 import ../share/plain_text { key_of }
+import ../share/progress { Progress }
 import ../share/settlement { Points, Settlement }
 import ../share/sides { Pair, Side }
 import ../share/terms { Terms }
@@ -46,10 +47,6 @@ pub fn Issue.with_wants_swapped(self) -> Issue {
 
 // A draft has never been sent. A list that's being revised has been, and was then taken back.
 pub type ListStatus = draft | sent | revising
-
-// How far one side has got. An acceptance is always of the latest terms, since it has `lapsed` if
-// others have been proposed since.
-pub type Progress = weighing | submitted | accepted | declined(reason: Note) | lapsed
 
 // The parts are saved, as the settlement is, so that no later version of the app can change them.
 pub data Proposal { terms: Terms, parts: Pair<Int>?, role: Role, at: Moment }

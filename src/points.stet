@@ -5,8 +5,8 @@ import ../share/settlement { Bid, Points, points_each, settle }
 import ../share/sides { Side }
 import ./cases { Standing }
 import ./history
-import ./mediation { Ballot }
-import ./state { Seat, State }
+import ./mediation { Ballot, Issue }
+import ./state { State }
 
 pub data Line { issue_id: Text, points: Points }
 
@@ -19,8 +19,9 @@ export mutation save(user: User, edit db: State, id: Text, lines: List<Line>) {
   }
 
   seat = db.seat_to(:weigh, user, id)
+  seat.check_not_repeating(:weigh)
   saved = db.own_ballot(seat)
-  var ballot = filled_in(saved, seat, lines)
+  var ballot = filled_in(saved, seat.case.issues, lines)
 
   // Carried points stay marked as such until a number changes, and clearing a 0 doesn't count.
   if seat.case.issues.all(issue => ballot.points_for(issue) == saved.points_for(issue)) { return }
@@ -47,7 +48,8 @@ export mutation submit(
 
   seat = db.seat_to(:weigh, user, seen.value.id)
   seen.check_unchanged(Standing(seat), message: "The list has changed. Read it, and submit again.")
-  ballot = filled_in(Ballot {}, seat, lines)
+  seat.check_not_repeating(:weigh)
+  ballot = filled_in(Ballot {}, seat.case.issues, lines)
   total = seat.case.issues.sum(issue => ballot.points_for(issue))
   if total != points_each {
     fail calls.invalid("Your points add up to {total}, and have to add up to {points_each}.")
@@ -81,13 +83,9 @@ export mutation take_back(user: User, edit db: State, edit tx: Tx, id: Text) {
   history.advance(edit db, edit tx, seat, :took_points_back, case)
 }
 
-fn filled_in(take ballot: Ballot, seat: Seat, lines: [Line]) -> Ballot {
-  if seat.case.progress.of(seat.side()) is not :weighing {
-    fail calls.invalid("You've already submitted. Take your points back to change them.")
-  }
-
+fn filled_in(take ballot: Ballot, issues: [Issue], lines: [Line]) -> Ballot {
   for line in lines {
-    if not seat.case.issues.any(issue => issue.id == line.issue_id) {
+    if not issues.any(issue => issue.id == line.issue_id) {
       fail calls.invalid("That issue is no longer on the list.")
     }
 

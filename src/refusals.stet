@@ -1,16 +1,18 @@
 // Who may do each action, and when. Each table gives the reason for a refusal, or none, from its
 // first row that matches.
 import calls { CallError }
+import ../share/actions { Action }
 import ./limits { max_proposals_each }
 import ./mediation { Case, Role, Stage }
-
-pub type Action = write | send | delete | revise | close | start_again | weigh | answer | propose
 
 // Returns the first reason why someone in this role can't do `action` in the case as it stands.
 pub fn refusal(action: Action, role: Role, case: Case) -> CallError? {
   if role_refusal(action, role) is some(reason) { return calls.forbidden(reason) }
   if stage_refusal(action, case.stage()) is some(reason) { return calls.invalid(reason) }
-  if action is :propose and proposal_refusal(role, case) is some(reason) { return calls.invalid(reason) }
+  if action is :propose and proposal_refusal(role, case) is some(reason) {
+    return calls.invalid(reason)
+  }
+
   none
 }
 

@@ -1,10 +1,11 @@
 // These tests break each rule and invariant on purpose. The mutations never do, so nothing else
 // would notice if one were weakened. The cases that they start from are in state.tests.
 import ../share/note { Note }
+import ../share/progress { Progress }
 import ../share/settlement { Award, Division, Points, bids_of }
 import ../share/terms { Money, Split, Terms, buy_out, euros, split, turns }
 import ./helpers/bakery { bakery, person, titled }
-import ./mediation { Details, Issue, Name, Progress, Title, Wording }
+import ./mediation { Details, Issue, Name, Title, Wording }
 
 // Returns the rule that `user_id` would break by this edit, if `case` were saved as "1".
 fn broken_rule(case: Case, user_id: Str, make_edit: fn(edit State)) -> Text? {

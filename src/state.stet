@@ -16,12 +16,13 @@ import server/members
 import server/private_rows { Private }
 import server/saved_state { Tx }
 import server/store
+import ../share/actions { Action, repeat_refusal }
 import ../share/plain_text { has_digit, is_plain, key_of }
 import ../share/settlement { Settlement, settle }
 import ../share/sides { Pair, Side }
 import ./limits { max_drafts, max_steps_a_day }
 import ./mediation { Ballot, Case, Details, Event, Person, Proposal, Role }
-import ./refusals { Action, refusal }
+import ./refusals { refusal }
 
 pub data CaseIndexes { reader: store.Index<Text>, drafter: store.Index<Text> }
 

@@ -2,10 +2,11 @@
 // helpers/, since only this module can fill a State's tables. Each account's id is its name.
 import server/backend
 import ../share/note { Note }
+import ../share/progress { Progress }
 import ../share/settlement { Points, bids_of }
 import ../share/terms { BuyOut, Money, Terms, euros, turns }
 import ./helpers/bakery { bakery, person, titled }
-import ./mediation { Issue, Progress, Wording }
+import ./mediation { Issue, Wording }
 
 // ## A case about a van and an oven
 

@@ -1,5 +1,7 @@
 // One case, as its mediator or one of its sides sees it.
 import icons { Icon }
+import ../../share/actions { Action, repeat_refusal }
+import ../../share/sides { Side }
 import ../../src/cases { CaseView }
 import ../../src/history
 import ./answer_bar { AnswerBar }
@@ -49,21 +51,20 @@ view CaseBody(case: CaseView) {
 
     // This is outside the tabs, so that the terms show whichever is open.
     if shared_title(case) is some(title) { <TermsCard case={case} title={title}/> }
-    if case.allowed.has(:answer)
-        and case.role is :side(side)
-        and case.progress.of(side) is :submitted | :lapsed {
-      <AnswerBar case={case} side={side}/>
-    }
+    if side_to(:answer, case) is some(side) { <AnswerBar case={case} side={side}/> }
   } else if case.allowed.has(:write) {
     <ListEditor case={case}/>
-  } else if case.allowed.has(:weigh) and case.role is :side(side) {
-    if case.progress.of(side) is :weighing {
-      <PointsForm case={case} side={side}/>
-    } else {
-      <IssueList case={case}/>
-      <div><TakeBackButton case_id={case.standing.id}/></div>
-    }
+  } else if side_to(:weigh, case) is some(side) {
+    <PointsForm case={case} side={side}/>
   } else {
     <IssueList case={case}/>
+    if case.allowed.has(:weigh) { <div><TakeBackButton case_id={case.standing.id}/></div> }
   }
+}
+
+// Returns the reader's side, if `action` is allowed and they haven't done it yet.
+fn side_to(action: Action, case: CaseView) -> Side? {
+  :side(side) = case.role else return none
+  is_due = case.allowed.has(action) and repeat_refusal(action, case.progress.of(side)) is none
+  if is_due { side } else { none }
 }

@@ -1,9 +1,10 @@
 // Who is in a case, and what they've done so far.
 import locale
+import ../../share/progress { Progress }
 import ../../share/sides { Side }
 import ../../src/cases { CaseView }
 import ../../src/history { Entry }
-import ../../src/mediation { Deed, Person, Progress }
+import ../../src/mediation { Deed, Person }
 
 pub view Sidebar(case: CaseView, entries: List<Entry>) {
   <aside class="stack">

@@ -1,7 +1,8 @@
 // Tells someone where their case stands, and what happens next.
+import ../../share/progress { Progress }
 import ../../share/sides { Side }
 import ../../src/cases { CaseView }
-import ../../src/mediation { Progress, Stage }
+import ../../src/mediation { Stage }
 
 pub view Situation(case: CaseView) {
   live words = describe(case)
