@@ -10,9 +10,10 @@ import ./issue_list { IssueList }
 import ./layout { MainLayout }
 import ./list_editor { ListEditor }
 import ./mediator_tools { MediatorTools }
-import ./points_form { PointsForm, TakeBackButton }
+import ./points_form { PointsForm }
 import ./settlement_tabs { SettlementTabs, SettlementView }
 import ./situation { Situation }
+import ./take_back_button { TakeBackButton }
 import ./terms_card { TermsCard }
 import ./terms_text { shared_title }
 

@@ -24,7 +24,7 @@ fn form_for(wants: [Text], has_touch: Bool = false) -> BrowserTab {
 // Whether all of the target is in the window, with no bar over it.
 fn is_clear(tab: BrowserTab, target: Str, window_height: Int) -> Bool {
   box = tab.bounding_box(target)
-  bars = tab.bounding_boxes(css(".shell > header, .shell nav, .budget"))
+  bars = tab.bounding_boxes(css(".shell > header, .shell nav, .total-bar"))
   box.y >= 0.0
     and box.y + box.height <= F64(window_height)
     and not bars.any(bar => bar.overlaps(box))
