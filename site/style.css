@@ -15,12 +15,21 @@ hgroup > p { margin-top: 0.25rem }
 .flow > section { display: grid; gap: 1rem; border-top: 0 }
 main { overflow-wrap: anywhere }
 
+/* Whatever has to stay clear of the page's bars works out its room from these. The two heights only
+   repeat the look's, so change them if a bar's height changes. The nav bar is at the bottom on a
+   phone, which for the look is up to 48rem wide. total_bar.css has the room for the total's bar. */
+:root {
+  --top-bar-height: 3.25rem;
+  --nav-bar-height: 3.5rem;
+  --bar-gap: 0.5rem;
+}
+
 /* Whatever has the focus is scrolled clear of the top bar, and of the nav bar on a phone. The look
    only does that for a shell that's directly in the body, which this app's isn't. */
-:root:has(main :focus) { scroll-padding-block: 3.75rem 0.5rem }
+:root:has(main :focus) { scroll-padding-block: calc(var(--top-bar-height) + var(--bar-gap)) var(--bar-gap) }
 
 @media (max-width: 48rem) {
-  :root:has(main :focus) { scroll-padding-bottom: calc(4rem + env(safe-area-inset-bottom)) }
+  :root:has(main :focus) { scroll-padding-bottom: calc(var(--nav-bar-height) + var(--bar-gap) + env(safe-area-inset-bottom)) }
 }
 
 /* Whatever belongs to a side is drawn in that side's color. Neither looks like a warning. */

@@ -8,8 +8,8 @@ h3 { font-size: 1.2rem }
 figure { margin: 0 }
 
 /* The label stays in view with any part of a long quotation, under the top bar or a dialog's edge. */
-figcaption { position: sticky; top: 3.25rem; padding-block: 0.25rem; background: var(--card); color: var(--foreground); font-size: 0.875rem }
-:global(dialog) figcaption { top: -1.5rem }
+figcaption { position: sticky; top: var(--top-bar-height); padding-block: 0.25rem; background: var(--card); color: var(--foreground); font-size: 0.875rem }
+:global(dialog) figcaption { top: -1.5rem } /* This undoes the padding that the look gives a dialog. */
 
 /* The clipping keeps a stack of accents from being drawn over the terms. */
 blockquote {

@@ -1,7 +1,8 @@
-/* The running total stays in view however long the list is. */
+/* The running total stays in view however long the list is. It sits above a phone's nav bar, which
+   is what's left of the look's bars without the top one. */
 .total-bar {
   position: sticky;
-  bottom: max(1rem, var(--look-bars) - 2.75rem); /* This clears the nav bar on a phone. */
+  bottom: max(1rem, var(--look-bars) - var(--top-bar-height) + var(--bar-gap));
   display: flex;
   flex-wrap: wrap;
   gap: 0.75rem;
