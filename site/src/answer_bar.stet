@@ -6,8 +6,7 @@ import ../../share/sides { Side }
 import ../../src/answers
 import ../../src/cases { CaseView, Offer }
 import ./layout { DialogHeading, LongField }
-import ./terms_card { CurrentTerms }
-import ./terms_text { shared_title }
+import ./terms_text { CurrentTerms, shared_title }
 
 pub view AnswerBar(case: CaseView, side: Side) {
   live other = case.names.of(side.other())

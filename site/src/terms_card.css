@@ -1,23 +1,5 @@
 h3 { font-size: 1.2rem }
 
 .terms-card { --gap: 0.6rem; break-inside: avoid }
-.current-terms, .earlier li { display: grid; gap: 0.25rem }
-.current-terms :global(.sentence) { font-weight: 600 }
 .earlier { display: grid; gap: 0.75rem; padding: 0; list-style: none }
-
-figure { margin: 0 }
-
-/* The label stays in view with any part of a long quotation, under the top bar or a dialog's edge. */
-figcaption { position: sticky; top: var(--top-bar-height); padding-block: 0.25rem; background: var(--card); color: var(--foreground); font-size: 0.875rem }
-:global(dialog) figcaption { top: -1.5rem } /* This undoes the padding that the look gives a dialog. */
-
-/* The clipping keeps a stack of accents from being drawn over the terms. */
-blockquote {
-  margin: 0;
-  padding: 0.5rem 0.75rem;
-  overflow: clip;
-  border-inline-start: 3px solid var(--muted-foreground);
-  background: var(--muted);
-  color: var(--foreground);
-  font-style: italic;
-}
+.earlier li { display: grid; gap: 0.25rem }

@@ -1,10 +1,9 @@
 // The terms for the shared issue, and the proposals that came before them.
 import icons { Icon }
-import locale
 import ../../src/cases { CaseView }
-import ../../src/mediation { Proposal, Stage }
+import ../../src/mediation { Stage }
 import ./terms_form { TermsForm }
-import ./terms_text { Sentence, no_terms, own_words }
+import ./terms_text { CurrentTerms, TermsText }
 
 // `title` is the shared issue's.
 pub view TermsCard(case: CaseView, title: Str) {
@@ -41,36 +40,4 @@ table heading(stage: Stage, has_none: Bool) -> Str {
   :agreed   | _    => "Agreed terms"
   :proposed | _    => "Proposed terms"
   _         | _    => "Terms that weren't agreed"
-}
-
-pub view CurrentTerms(case: CaseView, title: Str) {
-  <div class="current-terms">
-    if case.proposals.last() is some(made) {
-      <TermsText made={made} case={case} title={title}/>
-    } else {
-      <p>{no_terms(title)}</p>
-    }
-  </div>
-}
-
-view TermsText(made: Proposal, case: CaseView, title: Str) {
-  live maker = if made.role is :side(side) { case.names.of(side) } else { case.mediator.name }
-  live manner = if made.terms is :words(_) { ", in their own words," } else { "" }
-
-  <Sentence made={made} title={title} names={case.names}/>
-
-  // Otherwise what was typed could pass for a sentence whose figures the app had worked out.
-  if own_words(made.terms) is some(text) {
-    <figure>
-      <figcaption>
-        if made.terms is :words(_) {
-          "These terms are {@maker}'s own words:"
-        } else {
-          "Note, in {@maker}'s own words:"
-        }
-      </figcaption>
-      <blockquote><p class="typed">{text}</p></blockquote>
-    </figure>
-  }
-  <small class="muted">"Proposed by {@maker}{@manner} on {locale.date_time(made.at)}"</small>
 }

@@ -7,8 +7,7 @@ import ../../share/terms { Money, Terms }
 import ../../src/cases { CaseView }
 import ../../src/proposals
 import ./layout { DialogHeading, Field, LongField }
-import ./terms_card { CurrentTerms }
-import ./terms_text { Sum }
+import ./terms_text { CurrentTerms, Sum }
 
 // `title` is the shared issue's.
 pub view TermsForm(case: CaseView, title: Str, on.close) {

@@ -1,4 +1,6 @@
-// Puts terms into a plain sentence.
+// How terms read, on their card and in each dialog: the app's sentence, and then whatever their
+// author typed.
+import locale
 import ../../share/plain_text { flattened }
 import ../../share/sides { Pair }
 import ../../share/terms { Money, Terms }
@@ -10,8 +12,40 @@ pub fn shared_title(case: CaseView) -> Text? {
   case.issues[try case.settlement?.division?.position].wording.title
 }
 
+pub view CurrentTerms(case: CaseView, title: Str) {
+  <div class="current-terms">
+    if case.proposals.last() is some(made) {
+      <TermsText made={made} case={case} title={title}/>
+    } else {
+      <p>"No terms are set for “{title}”."</p>
+    }
+  </div>
+}
+
+pub view TermsText(made: Proposal, case: CaseView, title: Str) {
+  live maker = if made.role is :side(side) { case.names.of(side) } else { case.mediator.name }
+  live manner = if made.terms is :words(_) { ", in their own words," } else { "" }
+
+  <Sentence made={made} title={title} names={case.names}/>
+
+  // Otherwise what was typed could pass for a sentence whose figures the app had worked out.
+  if own_words(made.terms) is some(text) {
+    <figure>
+      <figcaption>
+        if made.terms is :words(_) {
+          "These terms are {@maker}'s own words:"
+        } else {
+          "Note, in {@maker}'s own words:"
+        }
+      </figcaption>
+      <blockquote><p class="typed">{text}</p></blockquote>
+    </figure>
+  }
+  <small class="muted">"Proposed by {@maker}{@manner} on {locale.date_time(made.at)}"</small>
+}
+
 // This is the app's own account of the terms, so there's none for words.
-pub view Sentence(made: Proposal, title: Str, names: Pair<Text>) {
+view Sentence(made: Proposal, title: Str, names: Pair<Text>) {
   part = made.parts else return
   issue = flattened(title)
   name = Pair { first: flattened(names.first), second: flattened(names.second) }
@@ -52,10 +86,8 @@ pub view Sum(money: Money, hundredths: Int) {
   " {(hundredths / 100).with_commas()}.{(hundredths % 100).zero_pad(2)}"
 }
 
-pub fn no_terms(title: Str) -> Text { "No terms are set for “{title}”." }
-
 // The note, or the terms themselves if they're in words.
-pub fn own_words(terms: Terms) -> Text? {
+fn own_words(terms: Terms) -> Text? {
   typed: Text = match terms {
     :buy_out(buy_out) => buy_out.note
     :split(split) => split.note
