@@ -51,22 +51,18 @@ pub Turns is Json
 pub type Terms = buy_out(BuyOut) | split(Split) | turns(Turns) | words(Words)
 pub Terms is Json
 
-pub fn Terms.currency(self) -> Currency? {
+pub fn Terms.money(self) -> read Money? {
   match self {
-    :buy_out(buy_out) => buy_out.value.currency
-    :split(split) => split.sum.currency
+    :buy_out(buy_out) => buy_out.value
+    :split(split) => split.sum
     :turns(_) | :words(_) => none
   }
 }
 
 // What there is to divide, in hundredths or in days.
 pub fn Terms.whole(self) -> Hundredths? {
-  match self {
-    :buy_out(buy_out) => buy_out.value.amount.hundredths
-    :split(split) => split.sum.amount.hundredths
-    :turns(turns) => turns.days
-    :words(_) => none
-  }
+  if self is :turns(turns) { return turns.days }
+  @money()?.amount.hundredths
 }
 
 // Each side's part under these terms. Words have none, and nor does an issue that isn't divided.

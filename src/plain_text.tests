@@ -175,7 +175,7 @@ test "an older case with such text opens for all three, and can be agreed" {
     case = cases.one(fake_user(name), db, "1")
     expect case.details.title == "The\nbakery" and case.settlement?.division is not none
     expect case.issues.map(issue => issue.wording.title) == ["The  oven", "The oven"]
-    expect case.proposals.map(made => made.terms.currency()) == [some("€ 1")]
+    expect case.proposals.map(made => made.terms.money()?.currency) == [some("€ 1")]
   }
 
   seen = Seen.of(cases.one(fake_user("Ann"), db, "1").offer)

@@ -20,7 +20,7 @@ export mutation add(user: User, edit db: State, edit tx: Tx, seen: Seen<Offer>, 
   seat = cases.replying(db, :propose, user, seen)
   var case = seat.case
   terms = trimmed(typed)
-  if terms.currency() is some(currency) { check_currency(currency) }
+  if terms.money() is some(money) { check_currency(money.currency) }
   if case.proposals.last()?.terms == terms {
     fail calls.invalid("Those are the current terms already.")
   }

@@ -109,7 +109,7 @@ fn adds_plain_text_to(earlier: Case, later: Case) -> Bool {
 
 fn proposes_plain_currencies(before: State, after: State) -> Bool {
   all_new_proposals(before, after, (made, _, _) => {
-    currency = made.terms.currency() else return true
+    currency = made.terms.money()?.currency else return true
     is_plain(currency) and not has_digit(currency)
   })
 }

@@ -114,10 +114,10 @@ view Parts(terms: Terms?, case: CaseView) {
 }
 
 view Part(terms: Terms, part: Int) {
-  match terms {
-    :buy_out(buy_out) => <Sum money={buy_out.value} hundredths={part}/>
-    :split(split) => <Sum money={split.sum} hundredths={part}/>
-    :turns(_) | :words(_) => "{part.with_noun("day", "days")}"
+  if terms.money() is some(money) {
+    <Sum money={money} hundredths={part}/>
+  } else {
+    "{part.with_noun("day", "days")}"
   }
 }
 
