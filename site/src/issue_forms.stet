@@ -42,11 +42,7 @@ pub view IssueEditor(case: CaseView, issue: Issue, on.close) {
       }
     >
       <h2>"Edit this issue"</h2>
-      <WordingFields
-        wording={edit @draft}
-        case={case}
-        has_two_saved_wants={issue.wording.wants.first != issue.wording.wants.second}
-      />
+      <WordingFields wording={edit @draft} case={case} saved={issue.wording}/>
       <footer>
         <button class="primary">"Save"</button>
         <button type="button" on.click={on.close()}>"Cancel"</button>
@@ -55,19 +51,21 @@ pub view IssueEditor(case: CaseView, issue: Issue, on.close) {
   </dialog.Dialog>
 }
 
-view WordingFields(
-  edit wording: Draft<Wording>,
-  case: CaseView,
-  has_two_saved_wants: Bool = false,
-) {
+// `saved` is the wording that the draft follows, or none for a new issue.
+view WordingFields(edit wording: Draft<Wording>, case: CaseView, saved: Wording? = none) {
   var last_keys = case.name_keys
 
-  // What's been typed stays with its name. If the saved wants differ, the form has just heard of
-  // their swap, and itself follows that or asks what to keep.
+  // When the names change sides, the server swaps the saved wants. If those differ, the form sees
+  // the saved wording change, and by itself takes that in or asks what to keep. So the fields
+  // mustn't be swapped a second time here.
+  live form_sees_swap = saved?.wants.first != saved?.wants.second
+
+  // If they're the same, or nothing is saved yet, the form sees no change. So this moves what's
+  // been typed, to keep it with its name.
   task follow_names {
     restart on case.name_keys
 
-    if have_changed_sides(@last_keys, case.name_keys) and not has_two_saved_wants {
+    if have_changed_sides(@last_keys, case.name_keys) and not @form_sees_swap {
       (first, second) = (@wording.wants.first.text(), @wording.wants.second.text())
       editing.enter(edit @wording.wants.first, second)
       editing.enter(edit @wording.wants.second, first)
