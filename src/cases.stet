@@ -119,26 +119,28 @@ export mutation create(user: User, edit db: State, edit tx: Tx, details: Details
 export mutation describe(user: User, edit db: State, id: Text, change: Edit<Details>) -> Details {
   seat = db.seat_to(:write, user, id)
   details = change.over(seat.case.details)
-  if seat.case.list_status is not :draft and details.sides != seat.case.details.sides {
+  check_edit(seat.case, details)
+  issues = with_wants_by_name(seat.case, details)
+  db.save_case(seat, Case { ..seat.case, details, issues, revision: seat.case.revision + 1 })
+  details
+}
+
+// Only text that's being changed is checked, so that an older case can still be finished.
+fn check_edit(case: Case, edited: Details) {
+  if case.list_status is not :draft and edited.sides != case.details.sides {
     fail calls.invalid("The sides can't be changed once they've been sent the list.")
   }
 
-  // An older case keeps whatever text isn't being changed, so that it can still be finished.
-  if details.title != seat.case.details.title { check_plain("A title", details.title) }
-  check_addresses(seat.case.mediator, details.sides)
-  if details.names() != seat.case.details.names() { check_names(details) }
+  if edited.title != case.details.title { check_plain("A title", edited.title) }
+  check_addresses(case.mediator, edited.sides)
+  if edited.names() != case.details.names() { check_names(edited) }
+}
 
-  // Wants are saved by side, but belong to a name.
-  (old_keys, keys) = (seat.case.details.name_keys(), details.name_keys())
-  prove keys == old_keys or keys.first != keys.second
-  issues = if have_changed_sides(old_keys, keys) {
-    seat.case.issues.map(issue => issue.with_wants_swapped())
-  } else {
-    seat.case.issues
-  }
-
-  db.save_case(seat, Case { ..seat.case, details, issues, revision: seat.case.revision + 1 })
-  details
+// Wants are saved by side, but belong to a name, so they change places if the edit moves a name.
+fn with_wants_by_name(case: Case, edited: Details) -> List<Issue> {
+  (old_keys, keys) = (case.details.name_keys(), edited.name_keys())
+  if not have_changed_sides(old_keys, keys) { return case.issues }
+  case.issues.map(issue => issue.with_wants_swapped())
 }
 
 fn check_addresses(mediator: Person, people: Pair<Person>) {
