@@ -10,7 +10,7 @@ Who may see and do what:
 - Nobody spreads points, submits, proposes terms, accepts or declines for someone else.
 - Once the list has been sent, nobody can change who is in the case, or delete it.
 - A case that's been closed, declined or agreed never changes again, whatever is done in a copy of it.
-- Wants go by name. Editing a case's details never changes what someone who keeps their name is shown as wanting, even if it's typed and not yet saved.
+- Editing a case's details never changes what someone who keeps their name is shown as wanting, even if it's typed and not yet saved.
 
 The points:
 - Each side submits exactly 100 points.
@@ -72,8 +72,8 @@ Starting again:
 History, mail and limits:
 - Everyone in a case sees who has submitted or answered, any reason for declining, and the latest 20 steps. Saving or carrying points isn't a step.
 - When the list is sent or taken back, the settlement is ready, terms are proposed, or the case ends, the two people who didn't cause that are mailed.
-- A mediator can have 50 drafts at once, including copies, and can send lists 20 times in 24 hours.
-- A person can make ten proposals in a case, and take 200 steps a day, by UTC, in all their cases together.
+- A mediator can send lists 20 times in 24 hours, and copies count toward their 50 drafts.
+- A person's 200 steps a day go by UTC, and are for all their cases together.
 
 Known limits, which the owner has accepted:
 - A side can submit any points, read the other's, decline, and play on them in the next try.

@@ -1,6 +1,6 @@
 // Carrying points over to a copy of an ended case.
 import calls { Edit, Seen }
-import test_tabs { BrowserTab, css }
+import test_tabs { css }
 import server/backend { fake_user }
 import server/saved_state
 import server/scenarios { kill, start, wait }
@@ -13,18 +13,13 @@ import ./helpers/bakery {
 import ./helpers/moves {
   case_for, close_case, lines_for, race, send_list, sending, sent_again, submission, take_list_back,
 }
-import ./helpers/pages { boxes, has_line }
+import ./helpers/pages { boxes, has_line, submit_form }
 import ./issues
 import ./main { play }
 import ./points
 import ./state { with_older_copy }
 
 with scenarios
-
-fn submit_form(tab: BrowserTab) {
-  tab.click("Submit my points")
-  tab.click("Submit them")
-}
 
 test "a copy opens with each side's points, which they still have to submit" with test_tabs {
   play(() => {

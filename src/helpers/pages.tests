@@ -10,6 +10,11 @@ pub fn has_line(tab: BrowserTab) -> Bool {
   tab.is_visible("These are your points from the earlier case. Check them before you submit.")
 }
 
+pub fn submit_form(tab: BrowserTab) {
+  tab.click("Submit my points")
+  tab.click("Submit them")
+}
+
 pub fn terms_on(tab: BrowserTab) -> List<Text> {
   tab.texts(css(".terms-card h3, .terms-card .current-terms p"))
 }
