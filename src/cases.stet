@@ -127,6 +127,13 @@ export mutation describe(user: User, edit db: State, id: Text, change: Edit<Deta
 
 // Only text that's being changed is checked, so that an older case can still be finished.
 fn check_edit(case: Case, edited: Details) {
+  // No edit puts one name on both sides, where it would have both wants. The proof of
+  // `keeps_wants_by_name` rests on this.
+  claim if succeeds {
+    keys = edited.name_keys()
+    keys == case.details.name_keys() or keys.first != keys.second
+  }
+
   if case.list_status is not :draft and edited.sides != case.details.sides {
     fail calls.invalid("The sides can't be changed once they've been sent the list.")
   }
